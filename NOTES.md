@@ -1,0 +1,15 @@
+# Notes
+
+## Open questions about the spec
+- **Does "seen" count as answering?** We say no. Anyone can mention a contact or forge a message from it, so seeing a stored contact changes nothing. Only an answer clears its failures and puts off its next check.
+- **When has a contact stopped answering?** The spec gives no number. We say after three failures with no answer between them, and the user can choose another number.
+- **Is a waiting contact protected from newcomers too?** We say no, only a stored one is. The spec has each newcomer kept on a short list, so the one that was reported longest ago makes room.
+- **Is a stored identifier at a new address the same contact?** We say it's a newcomer, since otherwise anyone could displace a contact by claiming its identifier.
+
+## Rules that must always hold
+1. A contact that keeps answering is never displaced by a newcomer.
+2. No bucket, and no waiting list, ever exceeds its size.
+3. Each identifier belongs to exactly one bucket, chosen by how many leading bits it shares with ours, and is never held twice.
+4. Only the bucket that covers our own identifier splits, and a split loses nobody.
+5. A newcomer to a full bucket is kept waiting, and the table names a contact of that bucket to check.
+6. A nearest lookup returns the closest stored contacts, in exact order of exclusive-or distance.
