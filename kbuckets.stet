@@ -4,10 +4,73 @@ pub module
 
 import arrays
 import ./bits
+import ./bucket
+
+pub type Positive = bucket.Positive
 
 // An identifier of n bytes, with its most significant bit first. Kademlia and BitTorrent use 20
 // bytes, and IPFS and Ethereum use 32.
 pub type Id<n> = [u8; n]
+
+// An identifier and the way to reach it. The Address can be any type of yours that has `==`.
+pub type Contact<n, Address: Owned + Copy + Equal> = bucket.Contact<n, Address>
+
+pub type Limits = bucket.Limits
+pub type Bucket<n, Address: Owned + Copy + Equal> = bucket.Bucket<n, Address>
+pub type Entry<n, Address: Owned + Copy + Equal> = bucket.Entry<n, Address>
+pub type Placement<n, Address: Owned + Copy + Equal> = bucket.Placement<n, Address>
+
+// Bucket i has the contacts that share exactly i leading bits with own_id. The last bucket also has
+// those that share more, so it's the one that covers own_id.
+pub type Table<n, Address: Owned + Copy + Equal> {
+  pub readonly own_id: Id<n>,
+  pub readonly limits: Limits,
+  pub readonly buckets: List<Bucket<n, Address>>,
+}
+
+pub fn Table.new(own_id: Id<n>, limits: Limits = Limits {}) -> Table<n, Address> {
+  Table { own_id, limits, buckets: [Bucket<n, Address>.new()] }
+}
+
+// Reports a contact that sent a request, or that another peer mentioned.
+pub fn Table.seen(edit self, contact: Contact<n, Address>) -> ignorable Placement<n, Address> {
+  if contact.id == @own_id { return :own_id }
+  while @needs_split(contact.id) { @split_last() }
+  @buckets[@bucket_index(contact.id)].offer(contact, @limits)
+}
+
+// Whether the identifier is new to the bucket that covers own_id, and that bucket is full.
+fn Table.needs_split(self, id: Id<n>) -> Bool {
+  last = @buckets.size - 1
+  @bucket_index(id) == last and @buckets[last].stored.size >= @limits.bucket_size and not @has(id)
+}
+
+fn Table.split_last(edit self) {
+  last = @buckets.size - 1
+  nearer = @buckets[last].split_off(@own_id, last)
+  @buckets.push(nearer)
+}
+
+// The position in `buckets` of the one bucket that covers an identifier.
+pub fn Table.bucket_index(self, id: Id<n>) -> Size {
+  min(bits.shared(@own_id, id), @buckets.size - 1)
+}
+
+// Returns the stored contact with this identifier.
+pub fn Table.get(self, id: Id<n>) -> Contact<n, Address>? {
+  home = @buckets[@bucket_index(id)]
+  home.stored[try home.position(id)].contact
+}
+
+pub fn Table.has(self, id: Id<n>) -> Bool { @buckets[@bucket_index(id)].position(id) is not none }
+
+// The number of stored contacts.
+pub fn Table.size(self) -> Size { @buckets.sum(each => each.stored.size) }
+
+// Returns every stored contact, bucket by bucket.
+pub fn Table.contacts(self) -> List<Contact<n, Address>> {
+  @buckets.flat_map(each => each.stored.map(entry => entry.contact))
+}
 
 // Reads an identifier from a message. Returns none unless there are exactly n bytes.
 pub fn id_from_bytes<n>(bytes: [u8]) -> Id<n>? {
