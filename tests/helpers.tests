@@ -13,3 +13,8 @@ pub fn table_of(ids: [u8], limits: Limits = Limits { bucket_size: 2 }) -> Table<
 pub fn stored_ids(table: Table<1, Text>) -> List<List<u8>> {
   table.buckets.map(bucket => bucket.stored.map(entry => entry.contact.id[0]))
 }
+
+// Those who wait at the farthest bucket, which covers 0x80 to 0xff.
+pub fn waiting_ids(table: Table<1, Text>) -> List<u8> {
+  table.buckets[0].waiting.map(contact => contact.id[0])
+}

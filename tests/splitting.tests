@@ -43,7 +43,7 @@ test "it splits again until the newcomer has room" {
 
 test "a far bucket doesn't split" {
   var table = table_of([0x80, 0x81, 0x01])
-  expect table.seen(peer(0xc0)) == :full
+  expect table.seen(peer(0xc0)) is :waiting(_)
   expect stored_ids(table) == [[0x80, 0x81], [0x01]]
 }
 

@@ -1,0 +1,30 @@
+import kbuckets { Limits }
+import ./helpers { peer, stored_ids, table_of, waiting_ids }
+
+const limits = Limits { bucket_size: 2, waiting_size: 3 }
+
+test "a newcomer to a full bucket waits, and the oldest contact is named for a check" {
+  var table = table_of([0x80, 0x81], limits)
+  expect table.seen(peer(0x90)) == :waiting(peer(0x80))
+  expect stored_ids(table) == [[0x80, 0x81], []] and waiting_ids(table) == [0x90]
+  expect not table.has([0x90]) and table.size() == 2
+}
+
+test "a full waiting list forgets whoever was reported longest ago" {
+  expect waiting_ids(table_of([0x80, 0x81, 0x90, 0x91, 0x92, 0x93], limits)) == [0x91, 0x92, 0x93]
+}
+
+test "a waiting contact that's seen again moves to the end, and pushes nobody out" {
+  expect waiting_ids(table_of([0x80, 0x81, 0x90, 0x91, 0x92, 0x91], limits)) == [0x90, 0x92, 0x91]
+}
+
+test "a waiting contact has the address that was last reported" {
+  var table = table_of([0x80, 0x81, 0x90], limits)
+  expect table.seen(peer(0x90, "elsewhere")) == :waiting(peer(0x80))
+  expect table.buckets[0].waiting == [peer(0x90, "elsewhere")]
+}
+
+test "a split nearer to the own identifier leaves a waiting list alone" {
+  table = table_of([0x80, 0x81, 0x90, 0x40, 0x41, 0x20], limits)
+  expect table.buckets.map(bucket => bucket.waiting) == [[peer(0x90)], [], []]
+}
