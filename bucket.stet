@@ -12,12 +12,17 @@ pub data Limits {
   bucket_size: Positive = 20,
   // The most newcomers that wait for a place in a bucket.
   waiting_size: Positive = 5,
+  // How many failures, with no answer between them, make a contact stale. Only then can it be
+  // replaced.
+  failure_limit: Positive = 3,
 }
 
-// What became of a contact that was seen.
+// What became of a contact that was seen, or that answered.
 pub type Placement<n, Address: Owned + Copy + Equal> =
   // It's now stored, in a free place.
   | added
+  // It's now stored, in place of this stale contact.
+  | replaced(Contact<n, Address>)
   // It was stored already.
   | known
   // Its bucket is full, so it's on the waiting list. Check the stored contact that this names.
@@ -27,9 +32,29 @@ pub type Placement<n, Address: Owned + Copy + Equal> =
   // It has the table's own identifier, so it was ignored.
   | own_id
 
-pub data Entry<n, Address: Owned + Copy + Equal> { contact: Contact<n, Address> }
+// What became of a contact that failed to answer.
+pub type Setback<n, Address: Owned + Copy + Equal> =
+  // It keeps its place, as it's still under the failure limit. Check it again.
+  | retry
+  // It's stale, but stays until a newcomer needs its place.
+  | stale
+  // It's gone, and this waiting contact is now stored.
+  | replaced_by(Contact<n, Address>)
+  // It was only waiting, and is now forgotten.
+  | dropped
+  // The table doesn't hold that identifier at that address, so nothing changed.
+  | unknown
+
+pub data Entry<n, Address: Owned + Copy + Equal> {
+  contact: Contact<n, Address>,
+  // Failures since it last answered, counted up to the failure limit.
+  failures: Int = 0,
+}
+
+pub fn Entry.is_stale(self, limits: Limits) -> Bool { @failures >= limits.failure_limit }
 
 pub type Bucket<n, Address: Owned + Copy + Equal> {
+  // The contact that has gone longest since it answered, or was stored, is first.
   pub readonly stored: List<Entry<n, Address>>,
   // The newcomer that was reported longest ago is first.
   pub readonly waiting: List<Contact<n, Address>>,
@@ -48,12 +73,20 @@ internal fn Bucket.offer(
 ) -> Placement<n, Address> {
   if @position(contact.id) is some(at) {
     holder = @stored[at].contact
+    if holder != contact and @stored[at].is_stale(limits) {
+      return :replaced(@replace(at, contact))
+    }
+
     return if holder == contact { :known } else { :conflict(holder) }
   }
 
   if @stored.size < limits.bucket_size {
     @stored.push(Entry { contact })
     return :added
+  }
+
+  if @stored.find_where(entry => entry.is_stale(limits)) is some(at) {
+    return :replaced(@replace(at, contact))
   }
 
   @keep_waiting(contact, limits)
@@ -64,6 +97,38 @@ fn Bucket.keep_waiting(edit self, contact: Contact<n, Address>, limits: Limits) 
   @waiting.retain(other => other.id != contact.id)
   if @waiting.size >= limits.waiting_size { @waiting.remove(0) }
   @waiting.push(contact)
+}
+
+// Removes a stored contact and returns it. Its successor goes last, with no failures.
+fn Bucket.replace(edit self, at: Int, successor: Contact<n, Address>) -> Contact<n, Address> {
+  removed = @stored.remove(at)
+  @stored.push(Entry { contact: successor })
+  removed.contact
+}
+
+internal fn Bucket.record_answer(edit self, contact: Contact<n, Address>) {
+  at = @stored.find_where(entry => entry.contact == contact) else return
+  _ = @replace(at, contact)
+}
+
+internal fn Bucket.record_failure(
+  edit self,
+  contact: Contact<n, Address>,
+  limits: Limits,
+) -> Setback<n, Address> {
+  if @waiting.find(contact) is some(at) {
+    @waiting.remove(at)
+    return :dropped
+  }
+
+  at = @stored.find_where(entry => entry.contact == contact) else return :unknown
+  if not @stored[at].is_stale(limits) { @stored[at].failures += 1 }
+  if not @stored[at].is_stale(limits) { return :retry }
+
+  // With nobody to take its place it stays, or losing our own connection would empty the table.
+  successor = @waiting.pop() else return :stale
+  _ = @replace(at, successor)
+  :replaced_by(successor)
 }
 
 // Moves the contacts that share more than `depth` bits with own_id to a new bucket, in order.

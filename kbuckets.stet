@@ -6,8 +6,6 @@ import arrays
 import ./bits
 import ./bucket
 
-pub type Positive = bucket.Positive
-
 // An identifier of n bytes, with its most significant bit first. Kademlia and BitTorrent use 20
 // bytes, and IPFS and Ethereum use 32.
 pub type Id<n> = [u8; n]
@@ -16,9 +14,11 @@ pub type Id<n> = [u8; n]
 pub type Contact<n, Address: Owned + Copy + Equal> = bucket.Contact<n, Address>
 
 pub type Limits = bucket.Limits
+pub type Positive = bucket.Positive
 pub type Bucket<n, Address: Owned + Copy + Equal> = bucket.Bucket<n, Address>
 pub type Entry<n, Address: Owned + Copy + Equal> = bucket.Entry<n, Address>
 pub type Placement<n, Address: Owned + Copy + Equal> = bucket.Placement<n, Address>
+pub type Setback<n, Address: Owned + Copy + Equal> = bucket.Setback<n, Address>
 
 // Bucket i has the contacts that share exactly i leading bits with own_id. The last bucket also has
 // those that share more, so it's the one that covers own_id.
@@ -32,11 +32,26 @@ pub fn Table.new(own_id: Id<n>, limits: Limits = Limits {}) -> Table<n, Address>
   Table { own_id, limits, buckets: [Bucket<n, Address>.new()] }
 }
 
-// Reports a contact that sent a request, or that another peer mentioned.
+// Reports a contact that sent a request, or that another peer mentioned. That doesn't show that it
+// answers, so nothing changes if it's stored already.
 pub fn Table.seen(edit self, contact: Contact<n, Address>) -> ignorable Placement<n, Address> {
   if contact.id == @own_id { return :own_id }
   while @needs_split(contact.id) { @split_last() }
   @buckets[@bucket_index(contact.id)].offer(contact, @limits)
+}
+
+// Reports a contact that answered a request. A stored one has its failures cleared, and becomes the
+// last of its bucket to be checked. Any other is a newcomer, as it is for `seen`.
+pub fn Table.answered(edit self, contact: Contact<n, Address>) -> ignorable Placement<n, Address> {
+  placement = @seen(contact)
+  if placement is :known { @buckets[@bucket_index(contact.id)].record_answer(contact) }
+  placement
+}
+
+// Reports a contact that didn't answer a request. The address has to match too, so that a request
+// to a false address doesn't count against the identifier's real holder.
+pub fn Table.failed(edit self, contact: Contact<n, Address>) -> ignorable Setback<n, Address> {
+  @buckets[@bucket_index(contact.id)].record_failure(contact, @limits)
 }
 
 // Whether the identifier is new to the bucket that covers own_id, and that bucket is full.
