@@ -131,6 +131,16 @@ internal fn Bucket.record_failure(
   :replaced_by(successor)
 }
 
+internal fn Bucket.remove(edit self, id: [u8; n]) -> Contact<n, Address>? {
+  if @waiting.find_where(contact => contact.id == id) is some(at) { return @waiting.remove(at) }
+  at = try @position(id)
+  if @waiting.pop() is some(successor) {
+    @replace(at, successor)
+  } else {
+    @stored.remove(at).contact
+  }
+}
+
 // Moves the contacts that share more than `depth` bits with own_id to a new bucket, in order.
 // Nobody waits at a bucket that can split, so there's no waiting list to divide.
 internal fn Bucket.split_off(edit self, own_id: [u8; n], depth: Int) -> Bucket<n, Address> {

@@ -54,6 +54,12 @@ pub fn Table.failed(edit self, contact: Contact<n, Address>) -> ignorable Setbac
   @buckets[@bucket_index(contact.id)].record_failure(contact, @limits)
 }
 
+// Forgets a stored or waiting contact at once and returns it, as for a peer that has left or is
+// banned. The newest waiting contact gets the place that it frees.
+pub fn Table.remove(edit self, id: Id<n>) -> ignorable Contact<n, Address>? {
+  @buckets[@bucket_index(id)].remove(id)
+}
+
 // Whether the identifier is new to the bucket that covers own_id, and that bucket is full.
 fn Table.needs_split(self, id: Id<n>) -> Bool {
   last = @buckets.size - 1
