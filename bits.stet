@@ -22,3 +22,10 @@ pub fn is_closer(a: [u8], b: [u8], target: [u8]) -> Bool {
 
   false
 }
+
+// Whether a and b differ in this bit, where 0 is the first.
+pub fn differ_at(a: [u8], b: [u8], bit: Size) -> Bool {
+  require a.size == b.size, bit < 8 * a.size
+
+  ((a[bit / 8] ^ b[bit / 8]) >> (7 - bit % 8)) & 1 == 1
+}

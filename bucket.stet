@@ -148,3 +148,17 @@ internal fn Bucket.split_off(edit self, own_id: [u8; n], depth: Int) -> Bucket<n
   @stored.retain(entry => bits.shared(own_id, entry.contact.id) <= depth)
   Bucket { stored: nearer, waiting: [] }
 }
+
+// Adds this bucket's contacts to `found`, nearest first, until that has `count` of them.
+internal fn Bucket.add_nearest(
+  self,
+  edit found: List<Contact<n, Address>>,
+  target: [u8; n],
+  count: Size,
+) {
+  if found.size >= count { return }
+  var contacts = @stored.map(entry => entry.contact)
+  contacts.sort_with((a, b) => bits.is_closer(a.id, b.id, target))
+  contacts.truncate(count - found.size)
+  found.append(contacts)
+}

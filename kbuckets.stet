@@ -72,6 +72,26 @@ fn Table.split_last(edit self) {
   @buckets.push(nearer)
 }
 
+// Returns the `count` stored contacts that are closest to the target by exclusive-or distance,
+// nearest first, or all of them if there are fewer.
+pub fn Table.nearest(self, target: Id<n>, count: Size) -> List<Contact<n, Address>> {
+  // Bucket i's contacts first differ from those of all later buckets in bit i, where the later ones
+  // match own_id. So bucket i is wholly nearer than them if the target differs from own_id in that
+  // bit, and wholly farther if not. That orders the buckets, and only those needed are sorted.
+  var found = List<Contact<n, Address>>()
+  last = @buckets.size - 1
+  for i in 0..last {
+    if bits.differ_at(@own_id, target, i) { @buckets[i].add_nearest(edit found, target, count) }
+  }
+
+  @buckets[last].add_nearest(edit found, target, count)
+  for i in reverse 0..last {
+    if not bits.differ_at(@own_id, target, i) { @buckets[i].add_nearest(edit found, target, count) }
+  }
+
+  found
+}
+
 // The position in `buckets` of the one bucket that covers an identifier.
 pub fn Table.bucket_index(self, id: Id<n>) -> Size {
   min(bits.shared(@own_id, id), @buckets.size - 1)
