@@ -156,7 +156,8 @@ internal fn Bucket.add_nearest(
   target: [u8; n],
   count: Size,
 ) {
-  if found.size >= count { return }
+  require found.size <= count
+
   var contacts = @stored.map(entry => entry.contact)
   contacts.sort_with((a, b) => bits.is_closer(a.id, b.id, target))
   contacts.truncate(count - found.size)

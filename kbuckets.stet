@@ -80,12 +80,15 @@ pub fn Table.nearest(self, target: Id<n>, count: Size) -> List<Contact<n, Addres
   // bit, and wholly farther if not. That orders the buckets, and only those needed are sorted.
   var found = List<Contact<n, Address>>()
   last = @buckets.size - 1
-  for i in 0..last {
-    if bits.differ_at(@own_id, target, i) { @buckets[i].add_nearest(edit found, target, count) }
+  for i, each in @buckets {
+    if found.size == count { return found }
+    if i == last or bits.differ_at(@own_id, target, i) {
+      each.add_nearest(edit found, target, count)
+    }
   }
 
-  @buckets[last].add_nearest(edit found, target, count)
   for i in reverse 0..last {
+    if found.size == count { return found }
     if not bits.differ_at(@own_id, target, i) { @buckets[i].add_nearest(edit found, target, count) }
   }
 
