@@ -59,6 +59,16 @@ pub type Bucket<n, Address: Owned + Copy + Equal> {
   // The newcomer that was reported longest ago is first.
   pub readonly waiting: List<Contact<n, Address>>,
 }
+  // No identifier is held twice.
+  claim every i, a in @stored {
+    every j, b in @stored { i == j or a.contact.id != b.contact.id }
+  }
+  claim every i, a in @waiting {
+    every j, b in @waiting { i == j or a.id != b.id }
+  }
+  claim every entry in @stored {
+    every other in @waiting { entry.contact.id != other.id }
+  }
 
 pub fn Bucket.new() -> Bucket<n, Address> { Bucket { stored: [], waiting: [] } }
 
@@ -71,6 +81,12 @@ internal fn Bucket.offer(
   contact: Contact<n, Address>,
   limits: Limits,
 ) -> Placement<n, Address> {
+  proved require @keeps_to(limits)
+
+  claim @keeps_to(limits)
+  claim every entry in @stored { entry.contact == contact or (old @stored).has(entry) }
+  claim every other in @waiting { other == contact or (old @waiting).has(other) }
+
   if @position(contact.id) is some(at) {
     holder = @stored[at].contact
     if holder != contact and @stored[at].is_stale(limits) {
@@ -94,6 +110,8 @@ internal fn Bucket.offer(
 }
 
 fn Bucket.keep_waiting(edit self, contact: Contact<n, Address>, limits: Limits) {
+  proved require every entry in @stored { entry.contact.id != contact.id }
+
   @waiting.retain(other => other.id != contact.id)
   if @waiting.size >= limits.waiting_size { @waiting.remove(0) }
   @waiting.push(contact)
@@ -101,12 +119,22 @@ fn Bucket.keep_waiting(edit self, contact: Contact<n, Address>, limits: Limits) 
 
 // Removes a stored contact and returns it. Its successor goes last, with no failures.
 fn Bucket.replace(edit self, at: Int, successor: Contact<n, Address>) -> Contact<n, Address> {
+  proved require 0 <= at < @stored.size
+  proved require every i, entry in @stored { i == at or entry.contact.id != successor.id }
+  proved require every other in @waiting { other.id != successor.id }
+
   removed = @stored.remove(at)
   @stored.push(Entry { contact: successor })
   removed.contact
 }
 
 internal fn Bucket.record_answer(edit self, contact: Contact<n, Address>) {
+  claim every limits: Limits {
+    if (old self).keeps_to(limits) { @keeps_to(limits) }
+  }
+
+  claim every id: [u8; n] { @holds(id) == (old self).holds(id) }
+
   at = @stored.find_where(entry => entry.contact == contact) else return
   _ = @replace(at, contact)
 }
@@ -116,6 +144,11 @@ internal fn Bucket.record_failure(
   contact: Contact<n, Address>,
   limits: Limits,
 ) -> Setback<n, Address> {
+  claim if (old self).keeps_to(limits) { @keeps_to(limits) }
+  claim every id: [u8; n] {
+    if @holds(id) { (old self).holds(id) }
+  }
+
   if @waiting.find(contact) is some(at) {
     @waiting.remove(at)
     return :dropped
@@ -132,6 +165,12 @@ internal fn Bucket.record_failure(
 }
 
 internal fn Bucket.remove(edit self, id: [u8; n]) -> Contact<n, Address>? {
+  claim every limits: Limits {
+    if (old self).keeps_to(limits) { @keeps_to(limits) }
+  }
+
+  claim every other: [u8; n] { @holds(other) == (other != id and (old self).holds(other)) }
+
   if @waiting.find_where(contact => contact.id == id) is some(at) { return @waiting.remove(at) }
   at = try @position(id)
   if @waiting.pop() is some(successor) {
@@ -144,6 +183,14 @@ internal fn Bucket.remove(edit self, id: [u8; n]) -> Contact<n, Address>? {
 // Moves the contacts that share more than `depth` bits with own_id to a new bucket, in order.
 // Nobody waits at a bucket that can split, so there's no waiting list to divide.
 internal fn Bucket.split_off(edit self, own_id: [u8; n], depth: Int) -> Bucket<n, Address> {
+  claim every entry: Entry<n, Address> {
+    if bits.shared(own_id, entry.contact.id) > depth {
+      result.stored.has(entry) == (old @stored).has(entry) and not @stored.has(entry)
+    } else {
+      @stored.has(entry) == (old @stored).has(entry) and not result.stored.has(entry)
+    }
+  }
+
   nearer = @stored.filter(entry => bits.shared(own_id, entry.contact.id) > depth)
   @stored.retain(entry => bits.shared(own_id, entry.contact.id) <= depth)
   Bucket { stored: nearer, waiting: [] }
@@ -162,4 +209,17 @@ internal fn Bucket.add_nearest(
   contacts.sort_with((a, b) => bits.is_closer(a.id, b.id, target))
   contacts.truncate(count - found.size)
   found.append(contacts)
+}
+
+// Whether a contact with this identifier is stored or waiting here.
+pub spec fn Bucket.holds(self, id: [u8; n]) -> Bool {
+  @stored.any(entry => entry.contact.id == id) or @waiting.any(contact => contact.id == id)
+}
+
+// Neither list is too long, and nobody waits while there's a free place or a stale contact.
+pub spec fn Bucket.keeps_to(self, limits: Limits) -> Bool {
+  @stored.size <= limits.bucket_size
+    and @waiting.size <= limits.waiting_size
+    and (@waiting.size == 0 or @stored.size == limits.bucket_size)
+    and (@waiting.size == 0 or every entry in @stored { entry.failures < limits.failure_limit })
 }

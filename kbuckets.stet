@@ -26,9 +26,22 @@ pub type Table<n, Address: Owned + Copy + Equal> {
   pub readonly own_id: Id<n>,
   pub readonly limits: Limits,
   pub readonly buckets: List<Bucket<n, Address>>,
-}
+} where n > 0
+  claim 1 <= @buckets.size <= 8 * n
+  claim every each in @buckets { each.keeps_to(@limits) }
+  claim @buckets[@buckets.size - 1].waiting.size == 0
+  // An identifier can only be in the one bucket that covers it, and own_id is in none.
+  claim every i, each in @buckets {
+    every id: Id<n> {
+      if each.holds(id) {
+        id != @own_id and i == min(bits.shared(@own_id, id), @buckets.size - 1)
+      }
+    }
+  }
 
 pub fn Table.new(own_id: Id<n>, limits: Limits = Limits {}) -> Table<n, Address> {
+  require n > 0
+
   Table { own_id, limits, buckets: [Bucket<n, Address>.new()] }
 }
 
@@ -36,7 +49,16 @@ pub fn Table.new(own_id: Id<n>, limits: Limits = Limits {}) -> Table<n, Address>
 // answers, so nothing changes if it's stored already.
 pub fn Table.seen(edit self, contact: Contact<n, Address>) -> ignorable Placement<n, Address> {
   if contact.id == @own_id { return :own_id }
-  while @needs_split(contact.id) { @split_last() }
+  while @needs_split(contact.id) {
+    decreases 8 * n - @buckets.size
+
+    proof {
+      bits.last_bit_decides(@own_id, contact.id, @buckets[@buckets.size - 1].stored[0].contact.id)
+    }
+
+    @split_last()
+  }
+
   @buckets[@bucket_index(contact.id)].offer(contact, @limits)
 }
 
@@ -67,6 +89,8 @@ fn Table.needs_split(self, id: Id<n>) -> Bool {
 }
 
 fn Table.split_last(edit self) {
+  proved require @buckets.size < 8 * n
+
   last = @buckets.size - 1
   nearer = @buckets[last].split_off(@own_id, last)
   @buckets.push(nearer)

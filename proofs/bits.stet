@@ -49,3 +49,10 @@ proof fn one_bit_decides_in_byte(own: u8, far: u8, near: u8, target: u8, bit: In
   claim far != near
   claim ((far ^ target) < (near ^ target)) == ((own >> (7 - bit)) & 1 != (target >> (7 - bit)) & 1)
 }
+
+// Only one identifier shares all but its last bit with another.
+pub proof fn last_bit_decides(own: [u8], a: [u8], b: [u8]) {
+  require a.size == own.size, b.size == own.size
+
+  claim if shared(own, a) == 8 * own.size - 1 and shared(own, b) == 8 * own.size - 1 { a == b }
+}
