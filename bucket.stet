@@ -84,8 +84,22 @@ internal fn Bucket.offer(
   proved require @keeps_to(limits)
 
   claim @keeps_to(limits)
-  claim every entry in @stored { entry.contact == contact or (old @stored).has(entry) }
   claim every other in @waiting { other == contact or (old @waiting).has(other) }
+  claim every entry in old @stored {
+    @stored.has(entry)
+      or (entry.failures >= limits.failure_limit and result == :replaced(entry.contact))
+  }
+
+  claim every entry in @stored { (old @stored).has(entry) or entry == Entry { contact } }
+  claim match result {
+    :added | :replaced(_) => @stored.has(Entry { contact })
+    :known => @stored.any(entry => entry.contact == contact)
+    :waiting(check) => @waiting.last() == contact and @stored.first()?.contact == check
+    :conflict(holder) => holder.id == contact.id
+      and holder != contact
+      and @stored.any(entry => entry.contact == holder)
+    :own_id => false
+  }
 
   if @position(contact.id) is some(at) {
     holder = @stored[at].contact

@@ -27,6 +27,7 @@ pub type Table<n, Address: Owned + Copy + Equal> {
   pub readonly limits: Limits,
   pub readonly buckets: List<Bucket<n, Address>>,
 } where n > 0
+  claim every method { @own_id == old @own_id and @limits == old @limits }
   claim 1 <= @buckets.size <= 8 * n
   claim every each in @buckets { each.keeps_to(@limits) }
   claim @buckets[@buckets.size - 1].waiting.size == 0
@@ -42,14 +43,43 @@ pub type Table<n, Address: Owned + Copy + Equal> {
 pub fn Table.new(own_id: Id<n>, limits: Limits = Limits {}) -> Table<n, Address> {
   require n > 0
 
+  claim result.own_id == own_id and result.limits == limits
+  claim result.buckets.size == 1 and result.buckets[0].stored.size == 0
+
   Table { own_id, limits, buckets: [Bucket<n, Address>.new()] }
 }
 
 // Reports a contact that sent a request, or that another peer mentioned. That doesn't show that it
 // answers, so nothing changes if it's stored already.
 pub fn Table.seen(edit self, contact: Contact<n, Address>) -> ignorable Placement<n, Address> {
+  // Only a stale contact loses its place, and only to the one that was reported.
+  claim every entry: Entry<n, Address> {
+    if (old self).stores(entry) and not @stores(entry) {
+      entry.failures >= @limits.failure_limit and result == :replaced(entry.contact)
+    }
+  }
+
+  claim every entry: Entry<n, Address> {
+    if @stores(entry) { (old self).stores(entry) or entry == Entry { contact } }
+  }
+
+  // Only the bucket that covers own_id splits, and only for a newcomer that finds it full.
+  spec last = old @buckets.size - 1
+  spec may_split = (old self).overflows_own_bucket(contact.id)
+
+  claim @buckets.size == old @buckets.size or (@buckets.size > old @buckets.size and may_split)
+  claim every i in 0..last {
+    i == @bucket_index(contact.id) or @buckets[i] == (old @buckets)[i]
+  }
+
+  claim @is_placed(contact, result)
+
   if contact.id == @own_id { return :own_id }
   while @needs_split(contact.id) {
+    invariant every entry: Entry<n, Address> { @stores(entry) == (old self).stores(entry) }
+    invariant @buckets.size >= old @buckets.size
+    invariant identical(self, old self) or may_split
+    invariant every i in 0..last { @buckets[i] == (old @buckets)[i] }
     decreases 8 * n - @buckets.size
 
     proof {
@@ -91,6 +121,8 @@ fn Table.needs_split(self, id: Id<n>) -> Bool {
 fn Table.split_last(edit self) {
   proved require @buckets.size < 8 * n
 
+  claim every entry: Entry<n, Address> { @stores(entry) == (old self).stores(entry) }
+
   last = @buckets.size - 1
   nearer = @buckets[last].split_off(@own_id, last)
   @buckets.push(nearer)
@@ -126,6 +158,11 @@ pub fn Table.bucket_index(self, id: Id<n>) -> Size {
 
 // Returns the stored contact with this identifier.
 pub fn Table.get(self, id: Id<n>) -> Contact<n, Address>? {
+  claim if result is some(contact) { contact.id == id and @stores_contact(contact) }
+  claim (result is none) == every each in @buckets {
+    every entry in each.stored { entry.contact.id != id }
+  }
+
   home = @buckets[@bucket_index(id)]
   home.stored[try home.position(id)].contact
 }
@@ -150,3 +187,38 @@ pub fn shared_bits<n>(a: Id<n>, b: Id<n>) -> Size { bits.shared(a, b) }
 
 // Whether a's exclusive-or distance to the target is less than b's. Only equal identifiers tie.
 pub fn is_closer<n>(a: Id<n>, b: Id<n>, target: Id<n>) -> Bool { bits.is_closer(a, b, target) }
+
+// The claims above are written in these terms, which are never compiled.
+
+// Whether this contact is stored, with this many failures.
+pub spec fn Table.stores(self, entry: Entry<n, Address>) -> Bool {
+  @buckets[@bucket_index(entry.contact.id)].stored.has(entry)
+}
+
+pub spec fn Table.stores_contact(self, contact: Contact<n, Address>) -> Bool {
+  @buckets[@bucket_index(contact.id)].stored.any(entry => entry.contact == contact)
+}
+
+pub spec fn Table.overflows_own_bucket(self, id: Id<n>) -> Bool {
+  @bucket_index(id) == @bucket_index(@own_id)
+    and @buckets[@bucket_index(id)].stored.size == @limits.bucket_size
+    and @get(id) is none
+}
+
+// Whether a contact is where a Placement says that it is.
+pub spec fn Table.is_placed(
+  self,
+  contact: Contact<n, Address>,
+  placement: Placement<n, Address>,
+) -> Bool {
+  home = @buckets[@bucket_index(contact.id)]
+  match placement {
+    :added | :replaced(_) => @stores(Entry { contact })
+    :known => @stores_contact(contact)
+    :waiting(check) => home.stored.size == @limits.bucket_size
+      and home.waiting.last() == contact
+      and home.stored[0].contact == check
+    :conflict(holder) => holder.id == contact.id and holder != contact and @stores_contact(holder)
+    :own_id => contact.id == @own_id
+  }
+}
