@@ -148,6 +148,13 @@ internal fn Bucket.record_answer(edit self, contact: Contact<n, Address>) {
   }
 
   claim every id: [u8; n] { @holds(id) == (old self).holds(id) }
+  claim if (old @stored).any(entry => entry.contact == contact) {
+    @stored.last() == Entry { contact }
+  }
+
+  claim every entry: Entry<n, Address> {
+    entry.contact == contact or @stored.has(entry) == (old @stored).has(entry)
+  }
 
   at = @stored.find_where(entry => entry.contact == contact) else return
   _ = @replace(at, contact)
@@ -161,6 +168,21 @@ internal fn Bucket.record_failure(
   claim if (old self).keeps_to(limits) { @keeps_to(limits) }
   claim every id: [u8; n] {
     if @holds(id) { (old self).holds(id) }
+  }
+
+  claim every entry in old @stored {
+    if entry.contact != contact {
+      @stored.has(entry)
+    } else if entry.failures + 1 < limits.failure_limit {
+      result == :retry
+        and @stored.any(after => after.contact == contact and after.failures == entry.failures + 1)
+    } else if (old @waiting).last() is some(successor) {
+      result == :replaced_by(successor)
+        and @stored.has(Entry { contact: successor })
+        and not @holds(contact.id)
+    } else {
+      result == :stale and @stored.any(after => after.contact == contact and after.is_stale(limits))
+    }
   }
 
   if @waiting.find(contact) is some(at) {
@@ -184,6 +206,7 @@ internal fn Bucket.remove(edit self, id: [u8; n]) -> Contact<n, Address>? {
   }
 
   claim every other: [u8; n] { @holds(other) == (other != id and (old self).holds(other)) }
+  claim every entry in old @stored { entry.contact.id == id or @stored.has(entry) }
 
   if @waiting.find_where(contact => contact.id == id) is some(at) { return @waiting.remove(at) }
   at = try @position(id)

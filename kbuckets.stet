@@ -73,6 +73,7 @@ pub fn Table.seen(edit self, contact: Contact<n, Address>) -> ignorable Placemen
   }
 
   claim @is_placed(contact, result)
+  claim if (old self).stores_contact(contact) { result == :known and identical(self, old self) }
 
   if contact.id == @own_id { return :own_id }
   while @needs_split(contact.id) {
@@ -95,6 +96,16 @@ pub fn Table.seen(edit self, contact: Contact<n, Address>) -> ignorable Placemen
 // Reports a contact that answered a request. A stored one has its failures cleared, and becomes the
 // last of its bucket to be checked. Any other is a newcomer, as it is for `seen`.
 pub fn Table.answered(edit self, contact: Contact<n, Address>) -> ignorable Placement<n, Address> {
+  claim every entry: Entry<n, Address> {
+    if (old self).stores(entry) and not @stores(entry) and entry.contact != contact {
+      entry.failures >= @limits.failure_limit and result == :replaced(entry.contact)
+    }
+  }
+
+  claim if (old self).stores_contact(contact) { result == :known and @stores(Entry { contact }) }
+  claim @is_placed(contact, result)
+  claim @buckets.size == old @buckets.size or (old self).overflows_own_bucket(contact.id)
+
   placement = @seen(contact)
   if placement is :known { @buckets[@bucket_index(contact.id)].record_answer(contact) }
   placement
@@ -103,12 +114,31 @@ pub fn Table.answered(edit self, contact: Contact<n, Address>) -> ignorable Plac
 // Reports a contact that didn't answer a request. The address has to match too, so that a request
 // to a false address doesn't count against the identifier's real holder.
 pub fn Table.failed(edit self, contact: Contact<n, Address>) -> ignorable Setback<n, Address> {
+  // Nobody else is affected, and one call counts as one failure.
+  claim @buckets.size == old @buckets.size
+  claim every entry: Entry<n, Address> {
+    if (old self).stores(entry) and entry.contact != contact { @stores(entry) }
+  }
+
+  claim every entry: Entry<n, Address> {
+    if (old self).stores(entry)
+        and entry.contact == contact
+        and entry.failures + 1 < @limits.failure_limit {
+      result == :retry and @stores(Entry { contact, failures: entry.failures + 1 })
+    }
+  }
+
   @buckets[@bucket_index(contact.id)].record_failure(contact, @limits)
 }
 
 // Forgets a stored or waiting contact at once and returns it, as for a peer that has left or is
 // banned. The newest waiting contact gets the place that it frees.
 pub fn Table.remove(edit self, id: Id<n>) -> ignorable Contact<n, Address>? {
+  claim @buckets.size == old @buckets.size, every each in @buckets { not each.holds(id) }
+  claim every entry: Entry<n, Address> {
+    if (old self).stores(entry) and entry.contact.id != id { @stores(entry) }
+  }
+
   @buckets[@bucket_index(id)].remove(id)
 }
 

@@ -1,0 +1,76 @@
+// This file is only here for its proofs, and the package's users can't import it.
+import ./kbuckets { Contact, Entry, Id, Limits, Table }
+
+type Peer<n> = Contact<n, Text>
+pub type Report<n> = seen(Peer<n>) | answered(Peer<n>) | failed(Peer<n>) | remove(Id<n>)
+
+// Counts a contact's failures since it last answered.
+spec fn silence<n>(contact: Peer<n>, reports: [Report<n>]) -> Int {
+  claim result >= 0
+
+  last = reports.last() else return 0
+  before = silence(contact, reports[..reports.size - 1])
+  if last == :answered(contact) {
+    0
+  } else if last == :failed(contact) {
+    before + 1
+  } else {
+    before
+  }
+}
+
+// Whatever is reported, of however many newcomers, a stored contact that answers again before it
+// reaches the failure limit keeps its place and its address. Only the user can remove it.
+fn apply_reports<n>(edit table: Table<n, Text>, contact: Peer<n>, reports: [Report<n>]) {
+  spec keeps_answering = (old table).stores(Entry { contact, failures: 0 })
+    and not reports.has(:remove(contact.id))
+    and every done in 0..=reports.size {
+      silence(contact, reports[..done]) < old table.limits.failure_limit
+    }
+
+  claim if keeps_answering { table.get(contact.id) == contact }
+
+  for done, report in reports {
+    invariant table.limits == old table.limits
+    invariant if keeps_answering {
+      table.stores(Entry { contact, failures: silence(contact, reports[..done]) })
+    }
+
+    prove if keeps_answering {
+      silence(contact, reports[..done + 1]) < table.limits.failure_limit
+    }
+
+    match report {
+      :seen(peer) => table.seen(peer)
+      :answered(peer) => table.answered(peer)
+      :failed(peer) => table.failed(peer)
+      :remove(id) => table.remove(id)
+    }
+  }
+}
+
+// Generic code is proved for the sizes that it's called with, so this calls it with the usual two.
+pub fn at_20_bytes(
+  contact: Peer<20>,
+  own_id: Id<20>,
+  limits: Limits,
+  reports: [Report<20>],
+) -> Size {
+  use_table(contact, own_id, limits, reports)
+}
+
+pub fn at_32_bytes(
+  contact: Peer<32>,
+  own_id: Id<32>,
+  limits: Limits,
+  reports: [Report<32>],
+) -> Size {
+  use_table(contact, own_id, limits, reports)
+}
+
+fn use_table<n>(contact: Peer<n>, own_id: Id<n>, limits: Limits, reports: [Report<n>]) -> Size {
+  var table = Table<n, Text>.new(own_id, limits)
+  table.answered(contact)
+  apply_reports(edit table, contact, reports)
+  table.nearest(contact.id, table.size()).size
+}
