@@ -233,19 +233,59 @@ internal fn Bucket.split_off(edit self, own_id: [u8; n], depth: Int) -> Bucket<n
   Bucket { stored: nearer, waiting: [] }
 }
 
-// Adds this bucket's contacts to `found`, nearest first, until that has `count` of them.
-internal fn Bucket.add_nearest(
-  self,
-  edit found: List<Contact<n, Address>>,
-  target: [u8; n],
-  count: Size,
-) {
-  require found.size <= count
+// Returns up to `count` of this bucket's contacts, nearest first.
+internal fn Bucket.nearest(self, target: [u8; n], count: Size) -> List<Contact<n, Address>> {
+  claim result.size <= count and is_nearest_first(result, target)
+  claim every contact in result { @stored.any(entry => entry.contact == contact) }
+  claim every entry in @stored {
+    result.has(entry.contact)
+      or (result.size == count and are_all_closer(result, entry.contact.id, target))
+  }
 
   var contacts = @stored.map(entry => entry.contact)
+  prove every i, a in contacts {
+    every j, b in contacts { i == j or a.id != b.id }
+  }
+
   contacts.sort_with((a, b) => bits.is_closer(a.id, b.id, target))
-  contacts.truncate(count - found.size)
-  found.append(contacts)
+  prove every i, a in contacts {
+    every j, b in contacts { i == j or a.id != b.id }
+  }
+
+  prove every j in 0..contacts.size {
+    every i in 0..j {
+      bits.distance(contacts[i].id, target) != bits.distance(contacts[j].id, target)
+    }
+  } by {
+    bits.no_ties(contacts[i].id, contacts[j].id, target)
+  }
+
+  prove is_nearest_first(contacts, target)
+  prove every entry in @stored { contacts.has(entry.contact) }
+  contacts.truncate(count)
+  contacts
+}
+
+// Each contact is strictly closer to the target than the next, so none is repeated.
+pub spec fn is_nearest_first<n, Address: Owned + Copy + Equal>(
+  contacts: [Contact<n, Address>],
+  target: [u8; n],
+) -> Bool {
+  every j in 0..contacts.size {
+    every i in 0..j {
+      bits.distance(contacts[i].id, target) < bits.distance(contacts[j].id, target)
+    }
+  }
+}
+
+pub spec fn are_all_closer<n, Address: Owned + Copy + Equal>(
+  contacts: [Contact<n, Address>],
+  than: [u8; n],
+  target: [u8; n],
+) -> Bool {
+  every contact in contacts {
+    bits.distance(contact.id, target) < bits.distance(than, target)
+  }
 }
 
 // Whether a contact with this identifier is stored or waiting here.

@@ -6,6 +6,8 @@ import arrays
 import ./bits
 import ./bucket
 
+part proofs/nearest
+
 // An identifier of n bytes, with its most significant bit first. Kademlia and BitTorrent use 20
 // bytes, and IPFS and Ethereum use 32.
 pub type Id<n> = [u8; n]
@@ -161,24 +163,55 @@ fn Table.split_last(edit self) {
 // Returns the `count` stored contacts that are closest to the target by exclusive-or distance,
 // nearest first, or all of them if there are fewer.
 pub fn Table.nearest(self, target: Id<n>, count: Size) -> List<Contact<n, Address>> {
+  claim result.size <= count and bucket.is_nearest_first(result, target)
+  claim every contact in result { @stores_contact(contact) }
+
+  // A stored contact is only left out if the result is full of closer ones.
+  claim every each in @buckets {
+    every entry in each.stored {
+      result.has(entry.contact)
+        or (result.size == count and bucket.are_all_closer(result, entry.contact.id, target))
+    }
+  }
+
   // Bucket i's contacts first differ from those of all later buckets in bit i, where the later ones
   // match own_id. So bucket i is wholly nearer than them if the target differs from own_id in that
   // bit, and wholly farther if not. That orders the buckets, and only those needed are sorted.
   var found = List<Contact<n, Address>>()
   last = @buckets.size - 1
-  for i, each in @buckets {
+  for i in 0..@buckets.size {
+    invariant @has_found(found, target, count, i)
+
     if found.size == count { return found }
     if i == last or bits.differ_at(@own_id, target, i) {
-      each.add_nearest(edit found, target, count)
+      @add_nearest(edit found, i, target, count)
     }
   }
 
   for i in reverse 0..last {
+    invariant @has_found(found, target, count, 2 * last - i + 1)
+
     if found.size == count { return found }
-    if not bits.differ_at(@own_id, target, i) { @buckets[i].add_nearest(edit found, target, count) }
+    if not bits.differ_at(@own_id, target, i) { @add_nearest(edit found, i, target, count) }
   }
 
   found
+}
+
+fn Table.add_nearest(
+  self,
+  edit found: List<Contact<n, Address>>,
+  index: Size,
+  target: Id<n>,
+  count: Size,
+) {
+  proved require index < @buckets.size and @has_found(found, target, count, @turn(index, target))
+
+  claim @has_found(found, target, count, @turn(index, target) + 1)
+
+  more = @buckets[index].nearest(target, count - found.size)
+  proof joining_keeps_order(self, found, more, index, target, count)
+  found.append(more)
 }
 
 // The position in `buckets` of the one bucket that covers an identifier.

@@ -1,0 +1,103 @@
+// Why a lookup can sort one bucket at a time.
+part of kbuckets
+
+// A lookup goes down the buckets and back up. This is the step at which it takes bucket `index`.
+spec fn Table.turn(self, index: Int, target: Id<n>) -> Int {
+  last = @buckets.size - 1
+  if 0 <= index < last and bits.bit_at(@own_id, index) == bits.bit_at(target, index) {
+    2 * last - index
+  } else {
+    index
+  }
+}
+
+// Whether `found` is the answer so far, once the buckets before this turn have been taken.
+spec fn Table.has_found(
+  self,
+  found: [Contact<n, Address>],
+  target: Id<n>,
+  count: Int,
+  turn: Int,
+) -> Bool {
+  found.size <= count
+    and bucket.is_nearest_first(found, target)
+    and (every contact in found {
+      @stores_contact(contact) and @turn(@bucket_index(contact.id), target) < turn
+    })
+    and every i, each in @buckets {
+      every entry in each.stored {
+        found.has(entry.contact)
+          or (bucket.are_all_closer(found, entry.contact.id, target)
+            and (found.size == count or @turn(i, target) >= turn))
+      }
+    }
+}
+
+proof fn earlier_turn_is_closer<n, Address: Owned + Copy + Equal>(
+  table: Table<n, Address>,
+  a: Id<n>,
+  b: Id<n>,
+  target: Id<n>,
+) {
+  claim if table.turn(table.bucket_index(a), target) < table.turn(table.bucket_index(b), target) {
+    bits.distance(a, target) < bits.distance(b, target)
+  }
+
+  if table.bucket_index(a) < table.bucket_index(b) {
+    bits.one_bit_decides(table.own_id, a, b, target)
+  }
+
+  if table.bucket_index(b) < table.bucket_index(a) {
+    bits.one_bit_decides(table.own_id, b, a, target)
+  }
+}
+
+proof fn joining_keeps_order<n, Address: Owned + Copy + Equal>(
+  table: Table<n, Address>,
+  found: [Contact<n, Address>],
+  more: [Contact<n, Address>],
+  index: Int,
+  target: Id<n>,
+  count: Int,
+) {
+  require 0 <= index < table.buckets.size
+  require table.has_found(found, target, count, table.turn(index, target))
+  require more.size <= count - found.size, bucket.is_nearest_first(more, target)
+  require every contact in more {
+    table.buckets[index].stored.any(entry => entry.contact == contact)
+  }
+
+  require every entry in table.buckets[index].stored {
+    more.has(entry.contact)
+      or (more.size == count - found.size and bucket.are_all_closer(more, entry.contact.id, target))
+  }
+
+  claim table.has_found(found + more, target, count, table.turn(index, target) + 1)
+
+  prove every contact in more {
+    table.bucket_index(contact.id) == index and table.stores_contact(contact)
+  }
+
+  prove every a in found {
+    every b in more { bits.distance(a.id, target) < bits.distance(b.id, target) }
+  } by {
+    earlier_turn_is_closer(table, a.id, b.id, target)
+  }
+
+  prove bucket.is_nearest_first(found + more, target)
+  prove every i, each in table.buckets {
+    every entry in each.stored { table.bucket_index(entry.contact.id) == i }
+  }
+
+  prove every i, each in table.buckets {
+    every entry in each.stored {
+      every a in more {
+        if table.turn(i, target) > table.turn(index, target) {
+          bits.distance(a.id, target) < bits.distance(entry.contact.id, target)
+        }
+      }
+    }
+  } by {
+    earlier_turn_is_closer(table, a.id, entry.contact.id, target)
+  }
+}
