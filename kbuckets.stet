@@ -2,7 +2,9 @@
 
 pub module
 
-import arrays
+// The identifiers come from strangers, so none may be able to crash the table.
+must not panic
+
 import ./bits
 import ./bucket
 
@@ -76,6 +78,7 @@ pub fn Table.seen(edit self, contact: Contact<n, Address>) -> ignorable Placemen
 
   claim @is_placed(contact, result)
   claim if (old self).stores_contact(contact) { result == :known and identical(self, old self) }
+  claim terminates
 
   if contact.id == @own_id { return :own_id }
   while @needs_split(contact.id) {
@@ -230,7 +233,11 @@ pub fn Table.get(self, id: Id<n>) -> Contact<n, Address>? {
   home.stored[try home.position(id)].contact
 }
 
-pub fn Table.has(self, id: Id<n>) -> Bool { @buckets[@bucket_index(id)].position(id) is not none }
+pub fn Table.has(self, id: Id<n>) -> Bool {
+  claim result == (@get(id) is not none)
+
+  @buckets[@bucket_index(id)].position(id) is not none
+}
 
 // The number of stored contacts.
 pub fn Table.size(self) -> Size { @buckets.sum(each => each.stored.size) }
@@ -242,7 +249,12 @@ pub fn Table.contacts(self) -> List<Contact<n, Address>> {
 
 // Reads an identifier from a message. Returns none unless there are exactly n bytes.
 pub fn id_from_bytes<n>(bytes: [u8]) -> Id<n>? {
-  if bytes.size == n { arrays.filled_by<n, u8>(at => bytes[at]) } else { none }
+  claim if result is some(id) { id[..] == bytes } else { bytes.size != n }
+
+  if bytes.size != n { return none }
+  var id = [u8(0); n]
+  id.copy_from(bytes)
+  id
 }
 
 // Counts the leading bits on which a and b agree.
