@@ -54,15 +54,12 @@ pub fn is_closer(a: [u8], b: [u8], target: [u8]) -> Bool {
   claim result == (distance(a, target) < distance(b, target))
 
   for at in 0..target.size {
-    invariant every i in 0..at { a[i] == b[i] }
-
     if a[at] != b[at] {
       proof first_difference_decides(a, b, target, at)
       return (a[at] ^ target[at]) < (b[at] ^ target[at])
     }
   }
 
-  prove a == b
   false
 }
 

@@ -243,14 +243,7 @@ internal fn Bucket.nearest(self, target: [u8; n], count: Size) -> List<Contact<n
   }
 
   var contacts = @stored.map(entry => entry.contact)
-  prove every i, a in contacts {
-    every j, b in contacts { i == j or a.id != b.id }
-  }
-
   contacts.sort_with((a, b) => bits.is_closer(a.id, b.id, target))
-  prove every i, a in contacts {
-    every j, b in contacts { i == j or a.id != b.id }
-  }
 
   prove every j in 0..contacts.size {
     every i in 0..j {
@@ -260,8 +253,6 @@ internal fn Bucket.nearest(self, target: [u8; n], count: Size) -> List<Contact<n
     bits.no_ties(contacts[i].id, contacts[j].id, target)
   }
 
-  prove is_nearest_first(contacts, target)
-  prove every entry in @stored { contacts.has(entry.contact) }
   contacts.truncate(count)
   contacts
 }

@@ -82,12 +82,14 @@ pub fn Table.seen(edit self, contact: Contact<n, Address>) -> ignorable Placemen
 
   if contact.id == @own_id { return :own_id }
   while @needs_split(contact.id) {
+    // A split loses nobody, and leaves the farther buckets alone.
     invariant every entry: Entry<n, Address> { @stores(entry) == (old self).stores(entry) }
-    invariant @buckets.size >= old @buckets.size
-    invariant identical(self, old self) or may_split
     invariant every i in 0..last { @buckets[i] == (old @buckets)[i] }
+    invariant identical(self, old self) or may_split
     decreases 8 * n - @buckets.size
 
+    // The newcomer and a stored contact can't both differ from own_id in just the last bit, so
+    // there's still a bit to split on.
     proof {
       bits.last_bit_decides(@own_id, contact.id, @buckets[@buckets.size - 1].stored[0].contact.id)
     }

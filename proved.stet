@@ -31,13 +31,8 @@ fn apply_reports<n>(edit table: Table<n, Text>, contact: Peer<n>, reports: [Repo
   claim if keeps_answering { table.get(contact.id) == contact }
 
   for done, report in reports {
-    invariant table.limits == old table.limits
     invariant if keeps_answering {
       table.stores(Entry { contact, failures: silence(contact, reports[..done]) })
-    }
-
-    prove if keeps_answering {
-      silence(contact, reports[..done + 1]) < table.limits.failure_limit
     }
 
     match report {

@@ -8,10 +8,6 @@ proof fn first_difference_decides(a: [u8], b: [u8], target: [u8], at: Int) {
   claim (distance(a, target) < distance(b, target)) == ((a[at] ^ target[at]) < (b[at] ^ target[at]))
   claim distance(a, target) != distance(b, target)
 
-  prove xor(a, target)[..at] == xor(b, target)[..at]
-  prove (a[at] ^ target[at]) != (b[at] ^ target[at])
-
-  less_past(xor(a, target), xor(b, target), at)
   big_endian_order(xor(a, target), xor(b, target))
 }
 

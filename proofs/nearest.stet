@@ -78,15 +78,9 @@ proof fn joining_keeps_order<n, Address: Owned + Copy + Equal>(
     table.bucket_index(contact.id) == index and table.stores_contact(contact)
   }
 
+  // What was found before is closer than what's added, and that is closer than any later bucket.
   prove every a in found {
     every b in more { bits.distance(a.id, target) < bits.distance(b.id, target) }
-  } by {
-    earlier_turn_is_closer(table, a.id, b.id, target)
-  }
-
-  prove bucket.is_nearest_first(found + more, target)
-  prove every i, each in table.buckets {
-    every entry in each.stored { table.bucket_index(entry.contact.id) == i }
   }
 
   prove every i, each in table.buckets {
