@@ -13,3 +13,11 @@
 4. Only the bucket that covers our own identifier splits, and a split loses nobody.
 5. A newcomer to a full bucket is kept waiting, and the table names a contact of that bucket to check.
 6. A nearest lookup returns the closest stored contacts, in exact order of exclusive-or distance.
+
+## Other rules
+- A stale contact is only replaced when there's no other room: a free place or a split comes first.
+- If a bucket has several stale contacts, the one that has gone longest since it answered, or was stored, is replaced first.
+- A waiting contact that's reported again becomes the newest, at the address that was last reported. Answering gives it no priority over being seen.
+- A waiting contact that gets a place starts with no failures, and is the last of its bucket to be checked.
+- Removing a stored contact gives its place to the newest waiting one.
+- Buckets never merge, even when they're empty.

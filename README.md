@@ -1,2 +1,97 @@
 # kbuckets
-A bounded contact table for a peer-to-peer network. It keeps many contacts near your own identifier and few far away.
+A bounded contact table for a member of a peer-to-peer network, in the style of Kademlia. It keeps many contacts near your own identifier and few far away, and finds the closest ones to any target by exclusive-or distance.
+
+You report each contact that you see, that answers or that fails to. The table says what became of it, and whom to check. It uses no network and no clock, so sending the checks is up to you.
+
+## Using it
+Add it to your project with `stet add PATH/TO/THIS/FOLDER p2p/kbuckets`.
+
+```stet
+import p2p/kbuckets { Contact, Limits, Table }
+
+fn main() {
+  // Identifiers of one byte and addresses that are Text. A real network has 20 or 32 bytes.
+  var table = Table<1, Text>.new([0x00], Limits { bucket_size: 2 })
+  table.seen(Contact { id: [0x80], address: "ann" })
+  table.seen(Contact { id: [0xc0], address: "bob" })
+  table.seen(Contact { id: [0x01], address: "cy" })
+
+  // The far bucket is full, so Dee waits, and the table names Ann.
+  if table.seen(Contact { id: [0xf0], address: "dee" }) is :waiting(contact) {
+    check(edit table, contact)
+  }
+
+  for contact in table.nearest([0xff], 2) { Console.print(contact.address) }  // dee, then bob
+}
+
+fn check(edit table: Table<1, Text>, contact: Contact<1, Text>) {
+  while not ping(contact.address) {
+    if table.failed(contact) is not :retry { return }
+  }
+
+  table.answered(contact)
+}
+
+fn ping(address: Str) -> Bool { address != "ann" }  // Your own request goes here.
+```
+
+demo/main.stet is a longer example, in which peers come and go.
+
+A `Table<n, Address>` has identifiers of n bytes, which are plain `[u8; n]` arrays. An Address is any type of yours that owns its data, can be copied and has `==`.
+
+| Call | What it does |
+|-|-|
+| `Table.new(own_id, limits)` | Makes an empty table. The limits can be left out. |
+| `seen(contact)` | Reports a contact that sent a request, or that a peer mentioned. Nothing changes if it's stored already. |
+| `answered(contact)` | Reports an answer. A stored contact has its failures cleared, and any other is a newcomer. |
+| `failed(contact)` | Reports a request that got no answer. |
+| `remove(id)` | Forgets a stored or waiting contact at once, and returns it. |
+| `nearest(target, count)` | Returns up to `count` stored contacts, closest first. |
+| `get(id)`, `has(id)`, `size()`, `contacts()` | Read the stored contacts. |
+| `buckets`, `bucket_index(id)` | Show each bucket's `stored` and `waiting` lists, and which bucket covers an identifier. |
+| `id_from_bytes<n>(bytes)` | Reads an identifier from a message, or returns none if it's the wrong size. |
+| `shared_bits(a, b)`, `is_closer(a, b, target)` | Compare identifiers, as when you merge other peers' replies. |
+
+| Limit | Default | Meaning |
+|-|-|-|
+| `bucket_size` | 20 | The most contacts that a bucket stores |
+| `waiting_size` | 5 | The most newcomers that wait at a bucket. The one reported longest ago makes room. |
+| `failure_limit` | 3 | How many failures in a row make a contact *stale*, so that it can be replaced |
+
+Each limit is at least 1. A table has at most one bucket for each bit of an identifier.
+
+| `seen` and `answered` return | Meaning |
+|-|-|
+| `:added` | It's now stored. |
+| `:replaced(old)` | It's now stored, in place of a stale contact. |
+| `:known` | It was stored already. |
+| `:waiting(contact)` | Its bucket is full, so it waits. **Check `contact`,** which has gone longest since it answered or was stored. |
+| `:conflict(contact)` | Its identifier is stored at another address, so it was ignored. **Check `contact`,** since a new address is only accepted once the old one is stale or gone. |
+| `:own_id` | It has your own identifier, so it was ignored. |
+
+| `failed` returns | Meaning |
+|-|-|
+| `:retry` | It's still under the failure limit. **Check it again.** |
+| `:replaced_by(new)` | It's gone, and the newest waiting contact is now stored. |
+| `:stale` | Nobody is waiting, so it stays until a newcomer needs its place. Lookups still return it, unless you `remove` it. |
+| `:dropped` | It was only waiting, and is now forgotten. |
+| `:unknown` | The table doesn't hold that identifier at that address. |
+
+**Send a contact one check at a time.** The table goes on naming it until you report its answer, and each `failed` counts, so three checks that are lost together would make it stale.
+
+## What's proved
+- A stored contact that answers again before it reaches the failure limit keeps its place and its address, whatever else is reported, unless you remove it.
+- No bucket or waiting list exceeds its size, and there are no more buckets than bits. Nobody waits at a bucket that has a free place or a stale contact.
+- An identifier is held at most once, in the bucket for the number of leading bits that it shares with yours. Your own is never held.
+- Only the bucket that covers your identifier splits, and nobody is lost when it does. Splitting only starts when a newcomer finds that bucket full.
+- A contact that's reported as added is stored. One that's reported as waiting is on the list of a full bucket, and the contact to check is stored in that bucket.
+- `nearest` returns only stored contacts, in strictly increasing distance, and leaves one out only if it returns `count` closer ones. Distance is the exclusive or of two identifiers, read as one number.
+- No call panics, whatever identifiers it's given. A limit below 1, a negative count or an identifier of no bytes is the caller's mistake, and is refused where it's passed.
+
+The bit arithmetic is proved for every width. The table is proved for identifiers of 20 and 32 bytes with Text addresses.
+
+## What's only tested
+Other widths and address types, how many times a bucket splits for one newcomer, which contact is named for a check, the order of a waiting list, and `size` and `contacts`. The tests compare each call with a slow model that has no buckets, and each lookup with a full sort.
+
+## Speed
+bench/main.stet reports a million peers with 32-byte identifiers. On one core, a report takes about 0.1 µs or less, and finding the nearest 20 takes about 0.5 µs, whether the table has 300 contacts or 5,000. A lookup only sorts the buckets that it needs.
