@@ -17,8 +17,9 @@ fn main() {
   table.seen(Contact { id: [0x01], address: "cy" })
 
   // The far bucket is full, so Dee waits, and the table names Ann.
-  if table.seen(Contact { id: [0xf0], address: "dee" }) is :waiting(contact) {
-    check(edit table, contact)
+  match table.seen(Contact { id: [0xf0], address: "dee" }) {
+    :waiting(contact) | :conflict(contact) => check(edit table, contact)
+    else => {}
   }
 
   for contact in table.nearest([0xff], 2) { Console.print(contact.address) }  // dee, then bob
@@ -94,4 +95,4 @@ The bit arithmetic is proved for every width. The table is proved for identifier
 Other widths and address types, how many times a bucket splits for one newcomer, which contact is named for a check, the order of a waiting list, and `size` and `contacts`. The tests compare each call with a slow model that has no buckets, and each lookup with a full sort.
 
 ## Speed
-bench/main.stet reports a million peers with 32-byte identifiers. On one core, a report takes about 0.1 µs or less, and finding the nearest 20 takes about 0.5 µs, whether the table has 300 contacts or 5,000. A lookup only sorts the buckets that it needs.
+bench/main.stet reports a million peers with 32-byte identifiers. On one core, a report takes about 0.1 µs, and finding the nearest 20 takes about 0.5 µs, whether the table has 300 contacts or 5,000. A lookup only sorts the buckets that it needs.
