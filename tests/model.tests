@@ -1,47 +1,56 @@
-// Compares the table with a slow model, which has two flat lists and does its arithmetic on whole
-// numbers. It uses the package's types, but none of its functions.
-import kbuckets { Contact, Limits, Placement, Setback, Table }
+// Compares the table with a slow model, which has two flat lists and writes a distance out as
+// binary digits. It uses the package's types, but none of its functions.
+import kbuckets { Contact, Id, Limits, Placement, Setback, Table }
 import random
 
-type Peer = Contact<2, Bool>
-data Record { peer: Peer, failures: Int = 0 }
+type Peer<n> = Contact<n, Text>
 
-type Model {
-  own: Int,
+// `shared` is how many leading bits the peer shares with the own identifier.
+data Record<n> { peer: Peer<n>, shared: Int, failures: Int = 0 }
+
+type Model<n> {
+  own: Id<n>,
   limits: Limits,
   splits: Int = 0,
-  stored: List<Record> = [],
-  waiting: List<Peer> = [],
+  stored: List<Record<n>> = [],
+  waiting: List<Record<n>> = [],
 }
 
-fn number(peer: Peer) -> Int { 256 * Int(peer.id[0]) + peer.id[1] }
-
-fn Model.bucket_of(self, peer: Peer) -> Int {
-  var shared = 0
-  while shared < @splits and number(peer) >> (15 - shared) == @own >> (15 - shared) { shared += 1 }
-  shared
+fn xor<n>(a: Id<n>, b: Id<n>) -> Id<n> {
+  var mixed = copy a
+  for at in 0..n { mixed[at] ^= b[at] }
+  mixed
 }
 
-fn Model.stored_in(self, bucket: Int) -> List<Record> {
-  @stored.filter(record => @bucket_of(record.peer) == bucket)
+fn Model.record(self, peer: Peer<n>) -> Record<n> {
+  digits = xor(@own, peer.id).map(byte => Int(byte).to_radix(2, 8)).join("")
+  Record { peer, shared: digits.find_or_end('1') }
 }
 
-fn Model.waiting_in(self, bucket: Int) -> List<Peer> {
-  @waiting.filter(peer => @bucket_of(peer) == bucket)
+fn Model.bucket_of(self, peer: Peer<n>) -> Int { min(@record(peer).shared, @splits) }
+
+fn Model.stored_in(self, bucket: Int) -> List<Record<n>> {
+  @stored.filter(record => min(record.shared, @splits) == bucket)
 }
 
-fn Model.forget(edit self, peer: Peer) {
+fn Model.waiting_in(self, bucket: Int) -> List<Peer<n>> {
+  @waiting.filter(record => min(record.shared, @splits) == bucket).map(record => record.peer)
+}
+
+fn Model.is_waiting(self, peer: Peer<n>) -> Bool { @waiting.any(record => record.peer == peer) }
+
+fn Model.forget(edit self, peer: Peer<n>) {
   @stored.retain(record => record.peer.id != peer.id)
-  @waiting.retain(other => other.id != peer.id)
+  @waiting.retain(record => record.peer.id != peer.id)
 }
 
-fn Model.store(edit self, peer: Peer) {
+fn Model.store(edit self, peer: Peer<n>) {
   @forget(peer)
-  @stored.push(Record { peer })
+  @stored.push(@record(peer))
 }
 
-fn Model.report(edit self, peer: Peer, has_answered: Bool) -> Placement<2, Bool> {
-  if number(peer) == @own { return :own_id }
+fn Model.report(edit self, peer: Peer<n>, has_answered: Bool) -> Placement<n, Text> {
+  if peer.id == @own { return :own_id }
   if copy @stored.first_where(record => record.peer.id == peer.id) is some(holder) {
     if holder.peer == peer {
       if has_answered { @store(peer) }
@@ -70,14 +79,14 @@ fn Model.report(edit self, peer: Peer, has_answered: Bool) -> Placement<2, Bool>
   }
 
   @forget(peer)
-  @waiting.push(peer)
+  @waiting.push(@record(peer))
   queue = @waiting_in(@bucket_of(peer))
   if queue.size > @limits.waiting_size { @forget(queue[0]) }
   :waiting(rivals[0].peer)
 }
 
-fn Model.failed(edit self, peer: Peer) -> Setback<2, Bool> {
-  if @waiting.has(peer) {
+fn Model.failed(edit self, peer: Peer<n>) -> Setback<n, Text> {
+  if @is_waiting(peer) {
     @forget(peer)
     return :dropped
   }
@@ -92,10 +101,10 @@ fn Model.failed(edit self, peer: Peer) -> Setback<2, Bool> {
   :replaced_by(successor)
 }
 
-fn Model.remove(edit self, peer: Peer) -> Peer? {
-  everyone = @stored.map(record => record.peer) + @waiting
+fn Model.remove(edit self, peer: Peer<n>) -> Peer<n>? {
+  everyone = (@stored + @waiting).map(record => record.peer)
   removed = try everyone.first_where(other => other.id == peer.id)
-  was_stored = not @waiting.has(removed)
+  was_stored = not @is_waiting(removed)
   @forget(peer)
   queue = @waiting_in(@bucket_of(peer))
   if was_stored and queue.last() is some(successor) { @store(successor) }
@@ -103,6 +112,45 @@ fn Model.remove(edit self, peer: Peer) -> Peer? {
 }
 
 type Call = seen | answered | failed | remove
+
+// Makes one call of both, and then compares all that can be read from them.
+fn compare_call<n>(edit table: Table<n, Text>, edit model: Model<n>, call: Call, peer: Peer<n>) {
+  match call {
+    :seen => expect table.seen(peer) == model.report(peer, has_answered: false)
+    :answered => expect table.answered(peer) == model.report(peer, has_answered: true)
+    :failed => expect table.failed(peer) == model.failed(peer)
+    :remove => expect table.remove(peer.id) == model.remove(peer)
+  }
+
+  expect table.buckets.size == model.splits + 1
+  for i, bucket in table.buckets {
+    expect bucket.stored.map(entry => (entry.contact, entry.failures)) == model.stored_in(i)
+      .map(record => (record.peer, min(record.failures, model.limits.failure_limit)))
+    expect bucket.waiting == model.waiting_in(i)
+  }
+
+  peers = model.stored.sorted_by(record => min(record.shared, model.splits)).map(it => it.peer)
+  expect table.size() == peers.size and table.contacts() == peers
+  expect table.bucket_index(peer.id) == model.bucket_of(peer)
+  expect table.get(peer.id) == peers.first_where(other => other.id == peer.id)
+  expect table.has(peer.id) == peers.any(other => other.id == peer.id)
+
+  by_distance = peers.map(other => (xor(other.id, peer.id), other)).sorted_by(pair => pair.0[..])
+  for count in [5, 20, peers.size + 1] {
+    expect table.nearest(peer.id, count) == by_distance.first_items(count).map(pair => pair.1)
+  }
+}
+
+// The peer whose distance from `own` is `pattern << shift`.
+fn peer_at<n>(own: Id<n>, pattern: Int, shift: Int, has_moved: Bool) -> Peer<n> {
+  var id = copy own
+  for bit in shift..min(shift + 8, 8 * n) {
+    id[n - 1 - bit / 8] ^= u8((pattern >> (bit - shift)) & 1) << (bit % 8)
+  }
+
+  Peer<n> { id, address: if has_moved { "away" } else { "home" } }
+}
+
 type Few = Int where 1 <= it <= 3
 type Shift = Int where 0 <= it <= 13
 type Pattern = Int where 0 <= it <= 7
@@ -110,31 +158,12 @@ type Pattern = Int where 0 <= it <= 7
 // The peer's distance is a few bits at any depth, so steps often name the same peer or bucket.
 data Step { call: Call, pattern: Pattern, shift: Shift, has_moved: Bool }
 
-fn compare(own: u16, limits: Limits, steps: [Step]) {
-  var table = Table<2, Bool>.new(own.be_bytes(), limits), model = Model { own, limits }
+fn compare<n>(own: Id<n>, limits: Limits, steps: [Step]) {
+  var table = Table<n, Text>.new(own, limits), model = Model<n> { own, limits }
   for step in steps {
-    id = own ^ u16(step.pattern << step.shift)
-    peer = Peer { id: id.be_bytes(), address: step.has_moved }
-    match step.call {
-      :seen => expect table.seen(peer) == model.report(peer, has_answered: false)
-      :answered => expect table.answered(peer) == model.report(peer, has_answered: true)
-      :failed => expect table.failed(peer) == model.failed(peer)
-      :remove => expect table.remove(peer.id) == model.remove(peer)
-    }
-
-    expect table.buckets.size == model.splits + 1
-    for i, bucket in table.buckets {
-      expect bucket.stored.map(entry => (entry.contact, entry.failures)) == model.stored_in(i)
-        .map(record => (record.peer, min(record.failures, limits.failure_limit)))
-      expect bucket.waiting == model.waiting_in(i)
-    }
-
-    peers = model.stored.map(record => record.peer)
-    expect table.size() == peers.size
-    expect table.contacts() == peers.sorted_by(other => model.bucket_of(other))
-    expect table.bucket_index(peer.id) == model.bucket_of(peer)
-    expect table.get(peer.id) == peers.first_where(other => other.id == peer.id)
-    expect table.nearest(peer.id, 5) == peers.sorted_by(other => number(other) ^ id).first_items(5)
+    // The shifts are spread out to reach both ends of the identifier.
+    peer = peer_at(own, step.pattern, step.shift * (8 * n - 3) / 13, step.has_moved)
+    compare_call(edit table, edit model, step.call, peer)
   }
 }
 
@@ -145,8 +174,22 @@ test "the table agrees with the model" (
   failure_limit: Few,
   steps: [Step],
 ) {
-  compare(own, Limits { bucket_size, waiting_size, failure_limit }, steps)
+  compare(own.be_bytes(), Limits { bucket_size, waiting_size, failure_limit }, steps)
 }
+
+test "it agrees for identifiers of 20 and 32 bytes" (
+  own_20: Id<20>,
+  own_32: Id<32>,
+  bucket_size: Few,
+  waiting_size: Few,
+  failure_limit: Few,
+  steps: [Step],
+) {
+  compare(own_20, Limits { bucket_size, waiting_size, failure_limit }, steps)
+  compare(own_32, Limits { bucket_size, waiting_size, failure_limit }, steps)
+}
+
+const calls: List<Call> = [:seen, :seen, :seen, :answered, :failed, :failed, :failed, :remove]
 
 // Generated runs are short, and seldom fill a waiting list or make a contact stale.
 test "it still agrees after a long run" {
@@ -157,7 +200,6 @@ test "it still agrees after a long run" {
   }
 
   var rng = random.new(7)
-  calls: List<Call> = [:seen, :seen, :seen, :answered, :failed, :failed, :failed, :remove]
   steps = List.filled_by(1500, _ => Step {
     call: calls[rng.below(calls.size)],
     pattern: rng.below(8),
@@ -165,5 +207,39 @@ test "it still agrees after a long run" {
     has_moved: rng.chance(0.1),
   })
 
-  compare(0xa53c, limits, steps)
+  compare<2>([0xa5, 0x3c], limits, steps)
+}
+
+// Crowds three buckets (the farthest, one in the middle and a near one) with 32 peers each, who
+// join and then fail by turns.
+fn compare_crowds<n>(seed: u64) {
+  var rng = random.new(seed), own = [u8(0); n]
+  own.copy_from(rng.bytes(n))
+  var table = Table<n, Text>.new(own), model = Model<n> { own, limits: table.limits }
+  var longest_wait = 0, most_stale = 0
+  for step in 0..1600 {
+    shift = [8 * n - 6, 4 * n - 3, 0][rng.below(3)]
+    peer = peer_at(own, 32 + rng.below(32), shift, has_moved: rng.chance(0.05))
+    call: Call = match step % 800 {
+      0..=199 => :seen
+      200..=349 | 650..=799 => calls[rng.below(calls.size)]
+      else => :failed
+    }
+
+    compare_call(edit table, edit model, call, peer)
+    bucket = table.buckets[table.bucket_index(peer.id)]
+    longest_wait = max(longest_wait, bucket.waiting.size)
+    most_stale = max(most_stale, bucket.stored.count(entry => entry.is_stale(table.limits)))
+  }
+
+  // The run is only of use if it gets this far.
+  expect longest_wait == 5 and most_stale >= 3 and table.buckets.size > 8 * n - 6
+}
+
+test "it agrees when buckets of the default size are crowded, with 20 bytes" {
+  compare_crowds<20>(1)
+}
+
+test "it agrees when buckets of the default size are crowded, with 32 bytes" {
+  compare_crowds<32>(2)
 }
