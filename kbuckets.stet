@@ -260,10 +260,24 @@ pub fn id_from_bytes<n>(bytes: [u8]) -> Id<n>? {
 }
 
 // Counts the leading bits on which a and b agree.
-pub fn shared_bits<n>(a: Id<n>, b: Id<n>) -> Size { bits.shared(a, b) }
+pub fn shared_bits<n>(a: Id<n>, b: Id<n>) -> Size {
+  claim result <= 8 * n
+  claim every bit in 0..result { bits.bit_at(a, bit) == bits.bit_at(b, bit) }
+  claim if result < 8 * n { bits.bit_at(a, result) != bits.bit_at(b, result) }
+
+  bits.shared(a, b)
+}
 
 // Whether a's exclusive-or distance to the target is less than b's. Only equal identifiers tie.
-pub fn is_closer<n>(a: Id<n>, b: Id<n>, target: Id<n>) -> Bool { bits.is_closer(a, b, target) }
+pub fn is_closer<n>(a: Id<n>, b: Id<n>, target: Id<n>) -> Bool {
+  claim result == (bits.distance(a, target) < bits.distance(b, target))
+  claim if a != b {
+    result != (bits.distance(b, target) < bits.distance(a, target))
+  }
+
+  proof bits.no_ties(a, b, target)
+  bits.is_closer(a, b, target)
+}
 
 // The claims above are written in these terms, which are never compiled.
 

@@ -24,6 +24,34 @@ test "the last bit of a wide identifier counts" {
   expect not is_closer(one, one, zero)
 }
 
+fn flipped<n>(id: Id<n>, bit: Int) -> Id<n> {
+  var other = copy id
+  other[bit / 8] ^= 0x80 >> (bit % 8)
+  other
+}
+
+// `far` differs from the target in just one bit, and `near` differs in all the bits after that one.
+fn expect_each_bit_to_count<n>(target: Id<n>) {
+  var near = copy target
+  for bit in reverse 0..8 * n {
+    far = flipped(target, bit)
+    expect shared_bits(target, far) == bit and shared_bits(near, target) == bit + 1
+    expect is_closer(near, far, target) and not is_closer(far, near, target)
+    expect not is_closer(far, far, target)
+    near = flipped(near, bit)
+  }
+}
+
+test "each bit of 20 or 32 bytes outweighs all the later ones" (short: Id<20>, long: Id<32>) {
+  expect_each_bit_to_count(short)
+  expect_each_bit_to_count(long)
+}
+
+test "identifiers of 20 and 32 bytes are read whole" (short: Id<20>, long: Id<32>) {
+  expect id_from_bytes<20>(short) == short and id_from_bytes<32>(long) == long
+  expect id_from_bytes<20>(long) is none and id_from_bytes<32>(short) is none
+}
+
 test "an identifier is only read from bytes of its own width" {
   expect id_from_bytes<2>([1, 2]) == [1, 2]
   expect id_from_bytes<2>([1]) is none and id_from_bytes<2>([1, 2, 3]) is none

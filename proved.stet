@@ -44,14 +44,16 @@ fn apply_reports<n>(edit table: Table<n, Text>, contact: Peer<n>, reports: [Repo
   }
 }
 
-// Generic code is proved for the sizes that it's called with, so this calls it with the usual two.
+// Generic code is only proved for the sizes that it's called with, and a call in a claim doesn't
+// count. So these call everything that the package offers, with the usual two.
 pub fn at_20_bytes(
   contact: Peer<20>,
   own_id: Id<20>,
   limits: Limits,
   reports: [Report<20>],
-) -> Size {
-  use_table(contact, own_id, limits, reports)
+  message: [u8],
+) {
+  call_everything(contact, own_id, limits, reports, message)
 }
 
 pub fn at_32_bytes(
@@ -59,13 +61,28 @@ pub fn at_32_bytes(
   own_id: Id<32>,
   limits: Limits,
   reports: [Report<32>],
-) -> Size {
-  use_table(contact, own_id, limits, reports)
+  message: [u8],
+) {
+  call_everything(contact, own_id, limits, reports, message)
 }
 
-fn use_table<n>(contact: Peer<n>, own_id: Id<n>, limits: Limits, reports: [Report<n>]) -> Size {
+fn call_everything<n>(
+  contact: Peer<n>,
+  own_id: Id<n>,
+  limits: Limits,
+  reports: [Report<n>],
+  message: [u8],
+) {
   var table = Table<n, Text>.new(own_id, limits)
   table.answered(contact)
   apply_reports(edit table, contact, reports)
-  table.nearest(contact.id, table.size()).size
+
+  id = kbuckets.id_from_bytes<n>(message) else return
+  _ = table.nearest(id, table.size())
+  _ = table.contacts()
+  _ = table.get(id)
+  _ = table.has(id)
+  _ = table.bucket_index(id)
+  _ = kbuckets.shared_bits(own_id, id)
+  _ = kbuckets.is_closer(own_id, contact.id, id)
 }
