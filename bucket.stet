@@ -165,7 +165,10 @@ internal fn Bucket.record_failure(
   contact: Contact<n, Address>,
   limits: Limits,
 ) -> Setback<n, Address> {
-  claim if (old self).keeps_to(limits) { @keeps_to(limits) }
+  proved require @keeps_to(limits)
+
+  claim @keeps_to(limits)
+  claim is_failure_counted(old self, self, contact, limits, result)
   claim every id: [u8; n] {
     if @holds(id) { (old self).holds(id) }
   }
@@ -284,10 +287,40 @@ pub spec fn Bucket.holds(self, id: [u8; n]) -> Bool {
   @stored.any(entry => entry.contact.id == id) or @waiting.any(contact => contact.id == id)
 }
 
-// Neither list is too long, and nobody waits while there's a free place or a stale contact.
+// No list or count is over its limit, and nobody waits while there's a free place or a stale
+// contact.
 pub spec fn Bucket.keeps_to(self, limits: Limits) -> Bool {
   @stored.size <= limits.bucket_size
     and @waiting.size <= limits.waiting_size
+    and (every entry in @stored { 0 <= entry.failures <= limits.failure_limit })
     and (@waiting.size == 0 or @stored.size == limits.bucket_size)
     and (@waiting.size == 0 or every entry in @stored { entry.failures < limits.failure_limit })
+}
+
+// All that a failure does to a bucket, and what the caller is told.
+pub spec fn is_failure_counted<n, Address: Owned + Copy + Equal>(
+  before: Bucket<n, Address>,
+  after: Bucket<n, Address>,
+  contact: Contact<n, Address>,
+  limits: Limits,
+  setback: Setback<n, Address>,
+) -> Bool {
+  if before.stored.find_where(entry => entry.contact == contact) is some(at) {
+    failures = min(before.stored[at].failures + 1, limits.failure_limit)
+    if failures == limits.failure_limit and before.waiting.last() is some(successor) {
+      setback == :replaced_by(successor)
+        and after.stored == before.stored.without(at) + [Entry { contact: successor }]
+        and after.waiting + [successor] == before.waiting
+    } else {
+      setback == (if failures < limits.failure_limit { :retry } else { :stale })
+        and after.stored == before.stored.with_item_at(at, Entry { contact, failures })
+        and after.waiting == before.waiting
+    }
+  } else if before.waiting.find(contact) is some(at) {
+    setback == :dropped
+      and after.stored == before.stored
+      and after.waiting == before.waiting.without(at)
+  } else {
+    setback == :unknown and after == before
+  }
 }

@@ -121,6 +121,9 @@ pub fn Table.answered(edit self, contact: Contact<n, Address>) -> ignorable Plac
 // Reports a contact that didn't answer a request. The address has to match too, so that a request
 // to a false address doesn't count against the identifier's real holder.
 pub fn Table.failed(edit self, contact: Contact<n, Address>) -> ignorable Setback<n, Address> {
+  spec home = old @bucket_index(contact.id)
+  spec before = (old @buckets)[home]
+
   // Nobody else is affected, and one call counts as one failure.
   claim @buckets.size == old @buckets.size
   claim every entry: Entry<n, Address> {
@@ -134,6 +137,18 @@ pub fn Table.failed(edit self, contact: Contact<n, Address>) -> ignorable Setbac
       result == :retry and @stores(Entry { contact, failures: entry.failures + 1 })
     }
   }
+
+  // Nobody becomes stored but the newest waiting contact, in place of one that reached the limit.
+  claim every other: Contact<n, Address> {
+    if @stores_contact(other) and not (old self).stores_contact(other) {
+      result == :replaced_by(other)
+        and before.waiting.last() == other
+        and (old self).stores(Entry { contact, failures: @limits.failure_limit - 1 })
+    }
+  }
+
+  claim every i, each in @buckets { i == home or each == (old @buckets)[i] }
+  claim bucket.is_failure_counted(before, @buckets[home], contact, @limits, result)
 
   @buckets[@bucket_index(contact.id)].record_failure(contact, @limits)
 }
