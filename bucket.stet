@@ -210,6 +210,7 @@ internal fn Bucket.remove(edit self, id: [u8; n]) -> Contact<n, Address>? {
 
   claim every other: [u8; n] { @holds(other) == (other != id and (old self).holds(other)) }
   claim every entry in old @stored { entry.contact.id == id or @stored.has(entry) }
+  claim is_removed(old self, self, id, result)
 
   if @waiting.find_where(contact => contact.id == id) is some(at) { return @waiting.remove(at) }
   at = try @position(id)
@@ -322,5 +323,29 @@ pub spec fn is_failure_counted<n, Address: Owned + Copy + Equal>(
       and after.waiting == before.waiting.without(at)
   } else {
     setback == :unknown and after == before
+  }
+}
+
+// All that a removal does to a bucket, and what the caller gets back.
+pub spec fn is_removed<n, Address: Owned + Copy + Equal>(
+  before: Bucket<n, Address>,
+  after: Bucket<n, Address>,
+  id: [u8; n],
+  removed: Contact<n, Address>?,
+) -> Bool {
+  if before.stored.find_where(entry => entry.contact.id == id) is some(at) {
+    removed == before.stored[at].contact
+      and if before.waiting.last() is some(successor) {
+        after.stored == before.stored.without(at) + [Entry { contact: successor }]
+          and after.waiting + [successor] == before.waiting
+      } else {
+        after.stored == before.stored.without(at) and after.waiting.size == 0
+      }
+  } else if before.waiting.find_where(contact => contact.id == id) is some(at) {
+    removed == before.waiting[at]
+      and after.stored == before.stored
+      and after.waiting == before.waiting.without(at)
+  } else {
+    removed is none and after == before
   }
 }

@@ -156,10 +156,23 @@ pub fn Table.failed(edit self, contact: Contact<n, Address>) -> ignorable Setbac
 // Forgets a stored or waiting contact at once and returns it, as for a peer that has left or is
 // banned. The newest waiting contact gets the place that it frees.
 pub fn Table.remove(edit self, id: Id<n>) -> ignorable Contact<n, Address>? {
+  spec home = old @bucket_index(id)
+  spec before = (old @buckets)[home]
+
   claim @buckets.size == old @buckets.size, every each in @buckets { not each.holds(id) }
   claim every entry: Entry<n, Address> {
     if (old self).stores(entry) and entry.contact.id != id { @stores(entry) }
   }
+
+  // Nobody becomes stored but the newest waiting contact, in place of a stored one.
+  claim every other: Contact<n, Address> {
+    if @stores_contact(other) and not (old self).stores_contact(other) {
+      before.waiting.last() == other and (old self).has(id)
+    }
+  }
+
+  claim every i, each in @buckets { i == home or each == (old @buckets)[i] }
+  claim bucket.is_removed(before, @buckets[home], id, result)
 
   @buckets[@bucket_index(id)].remove(id)
 }
