@@ -147,6 +147,7 @@ internal fn Bucket.record_answer(edit self, contact: Contact<n, Address>) {
     if (old self).keeps_to(limits) { @keeps_to(limits) }
   }
 
+  claim is_answer_recorded(old self, self, contact)
   claim every id: [u8; n] { @holds(id) == (old self).holds(id) }
   claim if (old @stored).any(entry => entry.contact == contact) {
     @stored.last() == Entry { contact }
@@ -296,6 +297,20 @@ pub spec fn Bucket.keeps_to(self, limits: Limits) -> Bool {
     and (every entry in @stored { 0 <= entry.failures <= limits.failure_limit })
     and (@waiting.size == 0 or @stored.size == limits.bucket_size)
     and (@waiting.size == 0 or every entry in @stored { entry.failures < limits.failure_limit })
+}
+
+// All that a stored contact's answer does to a bucket.
+pub spec fn is_answer_recorded<n, Address: Owned + Copy + Equal>(
+  before: Bucket<n, Address>,
+  after: Bucket<n, Address>,
+  contact: Contact<n, Address>,
+) -> Bool {
+  if before.stored.find_where(entry => entry.contact == contact) is some(at) {
+    after.stored == before.stored.without(at) + [Entry { contact }]
+      and after.waiting == before.waiting
+  } else {
+    after == before
+  }
 }
 
 // All that a failure does to a bucket, and what the caller is told.

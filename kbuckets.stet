@@ -109,7 +109,17 @@ pub fn Table.answered(edit self, contact: Contact<n, Address>) -> ignorable Plac
     }
   }
 
+  // Nobody else becomes stored, or has their failures cleared.
+  claim every entry: Entry<n, Address> {
+    if @stores(entry) { (old self).stores(entry) or entry == Entry { contact } }
+  }
+
   claim if (old self).stores_contact(contact) { result == :known and @stores(Entry { contact }) }
+  claim if (old self).stores_contact(contact) {
+    @buckets.size == old @buckets.size
+      and every i, each in @buckets { bucket.is_answer_recorded((old @buckets)[i], each, contact) }
+  }
+
   claim @is_placed(contact, result)
   claim @buckets.size == old @buckets.size or (old self).overflows_own_bucket(contact.id)
 
