@@ -84,6 +84,7 @@ internal fn Bucket.offer(
   proved require @keeps_to(limits)
 
   claim @keeps_to(limits)
+  claim is_offer_settled(old @stored, old @waiting, self, contact, limits, result)
   claim every other in @waiting { other == contact or (old @waiting).has(other) }
   claim every entry in old @stored {
     @stored.has(entry)
@@ -233,6 +234,10 @@ internal fn Bucket.split_off(edit self, own_id: [u8; n], depth: Int) -> Bucket<n
     }
   }
 
+  claim result.stored
+    == (old @stored).filter(entry => bits.shared(own_id, entry.contact.id) > depth)
+  claim @stored == (old @stored).filter(entry => bits.shared(own_id, entry.contact.id) <= depth)
+
   nearer = @stored.filter(entry => bits.shared(own_id, entry.contact.id) > depth)
   @stored.retain(entry => bits.shared(own_id, entry.contact.id) <= depth)
   Bucket { stored: nearer, waiting: [] }
@@ -297,6 +302,41 @@ pub spec fn Bucket.keeps_to(self, limits: Limits) -> Bool {
     and (every entry in @stored { 0 <= entry.failures <= limits.failure_limit })
     and (@waiting.size == 0 or @stored.size == limits.bucket_size)
     and (@waiting.size == 0 or every entry in @stored { entry.failures < limits.failure_limit })
+}
+
+// All that a report does to a bucket that had these two lists, and what the caller is told.
+pub spec fn is_offer_settled<n, Address: Owned + Copy + Equal>(
+  stored: [Entry<n, Address>],
+  waiting: [Contact<n, Address>],
+  after: Bucket<n, Address>,
+  contact: Contact<n, Address>,
+  limits: Limits,
+  placement: Placement<n, Address>,
+) -> Bool {
+  if stored.find_where(entry => entry.contact.id == contact.id) is some(at) {
+    holder = stored[at].contact
+    after.waiting == waiting
+      and if holder == contact {
+        placement == :known and after.stored == stored
+      } else if stored[at].failures < limits.failure_limit {
+        placement == :conflict(holder) and after.stored == stored
+      } else {
+        placement == :replaced(holder) and after.stored == stored.without(at) + [Entry { contact }]
+      }
+  } else if stored.size < limits.bucket_size {
+    placement == :added
+      and after.stored == stored + [Entry { contact }]
+      and after.waiting == waiting
+  } else if stored.find_where(entry => entry.failures >= limits.failure_limit) is some(at) {
+    placement == :replaced(stored[at].contact)
+      and after.stored == stored.without(at) + [Entry { contact }]
+      and after.waiting == waiting
+  } else {
+    queue = waiting.filter(other => other.id != contact.id) + [contact]
+    placement == :waiting(stored[0].contact)
+      and after.stored == stored
+      and after.waiting == queue[max(0, queue.size - limits.waiting_size)..]
+  }
 }
 
 // All that a stored contact's answer does to a bucket.

@@ -76,25 +76,19 @@ pub fn Table.seen(edit self, contact: Contact<n, Address>) -> ignorable Placemen
     i == @bucket_index(contact.id) or @buckets[i] == (old @buckets)[i]
   }
 
+  claim @has_split_as_needed(old self, contact.id, result)
+  claim @has_taken_in(old self, contact, result)
   claim @is_placed(contact, result)
   claim if (old self).stores_contact(contact) { result == :known and identical(self, old self) }
   claim terminates
 
   if contact.id == @own_id { return :own_id }
-  while @needs_split(contact.id) {
-    // A split loses nobody, and leaves the farther buckets alone.
-    invariant every entry: Entry<n, Address> { @stores(entry) == (old self).stores(entry) }
-    invariant every i in 0..last { @buckets[i] == (old @buckets)[i] }
-    invariant identical(self, old self) or may_split
-    decreases 8 * n - @buckets.size
+  @make_room(contact.id)
 
-    // The newcomer and a stored contact can't both differ from own_id in just the last bit, so
-    // there's still a bit to split on.
-    proof {
-      bits.last_bit_decides(@own_id, contact.id, @buckets[@buckets.size - 1].stored[0].contact.id)
-    }
-
-    @split_last()
+  // Nobody is turned away from the bucket that covers own_id, since it now has room.
+  prove if @bucket_index(contact.id) == @buckets.size - 1 {
+    @buckets[@buckets.size - 1].stored.size < @limits.bucket_size
+      or @buckets[@buckets.size - 1].stored.any(entry => entry.contact.id == contact.id)
   }
 
   @buckets[@bucket_index(contact.id)].offer(contact, @limits)
@@ -120,8 +114,10 @@ pub fn Table.answered(edit self, contact: Contact<n, Address>) -> ignorable Plac
       and every i, each in @buckets { bucket.is_answer_recorded((old @buckets)[i], each, contact) }
   }
 
+  claim if not (old self).stores_contact(contact) { @has_taken_in(old self, contact, result) }
   claim @is_placed(contact, result)
   claim @buckets.size == old @buckets.size or (old self).overflows_own_bucket(contact.id)
+  claim @has_split_as_needed(old self, contact.id, result)
 
   placement = @seen(contact)
   if placement is :known { @buckets[@bucket_index(contact.id)].record_answer(contact) }
@@ -187,6 +183,45 @@ pub fn Table.remove(edit self, id: Id<n>) -> ignorable Contact<n, Address>? {
   @buckets[@bucket_index(id)].remove(id)
 }
 
+// Splits the bucket that covers own_id, for as long as a newcomer would find it full.
+fn Table.make_room(edit self, id: Id<n>) {
+  proved require id != @own_id
+
+  spec last = old @buckets.size - 1
+  spec may_split = (old self).overflows_own_bucket(id)
+
+  // A split loses nobody, and leaves the farther buckets alone.
+  claim every entry: Entry<n, Address> { @stores(entry) == (old self).stores(entry) }
+  claim every i in 0..last { @buckets[i] == (old @buckets)[i] }
+  claim identical(self, old self) or (may_split and @buckets.size > old @buckets.size)
+  claim @is_split_of(old self)
+
+  // It goes far enough, and no further.
+  claim not @overflows_own_bucket(id)
+  claim @buckets.size == old @buckets.size or @bucket_index(id) >= @buckets.size - 2
+  claim terminates
+
+  while @needs_split(id) {
+    invariant every entry: Entry<n, Address> { @stores(entry) == (old self).stores(entry) }
+    invariant every i in 0..last { @buckets[i] == (old @buckets)[i] }
+    invariant identical(self, old self) or (may_split and @buckets.size > old @buckets.size)
+    invariant @is_split_of(old self)
+    invariant @buckets.size == old @buckets.size or @bucket_index(id) >= @buckets.size - 2
+    decreases 8 * n - @buckets.size
+
+    // The newcomer and a stored contact can't both differ from own_id in just the last bit, so
+    // there's still a bit to split on.
+    proof {
+      bits.last_bit_decides(@own_id, id, @buckets[@buckets.size - 1].stored[0].contact.id)
+    }
+
+    // If the last bucket is still full, the splits so far have moved all of its contacts along.
+    prove @buckets[@buckets.size - 1].stored == (old @buckets)[last].stored
+    prove if @buckets.size > last + 1 { @buckets[@buckets.size - 2].stored.size == 0 }
+    @split_last()
+  }
+}
+
 // Whether the identifier is new to the bucket that covers own_id, and that bucket is full.
 fn Table.needs_split(self, id: Id<n>) -> Bool {
   last = @buckets.size - 1
@@ -197,6 +232,8 @@ fn Table.split_last(edit self) {
   proved require @buckets.size < 8 * n
 
   claim every entry: Entry<n, Address> { @stores(entry) == (old self).stores(entry) }
+  claim @buckets.size == old @buckets.size + 1
+  claim @is_split_of(old self)
 
   last = @buckets.size - 1
   nearer = @buckets[last].split_off(@own_id, last)
@@ -349,5 +386,74 @@ pub spec fn Table.is_placed(
       and home.stored[0].contact == check
     :conflict(holder) => holder.id == contact.id and holder != contact and @stores_contact(holder)
     :own_id => contact.id == @own_id
+  }
+}
+
+// What bucket `index` would store if the table were split into `count` buckets. Only the last
+// split divides the contacts, since there's no need to go on once it has.
+pub spec fn Table.stored_once_split(self, count: Int, index: Int) -> [Entry<n, Address>] {
+  require index >= 0
+
+  last = @buckets.size - 1
+  if index < last { return @buckets[index].stored }
+  crowd = @buckets[last].stored
+  if count == @buckets.size {
+    crowd
+  } else if index == count - 1 {
+    crowd.filter(entry => bits.shared(@own_id, entry.contact.id) > count - 2)
+  } else if index == count - 2 {
+    crowd.filter(entry => bits.shared(@own_id, entry.contact.id) <= count - 2)
+  } else {
+    []
+  }
+}
+
+// Whether this is an earlier table, with nothing done to it but any splits.
+spec fn Table.is_split_of(self, before: Table<n, Address>) -> Bool {
+  every i, each in @buckets {
+    each.stored == before.stored_once_split(@buckets.size, i)
+      and each.waiting == before.buckets[min(i, before.buckets.size - 1)].waiting
+  }
+}
+
+// No newcomer waits, or takes the place of another identifier, where a split could still make room.
+// And each split was needed, since until the final one the newcomer was in a full last bucket.
+pub spec fn Table.has_split_as_needed(
+  self,
+  before: Table<n, Address>,
+  id: Id<n>,
+  placement: Placement<n, Address>,
+) -> Bool {
+  found_no_room = match placement {
+    :waiting(_) => true
+    :replaced(stale) => stale.id != id
+    :added | :known | :conflict(_) | :own_id => false
+  }
+
+  final_split = @buckets.size - 2
+  (not found_no_room or @bucket_index(id) != @bucket_index(@own_id))
+    and (@buckets.size == before.buckets.size
+      or (bits.shared(@own_id, id) >= final_split
+        and every entry in before.buckets[before.buckets.size - 1].stored {
+          bits.shared(@own_id, entry.contact.id) >= final_split
+        }))
+}
+
+// All that a report does to the table. After any split, only the contact's own bucket changes.
+pub spec fn Table.has_taken_in(
+  self,
+  before: Table<n, Address>,
+  contact: Contact<n, Address>,
+  placement: Placement<n, Address>,
+) -> Bool {
+  if contact.id == @own_id { return placement == :own_id and identical(self, before) }
+  every i, each in @buckets {
+    stored = before.stored_once_split(@buckets.size, i)
+    waiting = before.buckets[min(i, before.buckets.size - 1)].waiting
+    if i == @bucket_index(contact.id) {
+      bucket.is_offer_settled(stored, waiting, each, contact, @limits, placement)
+    } else {
+      each.stored == stored and each.waiting == waiting
+    }
   }
 }
