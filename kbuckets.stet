@@ -8,7 +8,7 @@ must not panic
 import ./bits
 import ./bucket
 
-part proofs/nearest
+part proofs/contacts, proofs/nearest
 
 // An identifier of n bytes, with its most significant bit first. Kademlia and BitTorrent use 20
 // bytes, and IPFS and Ethereum use 32.
@@ -296,6 +296,11 @@ fn Table.add_nearest(
 
 // The position in `buckets` of the one bucket that covers an identifier.
 pub fn Table.bucket_index(self, id: Id<n>) -> Size {
+  // The identifier matches own_id up to that bit, and differs in it unless the bucket is the last.
+  claim result < @buckets.size
+  claim every bit in 0..result { bits.bit_at(id, bit) == bits.bit_at(@own_id, bit) }
+  claim result == @buckets.size - 1 or bits.bit_at(id, result) != bits.bit_at(@own_id, result)
+
   min(bits.shared(@own_id, id), @buckets.size - 1)
 }
 
@@ -317,10 +322,18 @@ pub fn Table.has(self, id: Id<n>) -> Bool {
 }
 
 // The number of stored contacts.
-pub fn Table.size(self) -> Size { @buckets.sum(each => each.stored.size) }
+pub fn Table.size(self) -> Size {
+  claim result == @contacts().size
+
+  @buckets.sum(each => each.stored.size)
+}
 
 // Returns every stored contact, bucket by bucket.
 pub fn Table.contacts(self) -> List<Contact<n, Address>> {
+  claim every contact: Contact<n, Address> { result.has(contact) == @stores_contact(contact) }
+  claim result.size == @buckets.sum(each => each.stored.size)
+
+  proof one_contact_for_each_entry(@buckets)
   @buckets.flat_map(each => each.stored.map(entry => entry.contact))
 }
 
