@@ -67,6 +67,10 @@ pub fn Table.seen(edit self, contact: Contact<n, Address>) -> ignorable Placemen
     if @stores(entry) { (old self).stores(entry) or entry == Entry { contact } }
   }
 
+  claim every other: Contact<n, Address> {
+    if @holds_contact(other) { (old self).holds_contact(other) or other == contact }
+  }
+
   // Only the bucket that covers own_id splits, and only for a newcomer that finds it full.
   spec last = old @buckets.size - 1
   spec may_split = (old self).overflows_own_bucket(contact.id)
@@ -103,9 +107,13 @@ pub fn Table.answered(edit self, contact: Contact<n, Address>) -> ignorable Plac
     }
   }
 
-  // Nobody else becomes stored, or has their failures cleared.
+  // Nobody else becomes stored, starts waiting or has their failures cleared.
   claim every entry: Entry<n, Address> {
     if @stores(entry) { (old self).stores(entry) or entry == Entry { contact } }
+  }
+
+  claim every other: Contact<n, Address> {
+    if @holds_contact(other) { (old self).holds_contact(other) or other == contact }
   }
 
   claim if (old self).stores_contact(contact) { result == :known and @stores(Entry { contact }) }
@@ -376,6 +384,11 @@ pub spec fn Table.stores(self, entry: Entry<n, Address>) -> Bool {
 
 pub spec fn Table.stores_contact(self, contact: Contact<n, Address>) -> Bool {
   @buckets[@bucket_index(contact.id)].stored.any(entry => entry.contact == contact)
+}
+
+// Whether this contact is stored or waiting.
+pub spec fn Table.holds_contact(self, contact: Contact<n, Address>) -> Bool {
+  @stores_contact(contact) or @buckets[@bucket_index(contact.id)].waiting.has(contact)
 }
 
 pub spec fn Table.overflows_own_bucket(self, id: Id<n>) -> Bool {

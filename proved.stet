@@ -19,9 +19,9 @@ spec fn silence<n>(contact: Peer<n>, reports: [Report<n>]) -> Int {
   }
 }
 
-// Whatever is reported, of however many newcomers, a stored contact that answers again before it
-// reaches the failure limit keeps its place and its address. Only the user can remove it.
 fn apply_reports<n>(edit table: Table<n, Text>, contact: Peer<n>, reports: [Report<n>]) {
+  // Whatever is reported, of however many newcomers, a stored contact that answers again before it
+  // reaches the failure limit keeps its place and its address. Only the user can remove it.
   spec keeps_answering = (old table).stores(Entry { contact, failures: 0 })
     and not reports.has(:remove(contact.id))
     and every done in 0..=reports.size {
@@ -30,10 +30,20 @@ fn apply_reports<n>(edit table: Table<n, Text>, contact: Peer<n>, reports: [Repo
 
   claim if keeps_answering { table.get(contact.id) == contact }
 
+  // A contact only gets in by being seen or by answering, at that address. So the table makes
+  // nobody up, and one that was removed or replaced doesn't come back by itself.
+  spec stays_away = not (old table).holds_contact(contact)
+    and not reports.has(:seen(contact))
+    and not reports.has(:answered(contact))
+
+  claim if stays_away { not table.holds_contact(contact) }
+
   for done, report in reports {
     invariant if keeps_answering {
       table.stores(Entry { contact, failures: silence(contact, reports[..done]) })
     }
+
+    invariant if stays_away { not table.holds_contact(contact) }
 
     match report {
       :seen(peer) => table.seen(peer)
