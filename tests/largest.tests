@@ -1,0 +1,42 @@
+// Strangers can choose their identifiers, and so fill every bucket.
+import kbuckets { Contact, Id, Table }
+import random
+
+// An identifier that has exactly `depth` leading zeros.
+fn id_at<n>(depth: Int, edit rng: random.Rng) -> Id<n> {
+  var id = [u8(0); n]
+  id[depth / 8..].copy_from(rng.bytes(n - depth / 8))
+  id[depth / 8] = (id[depth / 8] | 0x80) >> (depth % 8)
+  id
+}
+
+fn distance<n>(a: Id<n>, b: Id<n>) -> List<u8> { List.filled_by(n, at => a[at] ^ b[at]) }
+
+fn fill_every_bucket<n>() {
+  var rng = random.new(1), table = Table<n, Int>.new([0; n])
+  for depth in 0..8 * n {
+    for address in 0..100 {
+      table.seen(Contact { id: id_at<n>(depth, edit rng), address })
+    }
+  }
+
+  // The last four bits have only 15 identifiers between them, and the bit before them has 16.
+  expect table.buckets.map(bucket => bucket.stored.size) == List.filled(8 * n - 5, 20) + [16, 15]
+  expect table.buckets.map(bucket => bucket.waiting.size) == List.filled(8 * n - 5, 5) + [0, 0]
+  contacts = table.contacts()
+  expect contacts.size == 20 * (8 * n - 5) + 31 and table.size() == contacts.size
+
+  for depth in [0, 63, 64, 128, 8 * n - 6, 8 * n - 1] {
+    target = id_at<n>(depth, edit rng)
+    sorted = contacts.sorted_by(contact => distance(contact.id, target))
+    for count in [20, 21, 1000, contacts.size] {
+      expect table.nearest(target, count) == sorted[..count]
+    }
+  }
+
+  for contact in contacts { expect table.remove(contact.id) == contact }
+  expect table.size() == 5 * (8 * n - 5) and table.buckets.size == 8 * n - 3
+}
+
+test "the largest table of 20-byte identifiers" { fill_every_bucket<20>() }
+test "the largest table of 32-byte identifiers" { fill_every_bucket<32>() }
