@@ -200,6 +200,10 @@ fn Table.make_room(edit self, id: Id<n>) {
 
   // A split loses nobody, and leaves the farther buckets alone.
   claim every entry: Entry<n, Address> { @stores(entry) == (old self).stores(entry) }
+  claim every other: Contact<n, Address> {
+    if @holds_contact(other) { (old self).holds_contact(other) }
+  }
+
   claim every i in 0..last { @buckets[i] == (old @buckets)[i] }
   claim identical(self, old self) or (may_split and @buckets.size > old @buckets.size)
   claim @is_split_of(old self)
