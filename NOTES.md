@@ -15,7 +15,7 @@
 6. A nearest lookup returns the closest stored contacts, in exact order of exclusive-or distance.
 
 ## Other rules
-- A stale contact is only replaced when there's no other room: a free place or a split comes first.
+- A stale contact is only replaced when there's no other room: a free place or a split comes first. The exception is its own identifier at a new address, which replaces it at once.
 - If a bucket has several stale contacts, the one that has gone longest since it answered, or was stored, is replaced first.
 - A waiting contact that's reported again becomes the newest, at the address that was last reported. Answering gives it no priority over being seen.
 - A waiting contact that gets a place starts with no failures, and is the last of its bucket to be checked.

@@ -81,18 +81,30 @@ Each limit is at least 1. A table has at most one bucket for each bit of an iden
 **Send a contact one check at a time.** The table goes on naming it until you report its answer, and each `failed` counts, so three checks that are lost together would make it stale.
 
 ## What's proved
+These hold for any limits, for identifiers of 20 and 32 bytes with Text addresses.
 - A stored contact that answers again before it reaches the failure limit keeps its place and its address, whatever else is reported, unless you remove it.
+- A contact only gets in by being seen or by answering, at that address. One that was removed or replaced doesn't come back until it's reported again.
 - No bucket or waiting list exceeds its size, and there are no more buckets than bits. Nobody waits at a bucket that has a free place or a stale contact.
-- An identifier is held at most once, in the bucket for the number of leading bits that it shares with yours. Your own is never held.
-- Only the bucket that covers your identifier splits, and nobody is lost when it does. Splitting only starts when a newcomer finds that bucket full.
-- A contact that's reported as added is stored. One that's reported as waiting is on the list of a full bucket, and the contact to check is stored in that bucket.
+- An identifier is held at most once, in the bucket for the number of leading bits that it shares with yours, or the last bucket if it shares more. Your own is never held.
+- Only the bucket that covers your identifier splits, and only for a newcomer that finds it full. It splits until the newcomer has room or belongs to a farther bucket, and no further. Nobody is lost, and contacts keep their order.
+- A newcomer whose identifier isn't stored takes a free place if there is one, or else that of its bucket's first stale contact. Failing that it goes last on the waiting list, which only forgets its oldest when it's over its size, and the bucket's first contact is named for a check. A contact goes last in its bucket when it's stored or answers.
+- Each failure of a stored contact counts once. At the limit the newest waiting contact takes its place, and if nobody is waiting it stays. The newest waiting contact also gets a place that `remove` frees.
+- `seen`, `answered`, `failed` and `remove` return what the tables above say, and change nothing else. Apart from a split, each touches only the one bucket.
 - `nearest` returns only stored contacts, in strictly increasing distance, and leaves one out only if it returns `count` closer ones. Distance is the exclusive or of two identifiers, read as one number.
-- No call panics, whatever identifiers it's given. A limit below 1, a negative count or an identifier of no bytes is the caller's mistake, and is refused where it's passed.
+- `get` and `has` find exactly the stored contacts, `contacts` returns each of them once, and `size` counts them.
+- `shared_bits`, `is_closer` and `bucket_index` are right to the last bit, and `id_from_bytes` accepts exactly the right size and keeps every byte.
+- No call panics, whatever identifiers it's given.
 
-The bit arithmetic is proved for every width. The table is proved for identifiers of 20 and 32 bytes with Text addresses.
+The proofs stop at the table's calls. They take your reports as true, so it's up to you to report each answer, and to send one check at a time.
+
+## What's checked at run time
+A limit below 1, a negative count or an identifier of no bytes is the caller's mistake. It's refused where it's passed, by the compiler if it can tell, and otherwise by a panic.
 
 ## What's only tested
-Other widths and address types, how many times a bucket splits for one newcomer, which contact is named for a check, the order of a waiting list, and `size` and `contacts`. The tests compare each call with a slow model that has no buckets, and each lookup with a full sort.
+- The default limits, and the order of the list that `contacts` returns.
+- Other widths and address types. The private bit arithmetic in bits.stet is proved for every width, but the calls that you make aren't. The tests use the table with 1, 2, 4, 20 and 32 bytes, and with Text and integer addresses.
+
+The tests compare each call with a slow model that has no buckets, and each lookup with a full sort. They do that at 2, 20 and 32 bytes with small limits, and at 20 and 32 bytes with crowded buckets of the default size. They also fill every bucket of a table of each of those two widths.
 
 ## Speed
 bench/main.stet reports a million peers with 32-byte identifiers. On one core, a report takes about 0.1 µs, and finding the nearest 20 takes about 0.5 µs, whether the table has 300 contacts or 5,000. A lookup only sorts the buckets that it needs.
