@@ -1,0 +1,73 @@
+#!/bin/sh
+# A program can make every call, with any width and address type, and still be released under
+# `must not panic`. Its release checks the package's guards again for those types, and if one of them
+# needs a long claim, it has to prove that too. Those claims are false of an address that can hold a
+# NaN, so `Measured` shows whether any guard does.
+set -eu
+
+package=$PWD
+app=$(mktemp -d)
+trap 'rm -rf "$app"' EXIT
+cd "$app"
+
+stet new . tool empty
+stet add "$package" p2p/kbuckets
+cat > src/main.stet <<'END'
+must not panic
+
+import p2p/kbuckets { Contact, Limits, Table }
+
+data Endpoint { ip: [u8; 4], port: u16 }
+data Measured { endpoint: Endpoint, seconds: F64 }
+type Route = direct(Endpoint) | relayed(Text, List<u8>)
+type Named { host: Text, note: Text }
+
+Named is Equal {
+  fn equals(self, other: Named) -> Bool { @host == other.host }
+}
+
+fn call_everything<n, Address: Owned + Copy + Equal>(address: Address) -> Bool {
+  require n > 0
+
+  var table = Table<n, Address>.new([0; n], Limits { bucket_size: 1 })
+  near = Contact<n, Address> { id: [0x01; n], address }
+  far = Contact<n, Address> { id: [0xff; n], address }
+  table.seen(near) == :added
+    and table.answered(far) == :added
+    and table.failed(far) == :retry
+    and table.nearest(far.id, 20) == [far, near]
+    and table.contacts() == [far, near]
+    and table.size() == 2
+    and table.bucket_index(near.id) == 1
+    and table.get(near.id) == near
+    and table.remove(near.id) == near
+    and not table.has(near.id)
+    and kbuckets.id_from_bytes<n>(far.id) == far.id
+    and kbuckets.shared_bits(table.own_id, near.id) == 7
+    and kbuckets.is_closer(near.id, far.id, table.own_id)
+}
+
+fn call_with_each_address<n>() -> Bool {
+  require n > 0
+
+  endpoint = Endpoint { ip: [192, 0, 2, 1], port: 6881 }
+  call_everything<n, Text>("ann")
+    and call_everything<n, Int>(7)
+    and call_everything<n, Endpoint>(endpoint)
+    and call_everything<n, Measured>(Measured { endpoint, seconds: 0.25 })
+    and call_everything<n, Route>(:relayed("bob", [1]))
+    and call_everything<n, Named>(Named { host: "cy", note: "" })
+}
+
+fn main() -> u8 {
+  all_right = call_with_each_address<1>()
+    and call_with_each_address<20>()
+    and call_with_each_address<32>()
+    and call_with_each_address<33>()
+    and call_with_each_address<64>()
+
+  if all_right { 0 } else { 1 }
+}
+END
+stet release
+out/main
