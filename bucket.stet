@@ -73,6 +73,8 @@ pub type Bucket<n, Address: Owned + Copy + Equal> {
 pub fn Bucket.new() -> Bucket<n, Address> { Bucket { stored: [], waiting: [] } }
 
 internal fn Bucket.position(self, id: [u8; n]) -> Int? {
+  claim if result is some(at) { 0 <= at < @stored.size }
+
   @stored.find_where(entry => entry.contact.id == id)
 }
 
@@ -134,7 +136,7 @@ fn Bucket.keep_waiting(edit self, contact: Contact<n, Address>, limits: Limits) 
 
 // Removes a stored contact and returns it. Its successor goes last, with no failures.
 fn Bucket.replace(edit self, at: Int, successor: Contact<n, Address>) -> Contact<n, Address> {
-  proved require 0 <= at < @stored.size
+  require 0 <= at < @stored.size
   proved require every i, entry in @stored { i == at or entry.contact.id != successor.id }
   proved require every other in @waiting { other.id != successor.id }
 

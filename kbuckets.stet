@@ -2,7 +2,8 @@
 
 pub module
 
-// The identifiers come from strangers, so none may be able to crash the table.
+// The identifiers come from strangers, so none may be able to crash the table. Each program that
+// imports this checks the guards again for its own types, so they mustn't need a long claim.
 must not panic
 
 import ./bits
@@ -30,9 +31,8 @@ pub type Table<n, Address: Owned + Copy + Equal> {
   pub readonly own_id: Id<n>,
   pub readonly limits: Limits,
   pub readonly buckets: List<Bucket<n, Address>>,
-} where n > 0
+} where 1 <= buckets.size <= 8 * n
   claim every method { @own_id == old @own_id and @limits == old @limits }
-  claim 1 <= @buckets.size <= 8 * n
   claim every each in @buckets { each.keeps_to(@limits) }
   claim @buckets[@buckets.size - 1].waiting.size == 0
   // An identifier can only be in the one bucket that covers it, and own_id is in none.
@@ -213,7 +213,7 @@ fn Table.make_room(edit self, id: Id<n>) {
   claim @buckets.size == old @buckets.size or @bucket_index(id) >= @buckets.size - 2
   claim terminates
 
-  while @needs_split(id) {
+  while @buckets.size < 8 * n and @needs_split(id) {
     invariant every entry: Entry<n, Address> { @stores(entry) == (old self).stores(entry) }
     invariant every i in 0..last { @buckets[i] == (old @buckets)[i] }
     invariant identical(self, old self) or (may_split and @buckets.size > old @buckets.size)
@@ -221,16 +221,18 @@ fn Table.make_room(edit self, id: Id<n>) {
     invariant @buckets.size == old @buckets.size or @bucket_index(id) >= @buckets.size - 2
     decreases 8 * n - @buckets.size
 
-    // The newcomer and a stored contact can't both differ from own_id in just the last bit, so
-    // there's still a bit to split on.
-    proof {
-      bits.last_bit_decides(@own_id, id, @buckets[@buckets.size - 1].stored[0].contact.id)
-    }
-
     // If the last bucket is still full, the splits so far have moved all of its contacts along.
     prove @buckets[@buckets.size - 1].stored == (old @buckets)[last].stored
     prove if @buckets.size > last + 1 { @buckets[@buckets.size - 2].stored.size == 0 }
     @split_last()
+  }
+
+  // Running out of bits never leaves the newcomer without room, since it and a stored contact can't
+  // both differ from own_id in just the last bit.
+  proof {
+    if @buckets[@buckets.size - 1].stored.first() is some(entry) {
+      bits.last_bit_decides(@own_id, id, entry.contact.id)
+    }
   }
 }
 
@@ -241,7 +243,7 @@ fn Table.needs_split(self, id: Id<n>) -> Bool {
 }
 
 fn Table.split_last(edit self) {
-  proved require @buckets.size < 8 * n
+  require @buckets.size < 8 * n
 
   claim every entry: Entry<n, Address> { @stores(entry) == (old self).stores(entry) }
   claim @buckets.size == old @buckets.size + 1
@@ -274,7 +276,7 @@ pub fn Table.nearest(self, target: Id<n>, count: Size) -> List<Contact<n, Addres
   for i in 0..@buckets.size {
     invariant @has_found(found, target, count, i)
 
-    if found.size == count { return found }
+    if found.size >= count { return found }
     if i == last or bits.differ_at(@own_id, target, i) {
       @add_nearest(edit found, i, target, count)
     }
@@ -283,7 +285,7 @@ pub fn Table.nearest(self, target: Id<n>, count: Size) -> List<Contact<n, Addres
   for i in reverse 0..last {
     invariant @has_found(found, target, count, 2 * last - i + 1)
 
-    if found.size == count { return found }
+    if found.size >= count { return found }
     if not bits.differ_at(@own_id, target, i) { @add_nearest(edit found, i, target, count) }
   }
 
@@ -297,7 +299,8 @@ fn Table.add_nearest(
   target: Id<n>,
   count: Size,
 ) {
-  proved require index < @buckets.size and @has_found(found, target, count, @turn(index, target))
+  require index < @buckets.size, found.size <= count
+  proved require @has_found(found, target, count, @turn(index, target))
 
   claim @has_found(found, target, count, @turn(index, target) + 1)
 
@@ -333,8 +336,10 @@ pub fn Table.has(self, id: Id<n>) -> Bool {
   @buckets[@bucket_index(id)].position(id) is not none
 }
 
-// The number of stored contacts.
-pub fn Table.size(self) -> Size {
+// The number of stored contacts. It's an Int because, past 32 bytes, there are too many buckets
+// for their sizes alone to show that the sum fits in a Size.
+pub fn Table.size(self) -> Int {
+  claim 0 <= result <= 8 * n * Size.max_items()
   claim result == @contacts().size
 
   @buckets.sum(each => each.stored.size)
