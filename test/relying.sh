@@ -1,6 +1,6 @@
 #!/bin/sh
-# A program can prove a claim of its own from the package's. Its prover then proves those again, for
-# its own types, and takes less for granted than it does here.
+# A program can prove claims of its own from those of each of the table's calls. Its prover then
+# proves those again, for its own types, and takes less for granted than it does here.
 set -eu
 
 package=$PWD
@@ -11,17 +11,46 @@ cd "$app"
 stet new . tool empty
 stet add "$package" p2p/kbuckets
 cat > src/main.stet <<'END'
-import p2p/kbuckets { Contact, Table }
+import p2p/kbuckets { Contact, Id, Table }
 
-fn meet(edit table: Table<20, Text>, peer: Contact<20, Text>) {
+data Endpoint { ip: [u8; 4], port: u16 }
+type Peer = Contact<20, Endpoint>
+type Peers = Table<20, Endpoint>
+
+fn report(edit table: Peers, peer: Peer) {
   claim table.buckets[0].stored.size <= table.limits.bucket_size
+  claim not table.holds_contact(peer)
 
   table.seen(peer)
+  table.answered(peer)
+  table.failed(peer)
+  table.remove(peer.id)
+}
+
+fn closest(table: Peers, target: Id<20>) -> List<Peer> {
+  claim every peer in result { table.stores_contact(peer) }
+  claim if result.size == 2 { kbuckets.is_closer(result[0].id, result[1].id, target) }
+
+  table.nearest(target, 2)
+}
+
+fn is_stored(table: Peers, peer: Peer) -> Bool {
+  claim result == table.stores_contact(peer)
+
+  table.has(peer.id) and table.get(peer.id) == peer and table.contacts().has(peer)
+}
+
+fn count(table: Peers) -> Int {
+  claim result == table.contacts().size
+
+  table.size()
 }
 
 fn main() {
-  var table = Table<20, Text>.new([0; 20])
-  meet(edit table, Contact { id: [1; 20], address: "ann" })
+  var table = Peers.new([0; 20])
+  peer = Peer { id: [1; 20], address: Endpoint { ip: [192, 0, 2, 1], port: 6881 } }
+  report(edit table, peer)
+  Console.print("{closest(table, peer.id).size} {is_stored(table, peer)} {count(table)}")
 }
 END
 stet prove
