@@ -1,5 +1,8 @@
 part of bits
 
+// A proof's list can be longer than any that code can hold. So a lemma that calls `shared` requires
+// a size that fits, without which it passes here but fails in a program that imports the package.
+
 // The first byte in which two identifiers differ decides which is closer.
 proof fn first_difference_decides(a: [u8], b: [u8], target: [u8], at: Int) {
   require a.size == target.size, b.size == target.size, 0 <= at < target.size
@@ -26,7 +29,7 @@ pub proof fn no_ties(a: [u8], b: [u8], target: [u8]) {
 // of the two is closer to it.
 pub proof fn one_bit_decides(own: [u8], far: [u8], near: [u8], target: [u8]) {
   require far.size == own.size, near.size == own.size, target.size == own.size
-  require shared(own, far) < shared(own, near)
+  require own.size <= Size.max_items(), shared(own, far) < shared(own, near)
 
   claim if bit_at(own, shared(own, far)) != bit_at(target, shared(own, far)) {
     distance(far, target) < distance(near, target)
@@ -48,7 +51,7 @@ proof fn one_bit_decides_in_byte(own: u8, far: u8, near: u8, target: u8, bit: In
 
 // Only one identifier shares all but its last bit with another.
 pub proof fn last_bit_decides(own: [u8], a: [u8], b: [u8]) {
-  require a.size == own.size, b.size == own.size
+  require a.size == own.size, b.size == own.size, own.size <= Size.max_items()
 
   claim if shared(own, a) == 8 * own.size - 1 and shared(own, b) == 8 * own.size - 1 { a == b }
 }
