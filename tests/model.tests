@@ -189,6 +189,18 @@ test "it agrees for identifiers of 20 and 32 bytes" (
   compare(own_32, Limits { bucket_size, waiting_size, failure_limit }, steps)
 }
 
+test "it agrees at widths that aren't proved" (
+  own_3: Id<3>,
+  own_64: Id<64>,
+  bucket_size: Few,
+  waiting_size: Few,
+  failure_limit: Few,
+  steps: [Step],
+) {
+  compare(own_3, Limits { bucket_size, waiting_size, failure_limit }, steps)
+  compare(own_64, Limits { bucket_size, waiting_size, failure_limit }, steps)
+}
+
 const calls: List<Call> = [:seen, :seen, :seen, :answered, :failed, :failed, :failed, :remove]
 
 // Generated runs are short, and seldom fill a waiting list or make a contact stale.
