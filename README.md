@@ -26,14 +26,15 @@ fn main() {
 }
 
 fn check(edit table: Table<1, Text>, contact: Contact<1, Text>) {
-  while not ping(contact.address) {
+  while not ping(contact) {
     if table.failed(contact) is not :retry { return }
   }
 
   table.answered(contact)
 }
 
-fn ping(address: Str) -> Bool { address != "ann" }  // Your own request goes here.
+// Your own request goes here. It only succeeds if the reply comes from `contact.id`.
+fn ping(contact: Contact<1, Text>) -> Bool { contact.address != "ann" }
 ```
 
 demo/main.stet is a longer example, in which peers come and go.
@@ -67,7 +68,7 @@ Each limit is at least 1. A table has at most one bucket for each bit of an iden
 | `:replaced(old)` | It's now stored, in place of a stale contact. |
 | `:known` | It was stored already. |
 | `:waiting(contact)` | Its bucket is full, so it waits. **Check `contact`,** which has gone longest since it answered or was stored. |
-| `:conflict(contact)` | Its identifier is stored at another address, so it was ignored. **Check `contact`,** since a new address is only accepted once the old one is stale or gone. |
+| `:conflict(contact)` | Its identifier is stored at another address, so it was ignored. **Check `contact`,** since a new address is only accepted once the old one is stale or gone. Then report the new one again. |
 | `:own_id` | It has your own identifier, so it was ignored. |
 
 | `failed` returns | Meaning |
@@ -79,6 +80,8 @@ Each limit is at least 1. A table has at most one bucket for each bit of an iden
 | `:unknown` | The table doesn't hold that identifier at that address. |
 
 **Send a contact one check at a time.** The table goes on naming it until you report its answer, and each `failed` counts, so three checks that are lost together would make it stale.
+
+**Only report an answer that comes from the contact's identifier.** If any reply from its address counts, then made-up identifiers at one live address pass every check, and can hold a whole bucket for good.
 
 ## What's proved
 These hold for any limits, for identifiers of 20 and 32 bytes with Text addresses.

@@ -6,7 +6,8 @@ import sha256
 type Peer = Contact<32, Text>
 type Peers = Table<32, Text>
 
-// Stands in for a real network, where a ping is a request with a time limit.
+// Stands in for a real network, where a ping is a request with a time limit, whose reply has to
+// come from the peer's identifier. Nobody here lies about theirs.
 type Network { online: Set<Text> = Set() }
 
 fn Network.join(edit self, address: Str) -> Peer {
