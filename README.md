@@ -39,7 +39,7 @@ fn ping(contact: Contact<1, Text>) -> Bool { contact.address != "ann" }
 
 demo/main.stet is a longer example, in which peers come and go.
 
-A `Table<n, Address>` has identifiers of n bytes, which are plain `[u8; n]` arrays. An Address is any type of yours that owns its data, can be copied and has `==`.
+A `Table<n, Address>` has identifiers of n bytes, from 1 to 4,095, which are plain `[u8; n]` arrays. An Address is any type of yours that owns its data, can be copied and has `==`. An address has to equal itself, or the table won't recognize it, so keep a NaN out of it.
 
 | Call | What it does |
 |-|-|
@@ -96,18 +96,21 @@ These hold for any limits, for identifiers of 20 and 32 bytes with Text addresse
 - `nearest` returns only stored contacts, in strictly increasing distance, and leaves one out only if it returns `count` closer ones. Distance is the exclusive or of two identifiers, read as one number.
 - `get` and `has` find exactly the stored contacts, `contacts` returns each of them once, and `size` counts them.
 - `shared_bits`, `is_closer` and `bucket_index` are right to the last bit, and `id_from_bytes` accepts exactly the right size and keeps every byte.
-- No call panics, whatever identifiers it's given.
+- No call panics, whatever identifiers it's given. Your own release proves this one again for your width and address type.
 
 The proofs stop at the table's calls. They take your reports as true, so it's up to you to report each answer, and to send one check at a time.
 
+To have a rule proved for your own types, put it as a claim on a function of yours that calls the table, as test/relying.sh does. That won't work for an address type that can hold a float.
+
 ## What's checked at run time
-A limit below 1, a negative count or an identifier of no bytes is the caller's mistake. It's refused where it's passed, by the compiler if it can tell, and otherwise by a panic.
+A limit below 1, a negative count or a table with identifiers of no bytes is the caller's mistake. It's refused where it's passed, by the compiler if it can tell, and otherwise by a panic.
 
 ## What's only tested
 - The default limits, and the order of the list that `contacts` returns.
-- Other widths and address types. The private bit arithmetic in bits.stet is proved for every width, but the calls that you make aren't. The tests use the table with 1, 2, 4, 20 and 32 bytes, and with Text and integer addresses.
+- What the calls do with other widths and address types. The private bit arithmetic in bits.stet is proved for every width, but the calls that you make aren't. The tests use the table with widths from 1 to 64 bytes, and with addresses that are Text, integers, records and variants.
+- That a program which imports the package can be released. The scripts in test/ release the example above, and a program that makes every call under `must not panic`.
 
-The tests compare each call with a slow model that has no buckets, and each lookup with a full sort. They do that at 2, 20 and 32 bytes with small limits, and at 20 and 32 bytes with crowded buckets of the default size. They also fill every bucket of a table of each of those two widths.
+The tests compare each call with a slow model that has no buckets, and each lookup with a full sort. They do that at 2, 3, 20, 32 and 64 bytes with small limits, and at 20 and 32 bytes with crowded buckets of the default size. They also fill every bucket of a table of each of those two widths.
 
 ## Speed
 bench/main.stet reports a million peers with 32-byte identifiers. On one core, a report takes about 0.1 µs, and finding the nearest 20 takes about 0.5 µs, whether the table has 300 contacts or 5,000. A lookup only sorts the buckets that it needs.
