@@ -1,11 +1,7 @@
 # Notes
 
 ## Open questions about the spec
-- **Does "seen" count as answering?** We say no. Anyone can mention a contact or forge a message from it, so seeing a stored contact changes nothing. Only an answer clears its failures and puts off its next check.
-- **When has a contact stopped answering?** The spec gives no number. We say after three failures with no answer between them, and the user can choose another number.
 - **Is a waiting contact protected from newcomers too?** We say no, only a stored one is. The spec has each newcomer kept on a short list, so the one that was reported longest ago makes room. So five mentions flush out a waiting contact that has answered, and one mention of its identifier at a false address overwrites its real one. The alternative is to let only an answer displace a waiting contact that has answered.
-- **Is a stored identifier at a new address the same contact?** We say no, since otherwise anyone could displace a contact by claiming its identifier. Nor does it wait, so a peer that really has moved loses its place to a waiting contact when its old address fails. The alternative is to remember the new address, and give it that place.
-- **Should the table name a contact that's already being checked?** We say yes, as it has no clock and can't tell that a check was abandoned. So three newcomers in a burst name the same contact three times, and a user who sends all three checks can lose it to one short outage. The alternative is to name it once, until its answer or failure is reported.
 - **Should a stale contact get a last check before it's replaced?** We say no. So if our own connection drops for long enough to make everyone stale, mere mentions can then replace a whole bucket of contacts that are still alive. The alternative is to let only a newcomer that has answered replace one.
 
 ## Rules that must always hold
@@ -19,6 +15,7 @@
 
 ## Other rules
 - A stale contact is only replaced when there's no other room: a free place or a split comes first. The exception is its own identifier at a new address, which replaces it at once.
+- A stored identifier's new address isn't remembered. So if somebody waits when the old address reaches the failure limit, they get the place, and not the peer that moved.
 - If a bucket has several stale contacts, the one that has gone longest since it answered, or was stored, is replaced first.
 - A waiting contact that's reported again becomes the newest, at the address that was last reported. Answering gives it no priority over being seen.
 - A waiting contact that gets a place starts with no failures, and is the last of its bucket to be checked.
