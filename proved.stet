@@ -54,6 +54,21 @@ fn apply_reports<n>(edit table: Table<n, Text>, contact: Peer<n>, reports: [Repo
   }
 }
 
+fn apply_mentions<n>(edit table: Table<n, Text>, mentions: [Peer<n>]) {
+  // No run of mentions removes a stored contact or changes its address, even if it's stale.
+  claim every entry: Entry<n, Text> {
+    if (old table).stores(entry) { table.stores(entry) }
+  }
+
+  for peer in mentions {
+    invariant every entry: Entry<n, Text> {
+      if (old table).stores(entry) { table.stores(entry) }
+    }
+
+    table.seen(peer)
+  }
+}
+
 // Generic code is only proved for the sizes that it's called with, and a call in a claim doesn't
 // count. So these call everything that the package offers, with the usual two.
 pub fn at_20_bytes(
@@ -86,6 +101,7 @@ fn call_everything<n>(
   var table = Table<n, Text>.new(own_id, limits)
   table.answered(contact)
   apply_reports(edit table, contact, reports)
+  apply_mentions(edit table, [contact])
 
   id = kbuckets.id_from_bytes<n>(message) else return
   _ = table.nearest(id, table.size())
