@@ -21,7 +21,7 @@ pub data Limits {
 pub type Placement<n, Address: Owned + Copy + Equal> =
   // It's now stored, in a free place.
   | added
-  // It's now stored, in place of this stale contact.
+  // It answered, and is now stored in place of this stale contact.
   | replaced(Contact<n, Address>)
   // It was stored already.
   | known
@@ -36,7 +36,7 @@ pub type Placement<n, Address: Owned + Copy + Equal> =
 pub type Setback<n, Address: Owned + Copy + Equal> =
   // It keeps its place, as it's still under the failure limit. Check it again.
   | retry
-  // It's stale, but stays until a newcomer needs its place.
+  // It's stale, but stays until a newcomer answers, or it fails again while somebody waits.
   | stale
   // It's gone, and this waiting contact is now stored.
   | replaced_by(Contact<n, Address>)
@@ -81,23 +81,26 @@ internal fn Bucket.position(self, id: [u8; n]) -> Int? {
 internal fn Bucket.offer(
   edit self,
   contact: Contact<n, Address>,
+  has_answered: Bool,
   limits: Limits,
 ) -> Placement<n, Address> {
   proved require @keeps_to(limits)
 
   claim @keeps_to(limits)
-  claim is_offer_settled(old @stored, old @waiting, self, contact, limits, result)
+  claim is_offer_settled(old @stored, old @waiting, self, contact, has_answered, limits, result)
   claim every other in @waiting { other == contact or (old @waiting).has(other) }
   claim every entry in old @stored {
     @stored.has(entry)
-      or (entry.failures >= limits.failure_limit and result == :replaced(entry.contact))
+      or (has_answered
+        and entry.failures >= limits.failure_limit
+        and result == :replaced(entry.contact))
   }
 
   claim every entry in @stored { (old @stored).has(entry) or entry == Entry { contact } }
   claim match result {
     :added | :replaced(_) => @stored.has(Entry { contact })
     :known => @stored.any(entry => entry.contact == contact)
-    :waiting(check) => @waiting.last() == contact and @stored.first()?.contact == check
+    :waiting(check) => @waiting.last() == contact and is_next_to_check(@stored, check, limits)
     :conflict(holder) => holder.id == contact.id
       and holder != contact
       and @stored.any(entry => entry.contact == holder)
@@ -106,7 +109,7 @@ internal fn Bucket.offer(
 
   if @position(contact.id) is some(at) {
     holder = @stored[at].contact
-    if holder != contact and @stored[at].is_stale(limits) {
+    if has_answered and holder != contact and @stored[at].is_stale(limits) {
       return :replaced(@replace(at, contact))
     }
 
@@ -118,12 +121,15 @@ internal fn Bucket.offer(
     return :added
   }
 
-  if @stored.find_where(entry => entry.is_stale(limits)) is some(at) {
+  // Anyone can make up a mention, and a stale contact may be alive, as after our own outage.
+  first_stale = @stored.find_where(entry => entry.is_stale(limits))
+  if has_answered and first_stale is some(at) {
+    @waiting.retain(other => other.id != contact.id)
     return :replaced(@replace(at, contact))
   }
 
   @keep_waiting(contact, limits)
-  :waiting(@stored[0].contact)
+  :waiting(@stored[first_stale else 0].contact)
 }
 
 fn Bucket.keep_waiting(edit self, contact: Contact<n, Address>, limits: Limits) {
@@ -296,14 +302,22 @@ pub spec fn Bucket.holds(self, id: [u8; n]) -> Bool {
   @stored.any(entry => entry.contact.id == id) or @waiting.any(contact => contact.id == id)
 }
 
-// No list or count is over its limit, and nobody waits while there's a free place or a stale
-// contact.
+// No list or count is over its limit, and nobody waits while there's a free place.
 pub spec fn Bucket.keeps_to(self, limits: Limits) -> Bool {
   @stored.size <= limits.bucket_size
     and @waiting.size <= limits.waiting_size
     and (every entry in @stored { 0 <= entry.failures <= limits.failure_limit })
     and (@waiting.size == 0 or @stored.size == limits.bucket_size)
-    and (@waiting.size == 0 or every entry in @stored { entry.failures < limits.failure_limit })
+}
+
+// Whether this is the first stale contact, or the first of all if none is stale.
+pub spec fn is_next_to_check<n, Address: Owned + Copy + Equal>(
+  stored: [Entry<n, Address>],
+  check: Contact<n, Address>,
+  limits: Limits,
+) -> Bool {
+  at = stored.find_where(entry => entry.failures >= limits.failure_limit) else 0
+  at < stored.size and stored[at].contact == check
 }
 
 // All that a report does to a bucket that had these two lists, and what the caller is told.
@@ -312,6 +326,7 @@ pub spec fn is_offer_settled<n, Address: Owned + Copy + Equal>(
   waiting: [Contact<n, Address>],
   after: Bucket<n, Address>,
   contact: Contact<n, Address>,
+  has_answered: Bool,
   limits: Limits,
   placement: Placement<n, Address>,
 ) -> Bool {
@@ -320,7 +335,7 @@ pub spec fn is_offer_settled<n, Address: Owned + Copy + Equal>(
     after.waiting == waiting
       and if holder == contact {
         placement == :known and after.stored == stored
-      } else if stored[at].failures < limits.failure_limit {
+      } else if not has_answered or stored[at].failures < limits.failure_limit {
         placement == :conflict(holder) and after.stored == stored
       } else {
         placement == :replaced(holder) and after.stored == stored.without(at) + [Entry { contact }]
@@ -329,13 +344,15 @@ pub spec fn is_offer_settled<n, Address: Owned + Copy + Equal>(
     placement == :added
       and after.stored == stored + [Entry { contact }]
       and after.waiting == waiting
-  } else if stored.find_where(entry => entry.failures >= limits.failure_limit) is some(at) {
+  } else if has_answered
+      and stored.find_where(entry => entry.failures >= limits.failure_limit) is some(at) {
     placement == :replaced(stored[at].contact)
       and after.stored == stored.without(at) + [Entry { contact }]
-      and after.waiting == waiting
+      and after.waiting == waiting.filter(other => other.id != contact.id)
   } else {
     queue = waiting.filter(other => other.id != contact.id) + [contact]
-    placement == :waiting(stored[0].contact)
+    placement is :waiting(check)
+      and is_next_to_check(stored, check, limits)
       and after.stored == stored
       and after.waiting == queue[max(0, queue.size - limits.waiting_size)..]
   }

@@ -54,13 +54,11 @@ pub fn Table.new(own_id: Id<n>, limits: Limits = Limits {}) -> Table<n, Address>
 }
 
 // Reports a contact that sent a request, or that another peer mentioned. That doesn't show that it
-// answers, so nothing changes if it's stored already.
+// answers, so nothing changes if it's stored already, and it never takes a stored contact's place.
 pub fn Table.seen(edit self, contact: Contact<n, Address>) -> ignorable Placement<n, Address> {
-  // Only a stale contact loses its place, and only to the one that was reported.
+  // Nobody loses their place, not even a stale contact.
   claim every entry: Entry<n, Address> {
-    if (old self).stores(entry) and not @stores(entry) {
-      entry.failures >= @limits.failure_limit and result == :replaced(entry.contact)
-    }
+    if (old self).stores(entry) { @stores(entry) }
   }
 
   claim every entry: Entry<n, Address> {
@@ -81,25 +79,16 @@ pub fn Table.seen(edit self, contact: Contact<n, Address>) -> ignorable Placemen
   }
 
   claim @has_split_as_needed(old self, contact.id, result)
-  claim @has_taken_in(old self, contact, result)
+  claim @has_taken_in(old self, contact, has_answered: false, result)
   claim @is_placed(contact, result)
   claim if (old self).stores_contact(contact) { result == :known and identical(self, old self) }
   claim terminates
 
-  if contact.id == @own_id { return :own_id }
-  @make_room(contact.id)
-
-  // Nobody is turned away from the bucket that covers own_id, since it now has room.
-  prove if @bucket_index(contact.id) == @buckets.size - 1 {
-    @buckets[@buckets.size - 1].stored.size < @limits.bucket_size
-      or @buckets[@buckets.size - 1].stored.any(entry => entry.contact.id == contact.id)
-  }
-
-  @buckets[@bucket_index(contact.id)].offer(contact, @limits)
+  @take_in(contact, has_answered: false)
 }
 
 // Reports a contact that answered a request. A stored one has its failures cleared, and becomes the
-// last of its bucket to be checked. Any other is a newcomer, as it is for `seen`.
+// last of its bucket to be checked. Any other is a newcomer, which can replace a stale contact.
 pub fn Table.answered(edit self, contact: Contact<n, Address>) -> ignorable Placement<n, Address> {
   claim every entry: Entry<n, Address> {
     if (old self).stores(entry) and not @stores(entry) and entry.contact != contact {
@@ -122,14 +111,35 @@ pub fn Table.answered(edit self, contact: Contact<n, Address>) -> ignorable Plac
       and every i, each in @buckets { bucket.is_answer_recorded((old @buckets)[i], each, contact) }
   }
 
-  claim if not (old self).stores_contact(contact) { @has_taken_in(old self, contact, result) }
+  claim if not (old self).stores_contact(contact) {
+    @has_taken_in(old self, contact, has_answered: true, result)
+  }
+
   claim @is_placed(contact, result)
   claim @buckets.size == old @buckets.size or (old self).overflows_own_bucket(contact.id)
   claim @has_split_as_needed(old self, contact.id, result)
 
-  placement = @seen(contact)
+  placement = @take_in(contact, has_answered: true)
   if placement is :known { @buckets[@bucket_index(contact.id)].record_answer(contact) }
   placement
+}
+
+// Offers a contact to its bucket, after any splits that it needs.
+fn Table.take_in(
+  edit self,
+  contact: Contact<n, Address>,
+  has_answered: Bool,
+) -> Placement<n, Address> {
+  if contact.id == @own_id { return :own_id }
+  @make_room(contact.id)
+
+  // Nobody is turned away from the bucket that covers own_id, since it now has room.
+  prove if @bucket_index(contact.id) == @buckets.size - 1 {
+    @buckets[@buckets.size - 1].stored.size < @limits.bucket_size
+      or @buckets[@buckets.size - 1].stored.any(entry => entry.contact.id == contact.id)
+  }
+
+  @buckets[@bucket_index(contact.id)].offer(contact, has_answered, @limits)
 }
 
 // Reports a contact that didn't answer a request. The address has to match too, so that a request
@@ -157,7 +167,9 @@ pub fn Table.failed(edit self, contact: Contact<n, Address>) -> ignorable Setbac
     if @stores_contact(other) and not (old self).stores_contact(other) {
       result == :replaced_by(other)
         and before.waiting.last() == other
-        and (old self).stores(Entry { contact, failures: @limits.failure_limit - 1 })
+        and before.stored.any(
+          entry => entry.contact == contact and entry.failures + 1 >= @limits.failure_limit
+        )
     }
   }
 
@@ -418,7 +430,7 @@ pub spec fn Table.is_placed(
     :known => @stores_contact(contact)
     :waiting(check) => home.stored.size == @limits.bucket_size
       and home.waiting.last() == contact
-      and home.stored[0].contact == check
+      and bucket.is_next_to_check(home.stored, check, @limits)
     :conflict(holder) => holder.id == contact.id and holder != contact and @stores_contact(holder)
     :own_id => contact.id == @own_id
   }
@@ -479,6 +491,7 @@ pub spec fn Table.has_taken_in(
   self,
   before: Table<n, Address>,
   contact: Contact<n, Address>,
+  has_answered: Bool,
   placement: Placement<n, Address>,
 ) -> Bool {
   if contact.id == @own_id { return placement == :own_id and identical(self, before) }
@@ -486,7 +499,7 @@ pub spec fn Table.has_taken_in(
     stored = before.stored_once_split(@buckets.size, i)
     waiting = before.buckets[min(i, before.buckets.size - 1)].waiting
     if i == @bucket_index(contact.id) {
-      bucket.is_offer_settled(stored, waiting, each, contact, @limits, placement)
+      bucket.is_offer_settled(stored, waiting, each, contact, has_answered, @limits, placement)
     } else {
       each.stored == stored and each.waiting == waiting
     }

@@ -53,12 +53,12 @@ test "losing our own connection doesn't empty the table" {
   expect table.seen(peer(0x90)) == :waiting(peer(0x80))
 }
 
-test "a stale contact gives way to the next newcomer that finds no room" {
+test "a stale contact gives way to the next newcomer that answers and finds no room" {
   var table = table_of([0x80, 0x81], limits)
   table.failed(peer(0x81))
   expect table.failed(peer(0x81)) == :stale
   expect table.seen(peer(0x40)) == :added
-  expect table.seen(peer(0x90)) == :replaced(peer(0x81))
+  expect table.answered(peer(0x90)) == :replaced(peer(0x81))
   expect stored_ids(table) == [[0x80, 0x90], [0x40]] and waiting_ids(table) == []
 }
 

@@ -59,6 +59,22 @@ test "only an answer moves a stale contact to another address" {
   expect stored(table) == [bob, peer(0x80, "x")]
 }
 
+test "a waiting contact that answers from another address leaves the list too" {
+  var table = full_table()
+  make_stale(edit table, bob)
+  table.seen(dee)
+  expect table.answered(peer(0xf0, "x")) == :replaced(bob)
+  expect stored(table) == [ann, peer(0xf0, "x")] and waiting(table) == []
+}
+
+test "a mention still takes a place that's free, or that a split makes" {
+  var table = full_table()
+  make_stale(edit table, cy)
+  expect table.seen(peer(0x40)) == :added
+  expect table.seen(peer(0x20)) == :added
+  expect table.has(cy.id) and table.size() == 5
+}
+
 fn stranger(edit rng: random.Rng, address: Str) -> Contact<20, Text> {
   var id = [u8(0); 20]
   id.copy_from(rng.bytes(20))

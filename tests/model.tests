@@ -57,7 +57,7 @@ fn Model.report(edit self, peer: Peer<n>, has_answered: Bool) -> Placement<n, Te
       return :known
     }
 
-    if holder.failures < @limits.failure_limit { return :conflict(holder.peer) }
+    if holder.failures < @limits.failure_limit or not has_answered { return :conflict(holder.peer) }
     @store(peer)
     return :replaced(holder.peer)
   }
@@ -72,17 +72,18 @@ fn Model.report(edit self, peer: Peer<n>, has_answered: Bool) -> Placement<n, Te
     return :added
   }
 
-  if rivals.first_where(record => record.failures >= @limits.failure_limit) is some(stale) {
-    @forget(stale.peer)
+  stale = rivals.filter(record => record.failures >= @limits.failure_limit)
+  if has_answered and stale.size > 0 {
+    @forget(stale[0].peer)
     @store(peer)
-    return :replaced(stale.peer)
+    return :replaced(stale[0].peer)
   }
 
   @forget(peer)
   @waiting.push(@record(peer))
   queue = @waiting_in(@bucket_of(peer))
   if queue.size > @limits.waiting_size { @forget(queue[0]) }
-  :waiting(rivals[0].peer)
+  :waiting((stale + rivals)[0].peer)
 }
 
 fn Model.failed(edit self, peer: Peer<n>) -> Setback<n, Text> {
