@@ -50,7 +50,7 @@ A `Table<n, Address>` has identifiers of n bytes, from 1 to 4,095, which are pla
 | `remove(id)` | Forgets a stored or waiting contact at once, and returns it. |
 | `nearest(target, count)` | Returns up to `count` stored contacts, closest first. |
 | `get(id)`, `has(id)`, `size()`, `contacts()` | Read the stored contacts. |
-| `buckets`, `bucket_index(id)` | Show each bucket's `stored` and `waiting` lists, and which bucket covers an identifier. |
+| `buckets`, `bucket_index(id)` | Show each bucket's `stored` and `waiting` lists, and which bucket covers an identifier. A waiting list is oldest first, and each of its items has a `contact` and `has_answered`, which is true if it began to wait by an answer or has given one since. |
 | `id_from_bytes<n>(bytes)` | Reads an identifier from a message, or returns none if it's the wrong size. |
 | `shared_bits(a, b)`, `is_closer(a, b, target)` | Compare identifiers, as when you merge other peers' replies. |
 

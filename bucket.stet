@@ -53,21 +53,28 @@ pub data Entry<n, Address: Owned + Copy + Equal> {
 
 pub fn Entry.is_stale(self, limits: Limits) -> Bool { @failures >= limits.failure_limit }
 
+// A contact that's waiting for a place.
+pub data Candidate<n, Address: Owned + Copy + Equal> {
+  contact: Contact<n, Address>,
+  // Whether it began to wait by an answer, or has given one since.
+  has_answered: Bool,
+}
+
 pub type Bucket<n, Address: Owned + Copy + Equal> {
   // The contact that has gone longest since it answered, or was stored, is first.
   pub readonly stored: List<Entry<n, Address>>,
   // The newcomer that was reported longest ago is first.
-  pub readonly waiting: List<Contact<n, Address>>,
+  pub readonly waiting: List<Candidate<n, Address>>,
 }
   // No identifier is held twice.
   claim every i, a in @stored {
     every j, b in @stored { i == j or a.contact.id != b.contact.id }
   }
   claim every i, a in @waiting {
-    every j, b in @waiting { i == j or a.id != b.id }
+    every j, b in @waiting { i == j or a.contact.id != b.contact.id }
   }
   claim every entry in @stored {
-    every other in @waiting { entry.contact.id != other.id }
+    every other in @waiting { entry.contact.id != other.contact.id }
   }
 
 pub fn Bucket.new() -> Bucket<n, Address> { Bucket { stored: [], waiting: [] } }
@@ -88,7 +95,7 @@ internal fn Bucket.offer(
 
   claim @keeps_to(limits)
   claim is_offer_settled(old @stored, old @waiting, self, contact, has_answered, limits, result)
-  claim every other in @waiting { other == contact or (old @waiting).has(other) }
+  claim every other in @waiting { other.contact == contact or (old @waiting).has(other) }
   claim every entry in old @stored {
     @stored.has(entry)
       or (has_answered
@@ -100,7 +107,8 @@ internal fn Bucket.offer(
   claim match result {
     :added | :replaced(_) => @stored.has(Entry { contact })
     :known => @stored.any(entry => entry.contact == contact)
-    :waiting(check) => @waiting.last() == contact and is_next_to_check(@stored, check, limits)
+    :waiting(check) =>
+      @waiting.last()?.contact == contact and is_next_to_check(@stored, check, limits)
     :conflict(holder) => holder.id == contact.id
       and holder != contact
       and @stored.any(entry => entry.contact == holder)
@@ -124,27 +132,33 @@ internal fn Bucket.offer(
   // Anyone can make up a mention, and a stale contact may be alive, as after our own outage.
   first_stale = @stored.find_where(entry => entry.is_stale(limits))
   if has_answered and first_stale is some(at) {
-    @waiting.retain(other => other.id != contact.id)
+    @waiting.retain(other => other.contact.id != contact.id)
     return :replaced(@replace(at, contact))
   }
 
-  @keep_waiting(contact, limits)
+  @keep_waiting(contact, has_answered, limits)
   :waiting(@stored[first_stale else 0].contact)
 }
 
-fn Bucket.keep_waiting(edit self, contact: Contact<n, Address>, limits: Limits) {
+fn Bucket.keep_waiting(
+  edit self,
+  contact: Contact<n, Address>,
+  has_answered: Bool,
+  limits: Limits,
+) {
   proved require every entry in @stored { entry.contact.id != contact.id }
 
-  @waiting.retain(other => other.id != contact.id)
+  had_answered = @waiting.has(Candidate { contact, has_answered: true })
+  @waiting.retain(other => other.contact.id != contact.id)
   if @waiting.size >= limits.waiting_size { @waiting.remove(0) }
-  @waiting.push(contact)
+  @waiting.push(Candidate { contact, has_answered: has_answered or had_answered })
 }
 
 // Removes a stored contact and returns it. Its successor goes last, with no failures.
 fn Bucket.replace(edit self, at: Int, successor: Contact<n, Address>) -> Contact<n, Address> {
   require 0 <= at < @stored.size
   proved require every i, entry in @stored { i == at or entry.contact.id != successor.id }
-  proved require every other in @waiting { other.id != successor.id }
+  proved require every other in @waiting { other.contact.id != successor.id }
 
   removed = @stored.remove(at)
   @stored.push(Entry { contact: successor })
@@ -189,7 +203,7 @@ internal fn Bucket.record_failure(
     } else if entry.failures + 1 < limits.failure_limit {
       result == :retry
         and @stored.any(after => after.contact == contact and after.failures == entry.failures + 1)
-    } else if (old @waiting).last() is some(successor) {
+    } else if (old @waiting).last()?.contact is some(successor) {
       result == :replaced_by(successor)
         and @stored.has(Entry { contact: successor })
         and not @holds(contact.id)
@@ -198,7 +212,7 @@ internal fn Bucket.record_failure(
     }
   }
 
-  if @waiting.find(contact) is some(at) {
+  if @waiting.find_where(other => other.contact == contact) is some(at) {
     @waiting.remove(at)
     return :dropped
   }
@@ -209,8 +223,8 @@ internal fn Bucket.record_failure(
 
   // With nobody to take its place it stays, or losing our own connection would empty the table.
   successor = @waiting.pop() else return :stale
-  _ = @replace(at, successor)
-  :replaced_by(successor)
+  _ = @replace(at, successor.contact)
+  :replaced_by(successor.contact)
 }
 
 internal fn Bucket.remove(edit self, id: [u8; n]) -> Contact<n, Address>? {
@@ -222,10 +236,13 @@ internal fn Bucket.remove(edit self, id: [u8; n]) -> Contact<n, Address>? {
   claim every entry in old @stored { entry.contact.id == id or @stored.has(entry) }
   claim is_removed(old self, self, id, result)
 
-  if @waiting.find_where(contact => contact.id == id) is some(at) { return @waiting.remove(at) }
+  if @waiting.find_where(other => other.contact.id == id) is some(at) {
+    return @waiting.remove(at).contact
+  }
+
   at = try @position(id)
   if @waiting.pop() is some(successor) {
-    @replace(at, successor)
+    @replace(at, successor.contact)
   } else {
     @stored.remove(at).contact
   }
@@ -299,7 +316,7 @@ pub spec fn are_all_closer<n, Address: Owned + Copy + Equal>(
 
 // Whether a contact with this identifier is stored or waiting here.
 pub spec fn Bucket.holds(self, id: [u8; n]) -> Bool {
-  @stored.any(entry => entry.contact.id == id) or @waiting.any(contact => contact.id == id)
+  @stored.any(entry => entry.contact.id == id) or @waiting.any(other => other.contact.id == id)
 }
 
 // No list or count is over its limit, and nobody waits while there's a free place.
@@ -323,7 +340,7 @@ pub spec fn is_next_to_check<n, Address: Owned + Copy + Equal>(
 // All that a report does to a bucket that had these two lists, and what the caller is told.
 pub spec fn is_offer_settled<n, Address: Owned + Copy + Equal>(
   stored: [Entry<n, Address>],
-  waiting: [Contact<n, Address>],
+  waiting: [Candidate<n, Address>],
   after: Bucket<n, Address>,
   contact: Contact<n, Address>,
   has_answered: Bool,
@@ -348,9 +365,11 @@ pub spec fn is_offer_settled<n, Address: Owned + Copy + Equal>(
       and stored.find_where(entry => entry.failures >= limits.failure_limit) is some(at) {
     placement == :replaced(stored[at].contact)
       and after.stored == stored.without(at) + [Entry { contact }]
-      and after.waiting == waiting.filter(other => other.id != contact.id)
+      and after.waiting == waiting.filter(other => other.contact.id != contact.id)
   } else {
-    queue = waiting.filter(other => other.id != contact.id) + [contact]
+    had_answered = waiting.has(Candidate { contact, has_answered: true })
+    queue = waiting.filter(other => other.contact.id != contact.id)
+      + [Candidate { contact, has_answered: has_answered or had_answered }]
     placement is :waiting(check)
       and is_next_to_check(stored, check, limits)
       and after.stored == stored
@@ -383,15 +402,15 @@ pub spec fn is_failure_counted<n, Address: Owned + Copy + Equal>(
   if before.stored.find_where(entry => entry.contact == contact) is some(at) {
     failures = min(before.stored[at].failures + 1, limits.failure_limit)
     if failures == limits.failure_limit and before.waiting.last() is some(successor) {
-      setback == :replaced_by(successor)
-        and after.stored == before.stored.without(at) + [Entry { contact: successor }]
+      setback == :replaced_by(successor.contact)
+        and after.stored == before.stored.without(at) + [Entry { contact: successor.contact }]
         and after.waiting + [successor] == before.waiting
     } else {
       setback == (if failures < limits.failure_limit { :retry } else { :stale })
         and after.stored == before.stored.with_item_at(at, Entry { contact, failures })
         and after.waiting == before.waiting
     }
-  } else if before.waiting.find(contact) is some(at) {
+  } else if before.waiting.find_where(other => other.contact == contact) is some(at) {
     setback == :dropped
       and after.stored == before.stored
       and after.waiting == before.waiting.without(at)
@@ -410,13 +429,13 @@ pub spec fn is_removed<n, Address: Owned + Copy + Equal>(
   if before.stored.find_where(entry => entry.contact.id == id) is some(at) {
     removed == before.stored[at].contact
       and if before.waiting.last() is some(successor) {
-        after.stored == before.stored.without(at) + [Entry { contact: successor }]
+        after.stored == before.stored.without(at) + [Entry { contact: successor.contact }]
           and after.waiting + [successor] == before.waiting
       } else {
         after.stored == before.stored.without(at) and after.waiting.size == 0
       }
-  } else if before.waiting.find_where(contact => contact.id == id) is some(at) {
-    removed == before.waiting[at]
+  } else if before.waiting.find_where(other => other.contact.id == id) is some(at) {
+    removed == before.waiting[at].contact
       and after.stored == before.stored
       and after.waiting == before.waiting.without(at)
   } else {

@@ -22,6 +22,7 @@ pub type Limits = bucket.Limits
 pub type Positive = bucket.Positive
 pub type Bucket<n, Address: Owned + Copy + Equal> = bucket.Bucket<n, Address>
 pub type Entry<n, Address: Owned + Copy + Equal> = bucket.Entry<n, Address>
+pub type Candidate<n, Address: Owned + Copy + Equal> = bucket.Candidate<n, Address>
 pub type Placement<n, Address: Owned + Copy + Equal> = bucket.Placement<n, Address>
 pub type Setback<n, Address: Owned + Copy + Equal> = bucket.Setback<n, Address>
 
@@ -166,7 +167,7 @@ pub fn Table.failed(edit self, contact: Contact<n, Address>) -> ignorable Setbac
   claim every other: Contact<n, Address> {
     if @stores_contact(other) and not (old self).stores_contact(other) {
       result == :replaced_by(other)
-        and before.waiting.last() == other
+        and before.waiting.last()?.contact == other
         and before.stored.any(
           entry => entry.contact == contact and entry.failures + 1 >= @limits.failure_limit
         )
@@ -193,7 +194,7 @@ pub fn Table.remove(edit self, id: Id<n>) -> ignorable Contact<n, Address>? {
   // Nobody becomes stored but the newest waiting contact, in place of a stored one.
   claim every other: Contact<n, Address> {
     if @stores_contact(other) and not (old self).stores_contact(other) {
-      before.waiting.last() == other and (old self).has(id)
+      before.waiting.last()?.contact == other and (old self).has(id)
     }
   }
 
@@ -409,7 +410,8 @@ pub spec fn Table.stores_contact(self, contact: Contact<n, Address>) -> Bool {
 
 // Whether this contact is stored or waiting.
 pub spec fn Table.holds_contact(self, contact: Contact<n, Address>) -> Bool {
-  @stores_contact(contact) or @buckets[@bucket_index(contact.id)].waiting.has(contact)
+  @stores_contact(contact)
+    or @buckets[@bucket_index(contact.id)].waiting.any(other => other.contact == contact)
 }
 
 pub spec fn Table.overflows_own_bucket(self, id: Id<n>) -> Bool {
@@ -429,7 +431,7 @@ pub spec fn Table.is_placed(
     :added | :replaced(_) => @stores(Entry { contact })
     :known => @stores_contact(contact)
     :waiting(check) => home.stored.size == @limits.bucket_size
-      and home.waiting.last() == contact
+      and home.waiting.last()?.contact == contact
       and bucket.is_next_to_check(home.stored, check, @limits)
     :conflict(holder) => holder.id == contact.id and holder != contact and @stores_contact(holder)
     :own_id => contact.id == @own_id

@@ -16,5 +16,5 @@ pub fn stored_ids(table: Table<1, Text>) -> List<List<u8>> {
 
 // Those who wait at the farthest bucket, which covers 0x80 to 0xff.
 pub fn waiting_ids(table: Table<1, Text>) -> List<u8> {
-  table.buckets[0].waiting.map(contact => contact.id[0])
+  table.buckets[0].waiting.map(candidate => candidate.contact.id[0])
 }

@@ -24,7 +24,7 @@ test "by default a bucket stores 20, keeps 5 waiting, and replaces at the third 
   for peer in far_peers(0, 20) { expect table.seen(peer) == :added }
   for peer in far_peers(20, 30) { expect table.seen(peer) == :waiting(far_peer(0)) }
   expect table.contacts() == far_peers(0, 20) and table.size() == 20
-  expect table.buckets[0].waiting == far_peers(25, 30)
+  expect table.buckets[0].waiting.map(candidate => candidate.contact) == far_peers(25, 30)
 
   expect table.failed(far_peer(0)) == :retry
   expect table.failed(far_peer(0)) == :retry
@@ -36,7 +36,7 @@ test "limits far above the defaults are met exactly" {
   var table = Table<20, Text>.new([0; 20], limits)
   for peer in far_peers(0, 255) { table.seen(peer) }
   expect table.contacts() == far_peers(0, 130) and table.size() == 130
-  expect table.buckets[0].waiting == far_peers(185, 255)
+  expect table.buckets[0].waiting.map(candidate => candidate.contact) == far_peers(185, 255)
 
   for _ in 1..300 { expect table.failed(far_peer(129)) == :retry }
   expect table.failed(far_peer(129)) == :replaced_by(far_peer(254))

@@ -27,7 +27,9 @@ fn stored(table: Table<1, Text>) -> List<Peer> {
   table.buckets[0].stored.map(entry => entry.contact)
 }
 
-fn waiting(table: Table<1, Text>) -> List<Peer> { table.buckets[0].waiting }
+fn waiting(table: Table<1, Text>) -> List<Peer> {
+  table.buckets[0].waiting.map(candidate => candidate.contact)
+}
 
 test "a mention waits while a stale contact gets another check" {
   var table = full_table()

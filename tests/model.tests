@@ -127,7 +127,7 @@ fn compare_call<n>(edit table: Table<n, Text>, edit model: Model<n>, call: Call,
   for i, bucket in table.buckets {
     expect bucket.stored.map(entry => (entry.contact, entry.failures)) == model.stored_in(i)
       .map(record => (record.peer, min(record.failures, model.limits.failure_limit)))
-    expect bucket.waiting == model.waiting_in(i)
+    expect bucket.waiting.map(candidate => candidate.contact) == model.waiting_in(i)
   }
 
   peers = model.stored.sorted_by(record => min(record.shared, model.splits)).map(it => it.peer)

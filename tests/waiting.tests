@@ -1,4 +1,4 @@
-import kbuckets { Limits }
+import kbuckets { Candidate, Limits }
 import ./helpers { peer, stored_ids, table_of, waiting_ids }
 
 const limits = Limits { bucket_size: 2, waiting_size: 3 }
@@ -21,10 +21,23 @@ test "a waiting contact that's seen again moves to the end, and pushes nobody ou
 test "a waiting contact has the address that was last reported" {
   var table = table_of([0x80, 0x81, 0x90], limits)
   expect table.seen(peer(0x90, "elsewhere")) == :waiting(peer(0x80))
-  expect table.buckets[0].waiting == [peer(0x90, "elsewhere")]
+  expect table.buckets[0].waiting.map(candidate => candidate.contact) == [peer(0x90, "elsewhere")]
+}
+
+test "a waiting list shows who began to wait by an answer, or has given one since" {
+  var table = table_of([0x80, 0x81, 0x90, 0x91], limits)
+  table.answered(peer(0x92))
+  table.seen(peer(0x92))
+  table.answered(peer(0x90))
+  expect table.buckets[0].waiting == [
+    Candidate { contact: peer(0x91), has_answered: false },
+    Candidate { contact: peer(0x92), has_answered: true },
+    Candidate { contact: peer(0x90), has_answered: true },
+  ]
 }
 
 test "a split nearer to the own identifier leaves a waiting list alone" {
   table = table_of([0x80, 0x81, 0x90, 0x40, 0x41, 0x20], limits)
-  expect table.buckets.map(bucket => bucket.waiting) == [[peer(0x90)], [], []]
+  expect table.buckets.map(bucket => bucket.waiting.map(candidate => candidate.contact))
+    == [[peer(0x90)], [], []]
 }
