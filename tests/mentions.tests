@@ -1,5 +1,5 @@
 // Anyone can mention a contact, so a mention must count for less than an answer.
-import kbuckets { Contact, Limits, Table }
+import kbuckets { Candidate, Contact, Limits, Table }
 import random
 import ./helpers { peer }
 
@@ -10,6 +10,9 @@ const bob = peer(0xc0, "bob")
 const cy = peer(0x01, "cy")
 const dee = peer(0xf0, "dee")
 const eve = peer(0xe0, "eve")
+const fay = peer(0xd0, "fay")
+const gus = peer(0xb0, "gus")
+const hal = peer(0xa0, "hal")
 
 // The far bucket is full, with Ann and then Bob.
 fn full_table() -> Table<1, Text> {
@@ -97,4 +100,56 @@ test "after our own outage, a thousand made-up mentions replace nobody" {
   for contact in contacts { expect table.failed(contact) == :stale }
   for _ in 0..1000 { table.seen(stranger(edit rng, "made up")) }
   expect contacts.count(contact => table.get(contact.id) != contact) == 0
+}
+
+test "a mention neither moves nor overtakes a waiting contact that has answered" {
+  var table = full_table()
+  expect table.answered(dee) == :waiting(ann)
+  expect table.seen(peer(0xf0, "x")) == :conflict(dee)
+  expect table.seen(eve) == :waiting(ann)
+  expect table.seen(dee) == :waiting(ann)
+  expect waiting(table) == [dee, eve]
+  expect table.failed(ann) == :retry
+  expect table.failed(ann) == :replaced_by(dee)
+}
+
+test "mentions push each other out, and only get a place after those who answered" {
+  var table = full_table()
+  table.answered(dee)
+  for contact in [eve, fay, gus, hal] { table.seen(contact) }
+  expect waiting(table) == [dee, gus, hal]
+  table.remove(ann.id)
+  expect stored(table) == [bob, dee]
+  table.remove(bob.id)
+  expect stored(table) == [dee, hal] and waiting(table) == [gus]
+}
+
+test "if all who wait have answered, mentions push out just the oldest" {
+  var table = full_table()
+  for contact in [dee, eve, fay] { table.answered(contact) }
+  table.seen(gus)
+  expect waiting(table) == [eve, fay, gus]
+  table.seen(hal)
+  expect waiting(table) == [eve, fay, hal]
+  table.remove(ann.id)
+  expect stored(table) == [bob, fay]
+}
+
+test "a mention moves a waiting contact until it has answered, and then only an answer does" {
+  var table = full_table()
+  dee_at_x = peer(0xf0, "x")
+  eve_at_y = peer(0xe0, "y")
+  for contact in [dee, eve] { table.seen(contact) }
+  expect table.seen(dee_at_x) == :waiting(ann)
+  expect waiting(table) == [eve, dee_at_x]
+
+  for contact in [eve, eve_at_y] { table.answered(contact) }
+  expect table.buckets[0].waiting == [
+    Candidate { contact: dee_at_x, has_answered: false },
+    Candidate { contact: eve_at_y, has_answered: true },
+  ]
+
+  expect table.seen(eve) == :conflict(eve_at_y)
+  expect table.failed(eve) == :unknown
+  expect table.failed(eve_at_y) == :dropped
 }
