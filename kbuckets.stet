@@ -70,6 +70,11 @@ pub fn Table.seen(edit self, contact: Contact<n, Address>) -> ignorable Placemen
     if @holds_contact(other) { (old self).holds_contact(other) or other == contact }
   }
 
+  // A mention of a waiting contact that has answered changes nothing, whatever address it gives.
+  claim every candidate in (old @buckets)[old @bucket_index(contact.id)].waiting {
+    if candidate.has_answered and candidate.contact.id == contact.id { @buckets == old @buckets }
+  }
+
   // Only the bucket that covers own_id splits, and only for a newcomer that finds it full.
   spec last = old @buckets.size - 1
   spec may_split = (old self).overflows_own_bucket(contact.id)

@@ -60,6 +60,26 @@ fn apply_mentions<n>(edit table: Table<n, Text>, mentions: [Peer<n>]) {
     if (old table).stores(entry) { table.stores(entry) }
   }
 
+  // Of any two that wait at a bucket and have answered, at least one stays, at its address.
+  claim every i, before in (old table).buckets {
+    every a in before.waiting {
+      every b in before.waiting {
+        if a.has_answered and b.has_answered and a != b {
+          table.buckets[i].waiting.has(a) or table.buckets[i].waiting.has(b)
+        }
+      }
+    }
+  }
+
+  // Nobody comes to count as having answered, so none of them can have been moved.
+  claim every i, each in table.buckets {
+    every candidate in each.waiting {
+      if candidate.has_answered {
+        i < (old table).buckets.size and (old table).buckets[i].waiting.has(candidate)
+      }
+    }
+  }
+
   for peer in mentions {
     invariant every entry: Entry<n, Text> {
       if (old table).stores(entry) { table.stores(entry) }
