@@ -1,23 +1,23 @@
 # Notes
 
 ## Open questions about the spec
-- **Is a waiting contact protected from newcomers too?** We say no, only a stored one is. The spec has each newcomer kept on a short list, so the one that was reported longest ago makes room. So five mentions flush out a waiting contact that has answered, and one mention of its identifier at a false address overwrites its real one. The alternative is to let only an answer displace a waiting contact that has answered.
+None.
 
 ## Rules that must always hold
 1. A contact that keeps answering is never displaced by a newcomer.
 2. No bucket, and no waiting list, ever exceeds its size.
 3. Each identifier belongs to exactly one bucket, chosen by how many leading bits it shares with ours, and is never held twice.
 4. Only the bucket that covers our own identifier splits, and a split loses nobody.
-5. A newcomer to a full bucket is kept waiting, and the table names a contact of that bucket to check, unless a split makes room, or it has answered and replaces a stale contact. One whose identifier is already stored doesn't wait.
+5. A newcomer to a full bucket is kept waiting, and the table names a contact of that bucket to check, unless a split makes room, or it has answered and replaces a stale contact. One whose identifier is already stored doesn't wait, and nor does a mention at another address of a waiting contact that has answered.
 6. A nearest lookup returns the closest stored contacts, in exact order of exclusive-or distance.
 7. A program that imports the package can be released without proving the package's claims again.
 8. No run of mentions (reports by `seen`), however long, removes a stored contact or changes its address.
+9. No run of mentions, however long, pushes out more than one of a bucket's waiting contacts that have answered, or changes the address of any that stays.
 
 ## Other rules
 - An answer only replaces a stale contact when there's no other room: a free place or a split comes first. The exception is an answer from its own identifier at a new address, which replaces it at once.
 - A stored identifier's new address isn't remembered. So if somebody waits when the old address reaches the failure limit, they get the place, and not the peer that moved.
 - If a bucket has several stale contacts, the one that has gone longest since it answered, or was stored, is the one that's named for a check, or replaced by an answer.
-- A waiting contact that's reported again becomes the newest, at the address that was last reported. Answering gives it no priority over being seen.
+- An answer from a waiting identifier makes it the newest, at that address. So does a mention of one that hasn't answered.
 - A waiting contact that gets a place starts with no failures, and is the last of its bucket to be checked.
-- Removing a stored contact gives its place to the newest waiting one.
 - Buckets never merge, even when they're empty.

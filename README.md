@@ -44,10 +44,10 @@ A `Table<n, Address>` has identifiers of n bytes, from 1 to 4,095, which are pla
 | Call | What it does |
 |-|-|
 | `Table.new(own_id, limits)` | Makes an empty table. The limits can be left out. |
-| `seen(contact)` | Reports a contact that sent a request, or that a peer mentioned. Anyone can make up such a *mention*, so nothing changes if it's stored already, and it never replaces a stored contact. |
+| `seen(contact)` | Reports a contact that sent a request, or that a peer mentioned. Anyone can make up such a *mention*, so it never replaces a stored contact. Nothing changes if it's stored already, or is waiting and has answered. |
 | `answered(contact)` | Reports an answer. A stored contact has its failures cleared, and any other is a newcomer, which can replace a stale contact. |
 | `failed(contact)` | Reports a request that got no answer. |
-| `remove(id)` | Forgets a stored or waiting contact at once, and returns it. |
+| `remove(id)` | Forgets a stored or waiting contact at once, and returns it. A place that this frees goes to a waiting contact, as it does after a failure. |
 | `nearest(target, count)` | Returns up to `count` stored contacts, closest first. |
 | `get(id)`, `has(id)`, `size()`, `contacts()` | Read the stored contacts. |
 | `buckets`, `bucket_index(id)` | Show each bucket's `stored` and `waiting` lists, and which bucket covers an identifier. A waiting list is oldest first, and each of its items has a `contact` and `has_answered`, which is true if it began to wait by an answer or has given one since. |
@@ -57,7 +57,7 @@ A `Table<n, Address>` has identifiers of n bytes, from 1 to 4,095, which are pla
 | Limit | Default | Meaning |
 |-|-|-|
 | `bucket_size` | 20 | The most contacts that a bucket stores |
-| `waiting_size` | 5 | The most newcomers that wait at a bucket. The one reported longest ago makes room. |
+| `waiting_size` | 5 | The most newcomers that wait at a bucket. The oldest that hasn't answered makes room, or the oldest of all if every one has. |
 | `failure_limit` | 3 | How many failures in a row make a contact *stale*, so that it can be replaced |
 
 Each limit is at least 1. A table has at most one bucket for each bit of an identifier.
@@ -68,18 +68,18 @@ Each limit is at least 1. A table has at most one bucket for each bit of an iden
 | `:replaced(old)` | It answered, and is now stored in place of a stale contact. |
 | `:known` | It was stored already. |
 | `:waiting(contact)` | Its bucket is full, so it waits. **Check `contact`,** which is the bucket's first stale contact, or else its first: the one that has gone longest since it answered or was stored. |
-| `:conflict(contact)` | Its identifier is stored at another address, so it was ignored. **Check `contact`,** which has that identifier. |
+| `:conflict(contact)` | Its identifier is stored at another address, or it's a mention and one that has answered waits at another. So it was ignored. **Check `contact`,** which has that identifier. |
 | `:own_id` | It has your own identifier, so it was ignored. |
 
 | `failed` returns | Meaning |
 |-|-|
 | `:retry` | It's still under the failure limit. **Check it again.** |
-| `:replaced_by(new)` | It's gone, and the newest waiting contact is now stored. |
+| `:replaced_by(new)` | It's gone, and the *next in line* is now stored. That's the newest waiting contact that has answered, or the newest of all if none has. |
 | `:stale` | Nobody is waiting, so it stays until a newcomer that answers needs its place, or it fails again while somebody waits. Lookups still return it, unless you `remove` it. |
-| `:dropped` | It was only waiting, and is now forgotten. |
+| `:dropped` | It was only waiting, and is now forgotten, even if it had answered. |
 | `:unknown` | The table doesn't hold that identifier at that address. |
 
-**A peer that has moved gets in by answering at its new address.** While its old address is stored, a mention of the new one is a `:conflict`, even if the old one is stale. So check the old address, and if that turns out stale or gone, send the new one a request and report its answer. That replaces a stale entry at once. If a waiting contact has taken the place by then, the peer is a newcomer like any other. The table doesn't remember the new address for you.
+**A peer that has moved gets in by answering at its new address.** While its old address is stored, a mention of the new one is a `:conflict`, even if the old one is stale. So check the old address, and if that turns out stale or gone, send the new one a request and report its answer. That replaces a stale entry at once. If a waiting contact has taken the place by then, the peer is a newcomer like any other. The table doesn't remember the new address for you. If the peer was only waiting, its answer moves it at once.
 
 **Send a contact one check at a time.** The table goes on naming it until you report its answer, and each `failed` counts, so three checks that are lost together would make it stale.
 
@@ -89,12 +89,13 @@ Each limit is at least 1. A table has at most one bucket for each bit of an iden
 These hold for any limits, for identifiers of 20 and 32 bytes with Text addresses.
 - A stored contact that answers again before it reaches the failure limit keeps its place and its address, whatever else is reported, unless you remove it.
 - No run of mentions, however long, removes a stored contact or changes its address, even if it's stale.
+- No run of mentions pushes out more than one of a bucket's waiting contacts that have answered, or changes the address of any that stays. A mention of one's identifier changes nothing.
 - A contact only gets in by being seen or by answering, at that address. One that was removed or replaced doesn't come back until it's reported again.
-- No bucket or waiting list exceeds its size, and there are no more buckets than bits. Nobody waits at a bucket that has a free place.
+- No bucket or waiting list exceeds its size, and there are no more buckets than bits. Nobody waits at a bucket that has a free place, and nobody who has answered waits at one that has a stale contact.
 - An identifier is held at most once, in the bucket for the number of leading bits that it shares with yours, or the last bucket if it shares more. Your own is never held.
 - Only the bucket that covers your identifier splits, and only for a newcomer that finds it full. It splits until the newcomer has room or belongs to a farther bucket, and no further. Nobody is lost, and contacts keep their order.
-- A newcomer whose identifier isn't stored takes a free place if there is one. If not, and it answered, it takes that of its bucket's first stale contact, and stops waiting. Failing that it goes last on the waiting list, which only forgets its oldest when it's over its size, and the bucket's first stale contact, or else its first contact, is named for a check. A contact goes last in its bucket when it's stored or answers.
-- Each failure of a stored contact counts once. At or past the limit the newest waiting contact takes its place, and if nobody is waiting it stays. The newest waiting contact also gets a place that `remove` frees.
+- A newcomer whose identifier isn't stored takes a free place if there is one. If not, and it answered, it takes that of its bucket's first stale contact, and stops waiting. Failing that it goes last on the waiting list, unless it's a mention of one there that has answered. The list only forgets somebody when it would be over its size: its oldest that hasn't answered, or else its oldest. The bucket's first stale contact, or else its first contact, is named for a check. A contact goes last in its bucket when it's stored or answers.
+- Each failure of a stored contact counts once. At or past the limit the next in line takes its place, and if nobody is waiting it stays. The next in line also gets a place that `remove` frees.
 - `seen`, `answered`, `failed` and `remove` return what the tables above say, and change nothing else. Apart from a split, each touches only the one bucket.
 - `nearest` returns only stored contacts, in strictly increasing distance, and leaves one out only if it returns `count` closer ones. Distance is the exclusive or of two identifiers, read as one number.
 - `get` and `has` find exactly the stored contacts, `contacts` returns each of them once, and `size` counts them.

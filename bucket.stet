@@ -27,7 +27,8 @@ pub type Placement<n, Address: Owned + Copy + Equal> =
   | known
   // Its bucket is full, so it's on the waiting list. Check the stored contact that this names.
   | waiting(Contact<n, Address>)
-  // Its identifier is stored at another address, so it was ignored. Check that contact.
+  // Its identifier is held at another address, so it was ignored. Check that contact, which is
+  // stored, or is waiting and has answered.
   | conflict(Contact<n, Address>)
   // It has the table's own identifier, so it was ignored.
   | own_id
@@ -63,7 +64,7 @@ pub data Candidate<n, Address: Owned + Copy + Equal> {
 pub type Bucket<n, Address: Owned + Copy + Equal> {
   // The contact that has gone longest since it answered, or was stored, is first.
   pub readonly stored: List<Entry<n, Address>>,
-  // The newcomer that was reported longest ago is first.
+  // The oldest is first. A report makes one the newest, unless it has answered and is only seen.
   pub readonly waiting: List<Candidate<n, Address>>,
 }
   // No identifier is held twice.
@@ -107,11 +108,8 @@ internal fn Bucket.offer(
   claim match result {
     :added | :replaced(_) => @stored.has(Entry { contact })
     :known => @stored.any(entry => entry.contact == contact)
-    :waiting(check) =>
-      @waiting.last()?.contact == contact and is_next_to_check(@stored, check, limits)
-    :conflict(holder) => holder.id == contact.id
-      and holder != contact
-      and @stored.any(entry => entry.contact == holder)
+    :waiting(check) => @is_queued(contact) and is_next_to_check(@stored, check, limits)
+    :conflict(holder) => holder.id == contact.id and holder != contact and @defends(holder)
     :own_id => false
   }
 
@@ -136,22 +134,34 @@ internal fn Bucket.offer(
     return :replaced(@replace(at, contact))
   }
 
-  @keep_waiting(contact, has_answered, limits)
+  // Nor does a mention change a waiting contact that has answered.
+  if not has_answered
+      and @waiting.find_where(other => other.has_answered and other.contact.id == contact.id)
+        is some(at) {
+    if @waiting[at].contact != contact { return :conflict(@waiting[at].contact) }
+  } else {
+    @keep_waiting(Candidate { contact, has_answered }, limits)
+  }
+
   :waiting(@stored[first_stale else 0].contact)
 }
 
-fn Bucket.keep_waiting(
-  edit self,
-  contact: Contact<n, Address>,
-  has_answered: Bool,
-  limits: Limits,
-) {
-  proved require every entry in @stored { entry.contact.id != contact.id }
+fn Bucket.keep_waiting(edit self, take newcomer: Candidate<n, Address>, limits: Limits) {
+  proved require every entry in @stored { entry.contact.id != newcomer.contact.id }
 
-  had_answered = @waiting.has(Candidate { contact, has_answered: true })
-  @waiting.retain(other => other.contact.id != contact.id)
-  if @waiting.size >= limits.waiting_size { @waiting.remove(0) }
-  @waiting.push(Candidate { contact, has_answered: has_answered or had_answered })
+  @waiting.retain(other => other.contact.id != newcomer.contact.id)
+  if @waiting.size >= limits.waiting_size {
+    @waiting.remove(@waiting.find_where(other => not other.has_answered) else 0)
+  }
+
+  @waiting.push(newcomer)
+}
+
+// Takes the contact that gets a freed place off the waiting list.
+fn Bucket.pop_successor(edit self) -> Contact<n, Address>? {
+  if @waiting.is_empty() { return none }
+  at = @waiting.find_last_where(other => other.has_answered) else (@waiting.size - 1)
+  @waiting.remove(at).contact
 }
 
 // Removes a stored contact and returns it. Its successor goes last, with no failures.
@@ -203,7 +213,7 @@ internal fn Bucket.record_failure(
     } else if entry.failures + 1 < limits.failure_limit {
       result == :retry
         and @stored.any(after => after.contact == contact and after.failures == entry.failures + 1)
-    } else if (old @waiting).last()?.contact is some(successor) {
+    } else if next_in_line(old @waiting) is some(successor) {
       result == :replaced_by(successor)
         and @stored.has(Entry { contact: successor })
         and not @holds(contact.id)
@@ -222,9 +232,9 @@ internal fn Bucket.record_failure(
   if not @stored[at].is_stale(limits) { return :retry }
 
   // With nobody to take its place it stays, or losing our own connection would empty the table.
-  successor = @waiting.pop() else return :stale
-  _ = @replace(at, successor.contact)
-  :replaced_by(successor.contact)
+  successor = @pop_successor() else return :stale
+  _ = @replace(at, successor)
+  :replaced_by(successor)
 }
 
 internal fn Bucket.remove(edit self, id: [u8; n]) -> Contact<n, Address>? {
@@ -241,8 +251,8 @@ internal fn Bucket.remove(edit self, id: [u8; n]) -> Contact<n, Address>? {
   }
 
   at = try @position(id)
-  if @waiting.pop() is some(successor) {
-    @replace(at, successor.contact)
+  if @pop_successor() is some(successor) {
+    @replace(at, successor)
   } else {
     @stored.remove(at).contact
   }
@@ -319,12 +329,40 @@ pub spec fn Bucket.holds(self, id: [u8; n]) -> Bool {
   @stored.any(entry => entry.contact.id == id) or @waiting.any(other => other.contact.id == id)
 }
 
-// No list or count is over its limit, and nobody waits while there's a free place.
+// Whether a contact is the newest that waits, or has answered and waits anywhere in the list.
+pub spec fn Bucket.is_queued(self, contact: Contact<n, Address>) -> Bool {
+  @waiting.last()?.contact == contact or @waiting.has(Candidate { contact, has_answered: true })
+}
+
+// Whether a contact is one that a mention can't move to another address.
+pub spec fn Bucket.defends(self, contact: Contact<n, Address>) -> Bool {
+  @stored.any(entry => entry.contact == contact)
+    or @waiting.has(Candidate { contact, has_answered: true })
+}
+
+// No list or count is over its limit. Nobody waits while there's a free place, and nobody who has
+// answered waits while there's a stale contact.
 pub spec fn Bucket.keeps_to(self, limits: Limits) -> Bool {
   @stored.size <= limits.bucket_size
     and @waiting.size <= limits.waiting_size
     and (every entry in @stored { 0 <= entry.failures <= limits.failure_limit })
     and (@waiting.size == 0 or @stored.size == limits.bucket_size)
+    and every other in @waiting {
+      every entry in @stored {
+        not other.has_answered or entry.failures < limits.failure_limit
+      }
+    }
+}
+
+// The newest waiting contact that has answered, or the newest of all if none has.
+pub spec fn next_in_line<n, Address: Owned + Copy + Equal>(
+  waiting: [Candidate<n, Address>],
+) -> Contact<n, Address>? {
+  if waiting.find_last_where(other => other.has_answered) is some(at) {
+    waiting[at].contact
+  } else {
+    waiting.last()?.contact
+  }
 }
 
 // Whether this is the first stale contact, or the first of all if none is stale.
@@ -366,14 +404,25 @@ pub spec fn is_offer_settled<n, Address: Owned + Copy + Equal>(
     placement == :replaced(stored[at].contact)
       and after.stored == stored.without(at) + [Entry { contact }]
       and after.waiting == waiting.filter(other => other.contact.id != contact.id)
+  } else if not has_answered
+      and waiting.find_where(other => other.has_answered and other.contact.id == contact.id)
+        is some(at) {
+    holder = waiting[at].contact
+    after.stored == stored
+      and after.waiting == waiting
+      and if holder == contact {
+        placement is :waiting(check) and is_next_to_check(stored, check, limits)
+      } else {
+        placement == :conflict(holder)
+      }
   } else {
-    had_answered = waiting.has(Candidate { contact, has_answered: true })
-    queue = waiting.filter(other => other.contact.id != contact.id)
-      + [Candidate { contact, has_answered: has_answered or had_answered }]
+    others = waiting.filter(other => other.contact.id != contact.id)
+    leaver = others.find_where(other => not other.has_answered) else 0
+    kept = if others.size < limits.waiting_size { others } else { others.without(leaver) }
     placement is :waiting(check)
       and is_next_to_check(stored, check, limits)
       and after.stored == stored
-      and after.waiting == queue[max(0, queue.size - limits.waiting_size)..]
+      and after.waiting == kept + [Candidate { contact, has_answered }]
   }
 }
 
@@ -391,6 +440,20 @@ pub spec fn is_answer_recorded<n, Address: Owned + Copy + Equal>(
   }
 }
 
+// Whether a waiting contact has replaced the stored one at this position, and nothing else changed.
+pub spec fn is_promoted<n, Address: Owned + Copy + Equal>(
+  before: Bucket<n, Address>,
+  after: Bucket<n, Address>,
+  at: Int,
+  successor: Contact<n, Address>,
+) -> Bool {
+  require 0 <= at < before.stored.size
+
+  after.stored == before.stored.without(at) + [Entry { contact: successor }]
+    and before.waiting.find_where(other => other.contact == successor) is some(place)
+    and after.waiting == before.waiting.without(place)
+}
+
 // All that a failure does to a bucket, and what the caller is told.
 pub spec fn is_failure_counted<n, Address: Owned + Copy + Equal>(
   before: Bucket<n, Address>,
@@ -401,10 +464,8 @@ pub spec fn is_failure_counted<n, Address: Owned + Copy + Equal>(
 ) -> Bool {
   if before.stored.find_where(entry => entry.contact == contact) is some(at) {
     failures = min(before.stored[at].failures + 1, limits.failure_limit)
-    if failures == limits.failure_limit and before.waiting.last() is some(successor) {
-      setback == :replaced_by(successor.contact)
-        and after.stored == before.stored.without(at) + [Entry { contact: successor.contact }]
-        and after.waiting + [successor] == before.waiting
+    if failures == limits.failure_limit and next_in_line(before.waiting) is some(successor) {
+      setback == :replaced_by(successor) and is_promoted(before, after, at, successor)
     } else {
       setback == (if failures < limits.failure_limit { :retry } else { :stale })
         and after.stored == before.stored.with_item_at(at, Entry { contact, failures })
@@ -428,9 +489,8 @@ pub spec fn is_removed<n, Address: Owned + Copy + Equal>(
 ) -> Bool {
   if before.stored.find_where(entry => entry.contact.id == id) is some(at) {
     removed == before.stored[at].contact
-      and if before.waiting.last() is some(successor) {
-        after.stored == before.stored.without(at) + [Entry { contact: successor.contact }]
-          and after.waiting + [successor] == before.waiting
+      and if next_in_line(before.waiting) is some(successor) {
+        is_promoted(before, after, at, successor)
       } else {
         after.stored == before.stored.without(at) and after.waiting.size == 0
       }

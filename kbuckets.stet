@@ -55,7 +55,8 @@ pub fn Table.new(own_id: Id<n>, limits: Limits = Limits {}) -> Table<n, Address>
 }
 
 // Reports a contact that sent a request, or that another peer mentioned. That doesn't show that it
-// answers, so nothing changes if it's stored already, and it never takes a stored contact's place.
+// answers, so it never takes a stored contact's place. Nothing changes if it's stored already, or
+// is waiting and has answered.
 pub fn Table.seen(edit self, contact: Contact<n, Address>) -> ignorable Placement<n, Address> {
   // Nobody loses their place, not even a stale contact.
   claim every entry: Entry<n, Address> {
@@ -168,11 +169,11 @@ pub fn Table.failed(edit self, contact: Contact<n, Address>) -> ignorable Setbac
     }
   }
 
-  // Nobody becomes stored but the newest waiting contact, in place of one that reached the limit.
+  // Nobody becomes stored but the next in line, in place of one that's at the limit.
   claim every other: Contact<n, Address> {
     if @stores_contact(other) and not (old self).stores_contact(other) {
       result == :replaced_by(other)
-        and before.waiting.last()?.contact == other
+        and bucket.next_in_line(before.waiting) == other
         and before.stored.any(
           entry => entry.contact == contact and entry.failures + 1 >= @limits.failure_limit
         )
@@ -186,7 +187,8 @@ pub fn Table.failed(edit self, contact: Contact<n, Address>) -> ignorable Setbac
 }
 
 // Forgets a stored or waiting contact at once and returns it, as for a peer that has left or is
-// banned. The newest waiting contact gets the place that it frees.
+// banned. The place that it frees goes to the newest waiting contact that has answered, or else to
+// the newest of all.
 pub fn Table.remove(edit self, id: Id<n>) -> ignorable Contact<n, Address>? {
   spec home = old @bucket_index(id)
   spec before = (old @buckets)[home]
@@ -196,10 +198,10 @@ pub fn Table.remove(edit self, id: Id<n>) -> ignorable Contact<n, Address>? {
     if (old self).stores(entry) and entry.contact.id != id { @stores(entry) }
   }
 
-  // Nobody becomes stored but the newest waiting contact, in place of a stored one.
+  // Nobody becomes stored but the next in line, in place of a stored one.
   claim every other: Contact<n, Address> {
     if @stores_contact(other) and not (old self).stores_contact(other) {
-      before.waiting.last()?.contact == other and (old self).has(id)
+      bucket.next_in_line(before.waiting) == other and (old self).has(id)
     }
   }
 
@@ -436,9 +438,9 @@ pub spec fn Table.is_placed(
     :added | :replaced(_) => @stores(Entry { contact })
     :known => @stores_contact(contact)
     :waiting(check) => home.stored.size == @limits.bucket_size
-      and home.waiting.last()?.contact == contact
+      and home.is_queued(contact)
       and bucket.is_next_to_check(home.stored, check, @limits)
-    :conflict(holder) => holder.id == contact.id and holder != contact and @stores_contact(holder)
+    :conflict(holder) => holder.id == contact.id and holder != contact and home.defends(holder)
     :own_id => contact.id == @own_id
   }
 }

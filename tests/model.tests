@@ -1,12 +1,13 @@
 // Compares the table with a slow model, which has two flat lists and writes a distance out as
 // binary digits. It uses the package's types, but none of its functions.
-import kbuckets { Contact, Id, Limits, Placement, Setback, Table }
+import kbuckets { Candidate, Contact, Id, Limits, Placement, Setback, Table }
 import random
 
 type Peer<n> = Contact<n, Text>
 
-// `shared` is how many leading bits the peer shares with the own identifier.
-data Record<n> { peer: Peer<n>, shared: Int, failures: Int = 0 }
+// `shared` is how many leading bits the peer shares with the own identifier. `failures` is only for
+// those who are stored, and `has_answered` for those who wait.
+data Record<n> { peer: Peer<n>, shared: Int, failures: Int = 0, has_answered: Bool = false }
 
 type Model<n> {
   own: Id<n>,
@@ -33,8 +34,13 @@ fn Model.stored_in(self, bucket: Int) -> List<Record<n>> {
   @stored.filter(record => min(record.shared, @splits) == bucket)
 }
 
-fn Model.waiting_in(self, bucket: Int) -> List<Peer<n>> {
-  @waiting.filter(record => min(record.shared, @splits) == bucket).map(record => record.peer)
+fn Model.waiting_in(self, bucket: Int) -> List<Record<n>> {
+  @waiting.filter(record => min(record.shared, @splits) == bucket)
+}
+
+// A bucket's waiting peers, from the first to be pushed out to the first to get a place.
+fn Model.ranked_in(self, bucket: Int) -> List<Peer<n>> {
+  @waiting_in(bucket).sorted_by(record => record.has_answered).map(record => record.peer)
 }
 
 fn Model.is_waiting(self, peer: Peer<n>) -> Bool { @waiting.any(record => record.peer == peer) }
@@ -79,11 +85,18 @@ fn Model.report(edit self, peer: Peer<n>, has_answered: Bool) -> Placement<n, Te
     return :replaced(stale[0].peer)
   }
 
+  to_check = (stale + rivals)[0].peer
+  if @waiting.first_where(record => record.peer.id == peer.id) is some(holder)
+      and holder.has_answered
+      and not has_answered {
+    return if holder.peer == peer { :waiting(to_check) } else { :conflict(holder.peer) }
+  }
+
   @forget(peer)
-  @waiting.push(@record(peer))
-  queue = @waiting_in(@bucket_of(peer))
-  if queue.size > @limits.waiting_size { @forget(queue[0]) }
-  :waiting((stale + rivals)[0].peer)
+  queue = @ranked_in(@bucket_of(peer))
+  if queue.size == @limits.waiting_size { @forget(queue[0]) }
+  @waiting.push(Record { ..@record(peer), has_answered })
+  :waiting(to_check)
 }
 
 fn Model.failed(edit self, peer: Peer<n>) -> Setback<n, Text> {
@@ -95,7 +108,7 @@ fn Model.failed(edit self, peer: Peer<n>) -> Setback<n, Text> {
   at = @stored.find_where(record => record.peer == peer) else return :unknown
   @stored[at].failures += 1
   if @stored[at].failures < @limits.failure_limit { return :retry }
-  queue = @waiting_in(@bucket_of(peer))
+  queue = @ranked_in(@bucket_of(peer))
   successor = queue.last() else return :stale
   @forget(peer)
   @store(successor)
@@ -107,7 +120,7 @@ fn Model.remove(edit self, peer: Peer<n>) -> Peer<n>? {
   removed = try everyone.first_where(other => other.id == peer.id)
   was_stored = not @is_waiting(removed)
   @forget(peer)
-  queue = @waiting_in(@bucket_of(peer))
+  queue = @ranked_in(@bucket_of(peer))
   if was_stored and queue.last() is some(successor) { @store(successor) }
   removed
 }
@@ -127,7 +140,8 @@ fn compare_call<n>(edit table: Table<n, Text>, edit model: Model<n>, call: Call,
   for i, bucket in table.buckets {
     expect bucket.stored.map(entry => (entry.contact, entry.failures)) == model.stored_in(i)
       .map(record => (record.peer, min(record.failures, model.limits.failure_limit)))
-    expect bucket.waiting.map(candidate => candidate.contact) == model.waiting_in(i)
+    expect bucket.waiting == model.waiting_in(i)
+      .map(record => Candidate { contact: record.peer, has_answered: record.has_answered })
   }
 
   peers = model.stored.sorted_by(record => min(record.shared, model.splits)).map(it => it.peer)
