@@ -89,7 +89,7 @@ Each limit is at least 1. A table has at most one bucket for each bit of an iden
 These hold for any limits, for identifiers of 20 and 32 bytes with Text addresses.
 - A stored contact that answers again before it reaches the failure limit keeps its place and its address, whatever else is reported, unless you remove it.
 - No run of mentions, however long, removes a stored contact or changes its address, even if it's stale.
-- No run of mentions pushes out more than one of a bucket's waiting contacts that have answered, or changes the address of any that stays. A mention of one's identifier changes nothing.
+- No run of mentions pushes out more than one of a bucket's waiting contacts that have answered, or changes the address of any that stays. That one can only be the oldest of a full list, all of whom had answered. A mention of one's identifier changes nothing.
 - A contact only gets in by being seen or by answering, at that address. One that was removed or replaced doesn't come back until it's reported again.
 - No bucket or waiting list exceeds its size, and there are no more buckets than bits. Nobody waits at a bucket that has a free place, and nobody who has answered waits at one that has a stale contact.
 - An identifier is held at most once, in the bucket for the number of leading bits that it shares with yours, or the last bucket if it shares more. Your own is never held.

@@ -96,6 +96,7 @@ internal fn Bucket.offer(
 
   claim @keeps_to(limits)
   claim is_offer_settled(old @stored, old @waiting, self, contact, has_answered, limits, result)
+  claim has_answered or spares_answered(old @waiting, @waiting, limits)
   claim every other in @waiting { other.contact == contact or (old @waiting).has(other) }
   claim every entry in old @stored {
     @stored.has(entry)
@@ -424,6 +425,24 @@ pub spec fn is_offer_settled<n, Address: Owned + Copy + Equal>(
       and after.stored == stored
       and after.waiting == kept + [Candidate { contact, has_answered }]
   }
+}
+
+// The most that any number of mentions can do to those on a waiting list who have answered. They
+// can only push out the oldest of a list that has nobody else, and after that it does have.
+pub spec fn spares_answered<n, Address: Owned + Copy + Equal>(
+  before: [Candidate<n, Address>],
+  after: [Candidate<n, Address>],
+  limits: Limits,
+) -> Bool {
+  had_nobody_else = before.size == limits.waiting_size
+    and every other in before { other.has_answered }
+  after == before
+    or (after.size > 0
+      and not after[after.size - 1].has_answered
+      and (every other in after { not other.has_answered or before.has(other) })
+      and every i, other in before {
+        not other.has_answered or after.has(other) or (i == 0 and had_nobody_else)
+      })
 }
 
 // All that a stored contact's answer does to a bucket.

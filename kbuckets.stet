@@ -71,6 +71,8 @@ pub fn Table.seen(edit self, contact: Contact<n, Address>) -> ignorable Placemen
     if @holds_contact(other) { (old self).holds_contact(other) or other == contact }
   }
 
+  claim @has_spared_answered(old self)
+
   // A mention of a waiting contact that has answered changes nothing, whatever address it gives.
   claim every candidate in (old @buckets)[old @bucket_index(contact.id)].waiting {
     if candidate.has_answered and candidate.contact.id == contact.id { @buckets == old @buckets }
@@ -469,6 +471,18 @@ spec fn Table.is_split_of(self, before: Table<n, Address>) -> Bool {
   every i, each in @buckets {
     each.stored == before.stored_once_split(@buckets.size, i)
       and each.waiting == before.buckets[min(i, before.buckets.size - 1)].waiting
+  }
+}
+
+// Whether each waiting list has only changed as mentions may change it. A split's new bucket starts
+// with the last one's list, which is empty.
+pub spec fn Table.has_spared_answered(self, before: Table<n, Address>) -> Bool {
+  @buckets.size >= before.buckets.size and every i, each in @buckets {
+    bucket.spares_answered(
+      before.buckets[min(i, before.buckets.size - 1)].waiting,
+      each.waiting,
+      @limits,
+    )
   }
 }
 

@@ -27,6 +27,13 @@ fn report(edit table: Peers, peer: Peer) {
   table.remove(peer.id)
 }
 
+fn mention(edit table: Peers, peer: Peer, friend: Peer) {
+  claim if (old table).stores_contact(friend) { table.stores_contact(friend) }
+  claim table.has_spared_answered(old table)
+
+  table.seen(peer)
+}
+
 fn closest(table: Peers, target: Id<20>) -> List<Peer> {
   claim every peer in result { table.stores_contact(peer) }
   claim if result.size == 2 { kbuckets.is_closer(result[0].id, result[1].id, target) }
@@ -50,6 +57,7 @@ fn main() {
   var table = Peers.new([0; 20])
   peer = Peer { id: [1; 20], address: Endpoint { ip: [192, 0, 2, 1], port: 6881 } }
   report(edit table, peer)
+  mention(edit table, peer, peer)
   Console.print("{closest(table, peer.id).size} {is_stored(table, peer)} {count(table)}")
 }
 END
