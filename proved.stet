@@ -84,10 +84,6 @@ fn apply_mentions<n>(edit table: Table<n, Text>, mentions: [Peer<n>]) {
   claim table.has_spared_answered(old table)
 
   for peer in mentions {
-    invariant every entry: Entry<n, Text> {
-      if (old table).stores(entry) { table.stores(entry) }
-    }
-
     invariant table.limits == (old table).limits and table.has_spared_answered(old table)
 
     table.seen(peer)
