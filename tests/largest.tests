@@ -38,5 +38,33 @@ fn fill_every_bucket<n>() {
   expect table.size() == 5 * (8 * n - 5) and table.buckets.size == 8 * n - 3
 }
 
+// Every bucket is full, and so is every waiting list, of contacts that have answered.
+test "a flood of mentions costs the largest table one waiting contact a bucket" {
+  var rng = random.new(2), table = Table<32, Int>.new([0; 32])
+  for depth in 0..256 {
+    for _ in 0..100 {
+      table.answered(Contact { id: id_at<32>(depth, edit rng), address: 0 })
+    }
+  }
+
+  // The flood has new identifiers, and all the real ones at false addresses.
+  before = table
+  for depth, bucket in before.buckets {
+    for address in 1..=100 {
+      table.seen(Contact { id: id_at<32>(depth, edit rng), address })
+    }
+
+    for entry in bucket.stored { table.seen(Contact { ..entry.contact, address: 1 }) }
+    for other in bucket.waiting { table.seen(Contact { ..other.contact, address: 1 }) }
+  }
+
+  expect table.contacts() == before.contacts() and table.size() == 5051
+  for depth in 0..250 {
+    waiting = before.buckets[depth].waiting
+    expect waiting.size == 5
+    expect table.buckets[depth].waiting.filter(other => other.has_answered) == waiting[1..]
+  }
+}
+
 test "the largest table of 20-byte identifiers" { fill_every_bucket<20>() }
 test "the largest table of 32-byte identifiers" { fill_every_bucket<32>() }
