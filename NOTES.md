@@ -19,5 +19,6 @@ None.
 - A stored identifier's new address isn't remembered. So if somebody waits when the old address reaches the failure limit, they get the place, and not the peer that moved.
 - If a bucket has several stale contacts, the one that has gone longest since it answered, or was stored, is the one that's named for a check, or replaced by an answer.
 - An answer from a waiting identifier makes it the newest, at that address. So does a mention of one that hasn't answered.
+- Rule 1 is about stored contacts. A waiting one that has answered can still be pushed out of a full list, and is then forgotten, so a later mention of its identifier waits at whatever address it gives.
 - A waiting contact that gets a place starts with no failures, and is the last of its bucket to be checked.
 - Buckets never merge, even when they're empty.

@@ -68,7 +68,7 @@ Each limit is at least 1. A table has at most one bucket for each bit of an iden
 | `:replaced(old)` | It answered, and is now stored in place of a stale contact. |
 | `:known` | It was stored already. |
 | `:waiting(contact)` | Its bucket is full, so it waits. **Check `contact`,** which is the bucket's first stale contact, or else its first: the one that has gone longest since it answered or was stored. |
-| `:conflict(contact)` | Its identifier is stored at another address, or it's a mention and one that has answered waits at another. So it was ignored. **Check `contact`,** which has that identifier. |
+| `:conflict(contact)` | It was ignored, since `contact` has its identifier at another address. **Check `contact`.** That's a stored contact or, after a mention, may be a waiting one that has answered. |
 | `:own_id` | It has your own identifier, so it was ignored. |
 
 | `failed` returns | Meaning |
@@ -79,7 +79,7 @@ Each limit is at least 1. A table has at most one bucket for each bit of an iden
 | `:dropped` | It was only waiting, and is now forgotten, even if it had answered. |
 | `:unknown` | The table doesn't hold that identifier at that address. |
 
-**A peer that has moved gets in by answering at its new address.** While its old address is stored, a mention of the new one is a `:conflict`, even if the old one is stale. So check the old address, and if that turns out stale or gone, send the new one a request and report its answer. That replaces a stale entry at once. If a waiting contact has taken the place by then, the peer is a newcomer like any other. The table doesn't remember the new address for you. If the peer was only waiting, its answer moves it at once.
+**A peer that has moved gets in by answering at its new address.** While its old address is stored, a mention of the new one is a `:conflict`, even if the old one is stale. So check the old address, and if that turns out stale or gone, send the new one a request and report its answer. That replaces a stale entry at once. If a waiting contact has taken the place by then, the peer is a newcomer like any other. The table doesn't remember the new address for you. A peer that was only waiting moves as soon as it answers at the new address.
 
 **Send a contact one check at a time.** The table goes on naming it until you report its answer, and each `failed` counts, so three checks that are lost together would make it stale.
 
@@ -114,7 +114,7 @@ A limit below 1, a negative count or a table with identifiers of no bytes is the
 - What the calls do with other widths and address types. The private bit arithmetic in bits.stet is proved for every width, but the calls that you make aren't. The tests use the table with widths from 1 to 64 bytes, and with addresses that are Text, integers, records and variants.
 - That a program which imports the package can be released. The scripts in test/ release the example above, and a program that makes every call under `must not panic`.
 
-The tests compare each call with a slow model that has no buckets, and each lookup with a full sort. They do that at 2, 3, 20, 32 and 64 bytes with small limits, and at 20 and 32 bytes with crowded buckets of the default size. They also fill every bucket of a table of each of those two widths.
+The tests compare each call with a slow model that has no buckets, and each lookup with a full sort. They do that at 2, 3, 20, 32 and 64 bytes with small limits, and at 20 and 32 bytes with crowded buckets of the default size. They also fill every bucket of a table of each of those two widths, and flood one of 32 bytes with mentions.
 
 ## Speed
 bench/main.stet reports a million peers with 32-byte identifiers. On one core, a report takes about 0.1 µs, and finding the nearest 20 takes about 0.5 µs, whether the table has 300 contacts or 5,000. A lookup only sorts the buckets that it needs.

@@ -71,7 +71,7 @@ fn apply_mentions<n>(edit table: Table<n, Text>, mentions: [Peer<n>]) {
     }
   }
 
-  // Nobody comes to count as having answered, so none of them can have been moved.
+  // Any that has answered and still waits is at the address that it had before.
   claim every i, each in table.buckets {
     every candidate in each.waiting {
       if candidate.has_answered {
@@ -80,7 +80,7 @@ fn apply_mentions<n>(edit table: Table<n, Text>, mentions: [Peer<n>]) {
     }
   }
 
-  // Even one only goes if it was the oldest of a full list, all of whom had answered.
+  // The one that goes can only be the oldest of a full list, all of whom had answered.
   claim table.has_spared_answered(old table)
 
   for peer in mentions {
