@@ -9,10 +9,14 @@ None.
 3. Each identifier belongs to exactly one bucket, chosen by how many leading bits it shares with ours, and is never held twice.
 4. Only the bucket that covers our own identifier splits, and a split loses nobody.
 5. A newcomer to a full bucket is kept waiting, and the table names a contact of that bucket to check, unless a split makes room, or it has answered and replaces a stale contact. One whose identifier is already stored doesn't wait, and nor does a mention at another address of a waiting contact that has answered.
-6. A nearest lookup returns the closest stored contacts, in exact order of exclusive-or distance.
+6. A nearest lookup returns the closest stored contacts, in exact order of exclusive-or distance. The second lookup does the same among good contacts alone.
 7. A program that imports the package can be released without proving the package's claims again.
 8. No run of mentions (reports by `seen`), however long, removes a stored contact or changes its address.
 9. No run of mentions, however long, pushes out more than one of a bucket's waiting contacts that have answered, or changes the address of any that stays.
+10. Once the table has been told a time, a contact with no failures takes at least (failure limit − 1) pauses to become stale, whatever is reported.
+11. Telling the time, and asking for checks or refreshes, never changes who is stored or waiting, their order or their failures.
+12. In a table that's never told a time, no failure is too soon.
+13. The table reads no clock, its time never goes back, and no time or limit is too large.
 
 ## Other rules
 - An answer only replaces a stale contact when there's no other room: a free place or a split comes first. The exception is an answer from its own identifier at a new address, which replaces it at once.
@@ -20,5 +24,8 @@ None.
 - If a bucket has several stale contacts, the one that has gone longest since it answered, or was stored, is the one that's named for a check, or replaced by an answer.
 - An answer from a waiting identifier makes it the newest, at that address. So does a mention of one that hasn't answered.
 - Rule 1 is about stored contacts. A waiting one that has answered can still be pushed out of a full list, and is then forgotten, so a later mention of its identifier waits at whatever address it gives.
-- A waiting contact that gets a place starts with no failures, and is the last of its bucket to be checked.
+- A waiting contact that gets a place starts with no failures, and goes last in its bucket, so a report names it last, though it's due at once.
 - Buckets never merge, even when they're empty.
+- Whatever happens before the table is told a time happens at 0. Checks and refreshes are handed out as at 0, and a failure from then makes another too soon until the time is a pause.
+- A due time is exact, even past the largest time that the table can be told. Such a contact never comes due.
+- A stale contact's failure that isn't too soon counts, though its failures stay at the limit. So it starts a new pause, and sets its due time.
