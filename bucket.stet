@@ -7,6 +7,9 @@ pub data Contact<n, Address: Owned + Copy + Equal> { id: [u8; n], address: Addre
 
 pub type Positive = Int where it >= 1
 
+// A time, in whole seconds since a start that the user chooses.
+pub type Time = Int where it >= 0
+
 pub data Limits {
   // The most contacts that a bucket stores. This is Kademlia's k.
   bucket_size: Positive = 20,
@@ -15,6 +18,8 @@ pub data Limits {
   // How many failures, with no answer between them, make a contact stale. Only then can it be
   // replaced.
   failure_limit: Positive = 3,
+  // The seconds after a contact's failure in which another doesn't count.
+  pause: Positive = 10,
 }
 
 // What became of a contact that was seen, or that answered.
@@ -37,6 +42,8 @@ pub type Placement<n, Address: Owned + Copy + Equal> =
 pub type Setback<n, Address: Owned + Copy + Equal> =
   // It keeps its place, as it's still under the failure limit. Check it again.
   | retry
+  // Its last counted failure was less than a pause ago, with no answer since, so nothing changed.
+  | too_soon
   // It's stale, but stays until a newcomer answers, or it fails again while somebody waits.
   | stale
   // It's gone, and this waiting contact is now stored.
@@ -50,6 +57,8 @@ pub data Entry<n, Address: Owned + Copy + Equal> {
   contact: Contact<n, Address>,
   // Failures since it last answered, counted up to the failure limit.
   failures: Int = 0,
+  // When the last of those failures counted, or 0 if it has none.
+  failed_at: Time = 0,
 }
 
 pub fn Entry.is_stale(self, limits: Limits) -> Bool { @failures >= limits.failure_limit }
@@ -198,12 +207,14 @@ internal fn Bucket.record_answer(edit self, contact: Contact<n, Address>) {
 internal fn Bucket.record_failure(
   edit self,
   contact: Contact<n, Address>,
+  now: Time,
+  knows_time: Bool,
   limits: Limits,
 ) -> Setback<n, Address> {
   proved require @keeps_to(limits)
 
   claim @keeps_to(limits)
-  claim is_failure_counted(old self, self, contact, limits, result)
+  claim is_failure_counted(old self, self, contact, now, knows_time, limits, result)
   claim every id: [u8; n] {
     if @holds(id) { (old self).holds(id) }
   }
@@ -211,6 +222,8 @@ internal fn Bucket.record_failure(
   claim every entry in old @stored {
     if entry.contact != contact {
       @stored.has(entry)
+    } else if is_too_soon(entry, now, knows_time, limits) {
+      result == :too_soon and @stored.has(entry)
     } else if entry.failures + 1 < limits.failure_limit {
       result == :retry
         and @stored.any(after => after.contact == contact and after.failures == entry.failures + 1)
@@ -229,6 +242,11 @@ internal fn Bucket.record_failure(
   }
 
   at = @stored.find_where(entry => entry.contact == contact) else return :unknown
+  if knows_time and @stored[at].failures > 0 and now - @stored[at].failed_at < limits.pause {
+    return :too_soon
+  }
+
+  @stored[at].failed_at = now
   if not @stored[at].is_stale(limits) { @stored[at].failures += 1 }
   if not @stored[at].is_stale(limits) { return :retry }
 
@@ -473,21 +491,36 @@ pub spec fn is_promoted<n, Address: Owned + Copy + Equal>(
     and after.waiting == before.waiting.without(place)
 }
 
+// Whether a stored contact's failure wouldn't count at this time.
+pub spec fn is_too_soon<n, Address: Owned + Copy + Equal>(
+  entry: Entry<n, Address>,
+  now: Time,
+  knows_time: Bool,
+  limits: Limits,
+) -> Bool {
+  knows_time and entry.failures != 0 and now < entry.failed_at + limits.pause
+}
+
 // All that a failure does to a bucket, and what the caller is told.
 pub spec fn is_failure_counted<n, Address: Owned + Copy + Equal>(
   before: Bucket<n, Address>,
   after: Bucket<n, Address>,
   contact: Contact<n, Address>,
+  now: Time,
+  knows_time: Bool,
   limits: Limits,
   setback: Setback<n, Address>,
 ) -> Bool {
   if before.stored.find_where(entry => entry.contact == contact) is some(at) {
     failures = min(before.stored[at].failures + 1, limits.failure_limit)
-    if failures == limits.failure_limit and next_in_line(before.waiting) is some(successor) {
+    if is_too_soon(before.stored[at], now, knows_time, limits) {
+      setback == :too_soon and after == before
+    } else if failures == limits.failure_limit and next_in_line(before.waiting) is some(successor) {
       setback == :replaced_by(successor) and is_promoted(before, after, at, successor)
     } else {
+      counted = Entry { ..before.stored[at], failures, failed_at: now }
       setback == (if failures < limits.failure_limit { :retry } else { :stale })
-        and after.stored == before.stored.with_item_at(at, Entry { contact, failures })
+        and after.stored == before.stored.with_item_at(at, counted)
         and after.waiting == before.waiting
     }
   } else if before.waiting.find_where(other => other.contact == contact) is some(at) {

@@ -20,6 +20,7 @@ pub type Contact<n, Address: Owned + Copy + Equal> = bucket.Contact<n, Address>
 
 pub type Limits = bucket.Limits
 pub type Positive = bucket.Positive
+pub type Time = bucket.Time
 pub type Bucket<n, Address: Owned + Copy + Equal> = bucket.Bucket<n, Address>
 pub type Entry<n, Address: Owned + Copy + Equal> = bucket.Entry<n, Address>
 pub type Candidate<n, Address: Owned + Copy + Equal> = bucket.Candidate<n, Address>
@@ -32,8 +33,12 @@ pub type Table<n, Address: Owned + Copy + Equal> {
   pub readonly own_id: Id<n>,
   pub readonly limits: Limits,
   pub readonly buckets: List<Bucket<n, Address>>,
+  // The latest time that it has been told, and whether it has been told any.
+  pub readonly now: Time = 0,
+  pub readonly knows_time: Bool = false,
 } where 1 <= buckets.size <= 8 * n
   claim every method { @own_id == old @own_id and @limits == old @limits }
+  claim every method except [set_time] { @now == old @now and @knows_time == old @knows_time }
   claim every each in @buckets { each.keeps_to(@limits) }
   claim @buckets[@buckets.size - 1].waiting.size == 0
   // An identifier can only be in the one bucket that covers it, and own_id is in none.
@@ -50,8 +55,19 @@ pub fn Table.new(own_id: Id<n>, limits: Limits = Limits {}) -> Table<n, Address>
 
   claim result.own_id == own_id and result.limits == limits
   claim result.buckets.size == 1 and result.buckets[0].stored.size == 0
+  claim result.now == 0 and not result.knows_time
 
   Table { own_id, limits, buckets: [Bucket<n, Address>.new()] }
+}
+
+// Tells the table the time, in whole seconds on a clock that never goes back. A time that's earlier
+// than its own leaves it where it is.
+pub fn Table.set_time(edit self, now: Time) {
+  claim @knows_time and @now == (if now < old @now { old @now } else { now })
+  claim @buckets == old @buckets
+
+  @now = max(@now, now)
+  @knows_time = true
 }
 
 // Reports a contact that sent a request, or that another peer mentioned. That doesn't show that it
@@ -152,22 +168,26 @@ fn Table.take_in(
 }
 
 // Reports a contact that didn't answer a request. The address has to match too, so that a request
-// to a false address doesn't count against the identifier's real holder.
+// to a false address doesn't count against the identifier's real holder. Once the table has been
+// told a time, a stored contact's failures only count if they're a pause apart.
 pub fn Table.failed(edit self, contact: Contact<n, Address>) -> ignorable Setback<n, Address> {
   spec home = old @bucket_index(contact.id)
   spec before = (old @buckets)[home]
 
-  // Nobody else is affected, and one call counts as one failure.
+  // Nobody else is affected, and one call counts as one failure unless it's too soon.
   claim @buckets.size == old @buckets.size
   claim every entry: Entry<n, Address> {
     if (old self).stores(entry) and entry.contact != contact { @stores(entry) }
   }
 
   claim every entry: Entry<n, Address> {
-    if (old self).stores(entry)
-        and entry.contact == contact
-        and entry.failures + 1 < @limits.failure_limit {
-      result == :retry and @stores(Entry { contact, failures: entry.failures + 1 })
+    if (old self).stores(entry) and entry.contact == contact {
+      if bucket.is_too_soon(entry, @now, @knows_time, @limits) {
+        result == :too_soon and @buckets == old @buckets
+      } else if entry.failures + 1 < @limits.failure_limit {
+        result == :retry
+          and @stores(Entry { ..entry, failures: entry.failures + 1, failed_at: @now })
+      }
     }
   }
 
@@ -183,9 +203,17 @@ pub fn Table.failed(edit self, contact: Contact<n, Address>) -> ignorable Setbac
   }
 
   claim every i, each in @buckets { i == home or each == (old @buckets)[i] }
-  claim bucket.is_failure_counted(before, @buckets[home], contact, @limits, result)
+  claim bucket.is_failure_counted(
+    before,
+    @buckets[home],
+    contact,
+    @now,
+    @knows_time,
+    @limits,
+    result,
+  )
 
-  @buckets[@bucket_index(contact.id)].record_failure(contact, @limits)
+  @buckets[@bucket_index(contact.id)].record_failure(contact, @now, @knows_time, @limits)
 }
 
 // Forgets a stored or waiting contact at once and returns it, as for a peer that has left or is

@@ -1,6 +1,6 @@
 // Tables with identifiers of one byte, whose bits are easy to read. The own identifier is 0, so a
 // contact shares as many bits with it as it has leading zeros.
-import kbuckets { Contact, Limits, Table }
+import kbuckets { Contact, Entry, Limits, Setback, Table, Time }
 
 pub fn peer(id: u8, address: Str = "home") -> Contact<1, Text> { Contact { id: [id], address } }
 
@@ -17,4 +17,33 @@ pub fn stored_ids(table: Table<1, Text>) -> List<List<u8>> {
 // Those who wait at the farthest bucket, which covers 0x80 to 0xff.
 pub fn waiting_ids(table: Table<1, Text>) -> List<u8> {
   table.buckets[0].waiting.map(candidate => candidate.contact.id[0])
+}
+
+pub const ann = peer(0x80, "ann")
+pub const bob = peer(0xc0, "bob")
+pub const cy = peer(0x01, "cy")
+pub const dee = peer(0xf0, "dee")
+
+pub const timed_limits = Limits { bucket_size: 2, waiting_size: 3, failure_limit: 3, pause: 10 }
+
+// The time is 0. The far bucket stores Ann and Bob, the near one stores Cy, and all have answered.
+pub fn timed_table(limits: Limits = timed_limits) -> Table<1, Text> {
+  var table = Table<1, Text>.new([0], limits)
+  table.set_time(0)
+  for contact in [ann, bob, cy] { table.answered(contact) }
+  table
+}
+
+pub fn entry_of(table: Table<1, Text>, contact: Contact<1, Text>) -> Entry<1, Text> {
+  stored = table.buckets[table.bucket_index(contact.id)].stored
+  stored.first_where(entry => entry.contact == contact) else panic("it isn't stored")
+}
+
+pub fn fail_at(
+  edit table: Table<1, Text>,
+  now: Time,
+  contact: Contact<1, Text>,
+) -> ignorable Setback<1, Text> {
+  table.set_time(now)
+  table.failed(contact)
 }

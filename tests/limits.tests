@@ -1,12 +1,13 @@
-import kbuckets { Contact, Limits, Positive, Table }
+import kbuckets { Contact, Limits, Positive, Table, Time }
 
 // These are the numbers in README.md.
-const defaults = Limits { bucket_size: 20, waiting_size: 5, failure_limit: 3 }
+const defaults = Limits { bucket_size: 20, waiting_size: 5, failure_limit: 3, pause: 10 }
 
 expect Limits {} == defaults
 expect Table<20, Text>.new([0; 20]).limits == defaults
 
 expect Positive.of(1) == 1 and Positive.of(0) is none and Positive.of(-1) is none
+expect Time.of(0) == 0 and Time.of(-1) is none
 
 // These all belong to the farthest bucket from an own identifier of 0.
 fn far_peer(number: u8) -> Contact<20, Text> {

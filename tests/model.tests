@@ -1,17 +1,18 @@
 // Compares the table with a slow model, which has two flat lists and writes a distance out as
 // binary digits. It uses the package's types, but none of its functions.
-import kbuckets { Candidate, Contact, Id, Limits, Placement, Setback, Table }
+import kbuckets { Candidate, Contact, Id, Limits, Placement, Setback, Table, Time }
 import random
 
 type Peer<n> = Contact<n, Text>
 
-// `shared` is how many leading bits the peer shares with the own identifier. `failures` is only for
-// those who are stored, and `has_answered` for those who wait.
-data Record<n> { peer: Peer<n>, shared: Int, failures: Int = 0, has_answered: Bool = false }
+// `shared` is how many leading bits the peer shares with the own identifier. `failures` has the
+// time of each that counted since it was stored or answered. `has_answered` is for those who wait.
+data Record<n> { peer: Peer<n>, shared: Int, failures: List<Int> = [], has_answered: Bool = false }
 
 type Model<n> {
   own: Id<n>,
   limits: Limits,
+  latest_time: Int? = none,
   splits: Int = 0,
   stored: List<Record<n>> = [],
   waiting: List<Record<n>> = [],
@@ -22,6 +23,8 @@ fn xor<n>(a: Id<n>, b: Id<n>) -> Id<n> {
   for at in 0..n { mixed[at] ^= b[at] }
   mixed
 }
+
+fn Model.now(self) -> Int { @latest_time else 0 }
 
 fn Model.record(self, peer: Peer<n>) -> Record<n> {
   digits = xor(@own, peer.id).map(byte => Int(byte).to_radix(2, 8)).join("")
@@ -63,7 +66,10 @@ fn Model.report(edit self, peer: Peer<n>, has_answered: Bool) -> Placement<n, Te
       return :known
     }
 
-    if holder.failures < @limits.failure_limit or not has_answered { return :conflict(holder.peer) }
+    if holder.failures.size < @limits.failure_limit or not has_answered {
+      return :conflict(holder.peer)
+    }
+
     @store(peer)
     return :replaced(holder.peer)
   }
@@ -78,7 +84,7 @@ fn Model.report(edit self, peer: Peer<n>, has_answered: Bool) -> Placement<n, Te
     return :added
   }
 
-  stale = rivals.filter(record => record.failures >= @limits.failure_limit)
+  stale = rivals.filter(record => record.failures.size >= @limits.failure_limit)
   if has_answered and stale.size > 0 {
     @forget(stale[0].peer)
     @store(peer)
@@ -106,8 +112,12 @@ fn Model.failed(edit self, peer: Peer<n>) -> Setback<n, Text> {
   }
 
   at = @stored.find_where(record => record.peer == peer) else return :unknown
-  @stored[at].failures += 1
-  if @stored[at].failures < @limits.failure_limit { return :retry }
+  if @latest_time is some(now) and @stored[at].failures.any(time => now - time < @limits.pause) {
+    return :too_soon
+  }
+
+  @stored[at].failures.push(@now())
+  if @stored[at].failures.size < @limits.failure_limit { return :retry }
   queue = @ranked_in(@bucket_of(peer))
   successor = queue.last() else return :stale
   @forget(peer)
@@ -125,7 +135,13 @@ fn Model.remove(edit self, peer: Peer<n>) -> Peer<n>? {
   removed
 }
 
-type Call = seen | answered | failed | remove
+// `set_time` gives any time at all, and `tick` one that's a second after the table's.
+type Call = seen | answered | failed | remove | set_time(Time) | tick
+
+fn set_times<n>(edit table: Table<n, Text>, edit model: Model<n>, now: Time) {
+  table.set_time(now)
+  if now >= model.now() { model.latest_time = now }
+}
 
 // Makes one call of both, and then compares all that can be read from them.
 fn compare_call<n>(edit table: Table<n, Text>, edit model: Model<n>, call: Call, peer: Peer<n>) {
@@ -134,12 +150,15 @@ fn compare_call<n>(edit table: Table<n, Text>, edit model: Model<n>, call: Call,
     :answered => expect table.answered(peer) == model.report(peer, has_answered: true)
     :failed => expect table.failed(peer) == model.failed(peer)
     :remove => expect table.remove(peer.id) == model.remove(peer)
+    :set_time(now) => set_times(edit table, edit model, now)
+    :tick => if model.now().checked_add(1) is some(now) { set_times(edit table, edit model, now) }
   }
 
+  expect table.now == model.now()
   expect table.buckets.size == model.splits + 1
   for i, bucket in table.buckets {
     expect bucket.stored.map(entry => (entry.contact, entry.failures)) == model.stored_in(i)
-      .map(record => (record.peer, min(record.failures, model.limits.failure_limit)))
+      .map(record => (record.peer, min(record.failures.size, model.limits.failure_limit)))
     expect bucket.waiting == model.waiting_in(i)
       .map(record => Candidate { contact: record.peer, has_answered: record.has_answered })
   }
@@ -219,6 +238,18 @@ test "it agrees at widths that aren't proved" (
 const calls: List<Call> = [:seen, :seen, :seen, :answered, :failed, :failed, :failed, :remove]
 
 // Generated runs are short, and seldom fill a waiting list or make a contact stale.
+fn compare_long_run(limits: Limits, choices: [Call]) {
+  var rng = random.new(7)
+  steps = List.filled_by(1500, _ => Step {
+    call: choices[rng.below(choices.size)],
+    pattern: rng.below(8),
+    shift: rng.below(14),
+    has_moved: rng.chance(0.1),
+  })
+
+  compare<2>([0xa5, 0x3c], limits, steps)
+}
+
 test "it still agrees after a long run" {
   limits = Limits {
     bucket_size: each(1, 2, 3),
@@ -226,15 +257,20 @@ test "it still agrees after a long run" {
     failure_limit: each(1, 3),
   }
 
-  var rng = random.new(7)
-  steps = List.filled_by(1500, _ => Step {
-    call: calls[rng.below(calls.size)],
-    pattern: rng.below(8),
-    shift: rng.below(14),
-    has_moved: rng.chance(0.1),
-  })
+  compare_long_run(limits, calls)
+}
 
-  compare<2>([0xa5, 0x3c], limits, steps)
+const upkeep: List<Call> = [:tick, :tick, :set_time(100), :answered]
+
+test "it agrees after a long run in which time passes" {
+  limits = Limits {
+    bucket_size: each(1, 3),
+    waiting_size: 2,
+    failure_limit: each(1, 3),
+    pause: each(3, 25),
+  }
+
+  compare_long_run(limits, calls + upkeep)
 }
 
 // Crowds three buckets (the farthest, one in the middle and a near one) with 32 peers each, who
