@@ -59,9 +59,17 @@ pub data Entry<n, Address: Owned + Copy + Equal> {
   failures: Int = 0,
   // When the last of those failures counted, or 0 if it has none.
   failed_at: Time = 0,
+  // Whether it was stored by its answer, or has answered since it was stored.
+  has_answered: Bool = false,
 }
 
 pub fn Entry.is_stale(self, limits: Limits) -> Bool { @failures >= limits.failure_limit }
+
+pub fn Entry.is_good(self, limits: Limits) -> Bool {
+  claim result == (@has_answered and @failures < limits.failure_limit)
+
+  @has_answered and not @is_stale(limits)
+}
 
 // A contact that's waiting for a place.
 pub data Candidate<n, Address: Owned + Copy + Equal> {
@@ -114,9 +122,12 @@ internal fn Bucket.offer(
         and result == :replaced(entry.contact))
   }
 
-  claim every entry in @stored { (old @stored).has(entry) or entry == Entry { contact } }
+  claim every entry in @stored {
+    (old @stored).has(entry) or entry == Entry { contact, has_answered }
+  }
+
   claim match result {
-    :added | :replaced(_) => @stored.has(Entry { contact })
+    :added | :replaced(_) => @stored.has(Entry { contact, has_answered })
     :known => @stored.any(entry => entry.contact == contact)
     :waiting(check) => @is_queued(contact) and is_next_to_check(@stored, check, limits)
     :conflict(holder) => holder.id == contact.id and holder != contact and @defends(holder)
@@ -126,14 +137,14 @@ internal fn Bucket.offer(
   if @position(contact.id) is some(at) {
     holder = @stored[at].contact
     if has_answered and holder != contact and @stored[at].is_stale(limits) {
-      return :replaced(@replace(at, contact))
+      return :replaced(@replace(at, Entry { contact, has_answered }))
     }
 
     return if holder == contact { :known } else { :conflict(holder) }
   }
 
   if @stored.size < limits.bucket_size {
-    @stored.push(Entry { contact })
+    @stored.push(Entry { contact, has_answered })
     return :added
   }
 
@@ -141,7 +152,7 @@ internal fn Bucket.offer(
   first_stale = @stored.find_where(entry => entry.is_stale(limits))
   if has_answered and first_stale is some(at) {
     @waiting.retain(other => other.contact.id != contact.id)
-    return :replaced(@replace(at, contact))
+    return :replaced(@replace(at, Entry { contact, has_answered }))
   }
 
   // Nor does a mention change a waiting contact that has answered.
@@ -174,14 +185,14 @@ fn Bucket.pop_successor(edit self) -> Contact<n, Address>? {
   @waiting.remove(at).contact
 }
 
-// Removes a stored contact and returns it. Its successor goes last, with no failures.
-fn Bucket.replace(edit self, at: Int, successor: Contact<n, Address>) -> Contact<n, Address> {
+// Removes a stored contact and returns it. Its successor goes last.
+fn Bucket.replace(edit self, at: Int, take successor: Entry<n, Address>) -> Contact<n, Address> {
   require 0 <= at < @stored.size
-  proved require every i, entry in @stored { i == at or entry.contact.id != successor.id }
-  proved require every other in @waiting { other.contact.id != successor.id }
+  proved require every i, entry in @stored { i == at or entry.contact.id != successor.contact.id }
+  proved require every other in @waiting { other.contact.id != successor.contact.id }
 
   removed = @stored.remove(at)
-  @stored.push(Entry { contact: successor })
+  @stored.push(successor)
   removed.contact
 }
 
@@ -193,7 +204,7 @@ internal fn Bucket.record_answer(edit self, contact: Contact<n, Address>) {
   claim is_answer_recorded(old self, self, contact)
   claim every id: [u8; n] { @holds(id) == (old self).holds(id) }
   claim if (old @stored).any(entry => entry.contact == contact) {
-    @stored.last() == Entry { contact }
+    @stored.last() == Entry { contact, has_answered: true }
   }
 
   claim every entry: Entry<n, Address> {
@@ -201,7 +212,7 @@ internal fn Bucket.record_answer(edit self, contact: Contact<n, Address>) {
   }
 
   at = @stored.find_where(entry => entry.contact == contact) else return
-  _ = @replace(at, contact)
+  _ = @replace(at, Entry { contact, has_answered: true })
 }
 
 internal fn Bucket.record_failure(
@@ -252,7 +263,7 @@ internal fn Bucket.record_failure(
 
   // With nobody to take its place it stays, or losing our own connection would empty the table.
   successor = @pop_successor() else return :stale
-  _ = @replace(at, successor)
+  _ = @replace(at, Entry { contact: successor })
   :replaced_by(successor)
 }
 
@@ -271,7 +282,7 @@ internal fn Bucket.remove(edit self, id: [u8; n]) -> Contact<n, Address>? {
 
   at = try @position(id)
   if @pop_successor() is some(successor) {
-    @replace(at, successor)
+    @replace(at, Entry { contact: successor })
   } else {
     @stored.remove(at).contact
   }
@@ -297,16 +308,28 @@ internal fn Bucket.split_off(edit self, own_id: [u8; n], depth: Int) -> Bucket<n
   Bucket { stored: nearer, waiting: [] }
 }
 
-// Returns up to `count` of this bucket's contacts, nearest first.
-internal fn Bucket.nearest(self, target: [u8; n], count: Size) -> List<Contact<n, Address>> {
+// Returns up to `count` of this bucket's contacts, or of its good ones, nearest first.
+internal fn Bucket.nearest(
+  self,
+  target: [u8; n],
+  count: Size,
+  only_good: Bool,
+  limits: Limits,
+) -> List<Contact<n, Address>> {
   claim result.size <= count and is_nearest_first(result, target)
-  claim every contact in result { @stored.any(entry => entry.contact == contact) }
+  claim every contact in result { @can_return(contact, only_good, limits) }
   claim every entry in @stored {
     result.has(entry.contact)
+      or (only_good and not entry.is_good(limits))
       or (result.size == count and are_all_closer(result, entry.contact.id, target))
   }
 
-  var contacts = @stored.map(entry => entry.contact)
+  var contacts = if only_good {
+    @stored.filter_map(entry => if entry.is_good(limits) { entry.contact } else { none })
+  } else {
+    @stored.map(entry => entry.contact)
+  }
+
   contacts.sort_with((a, b) => bits.is_closer(a.id, b.id, target))
 
   prove every j in 0..contacts.size {
@@ -341,6 +364,16 @@ pub spec fn are_all_closer<n, Address: Owned + Copy + Equal>(
   every contact in contacts {
     bits.distance(contact.id, target) < bits.distance(than, target)
   }
+}
+
+// Whether a lookup may return this contact.
+pub spec fn Bucket.can_return(
+  self,
+  contact: Contact<n, Address>,
+  only_good: Bool,
+  limits: Limits,
+) -> Bool {
+  @stored.any(entry => entry.contact == contact and (not only_good or entry.is_good(limits)))
 }
 
 // Whether a contact with this identifier is stored or waiting here.
@@ -412,16 +445,17 @@ pub spec fn is_offer_settled<n, Address: Owned + Copy + Equal>(
       } else if not has_answered or stored[at].failures < limits.failure_limit {
         placement == :conflict(holder) and after.stored == stored
       } else {
-        placement == :replaced(holder) and after.stored == stored.without(at) + [Entry { contact }]
+        placement == :replaced(holder)
+          and after.stored == stored.without(at) + [Entry { contact, has_answered }]
       }
   } else if stored.size < limits.bucket_size {
     placement == :added
-      and after.stored == stored + [Entry { contact }]
+      and after.stored == stored + [Entry { contact, has_answered }]
       and after.waiting == waiting
   } else if has_answered
       and stored.find_where(entry => entry.failures >= limits.failure_limit) is some(at) {
     placement == :replaced(stored[at].contact)
-      and after.stored == stored.without(at) + [Entry { contact }]
+      and after.stored == stored.without(at) + [Entry { contact, has_answered }]
       and after.waiting == waiting.filter(other => other.contact.id != contact.id)
   } else if not has_answered
       and waiting.find_where(other => other.has_answered and other.contact.id == contact.id)
@@ -470,7 +504,7 @@ pub spec fn is_answer_recorded<n, Address: Owned + Copy + Equal>(
   contact: Contact<n, Address>,
 ) -> Bool {
   if before.stored.find_where(entry => entry.contact == contact) is some(at) {
-    after.stored == before.stored.without(at) + [Entry { contact }]
+    after.stored == before.stored.without(at) + [Entry { contact, has_answered: true }]
       and after.waiting == before.waiting
   } else {
     after == before

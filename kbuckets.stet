@@ -105,7 +105,7 @@ pub fn Table.seen(edit self, contact: Contact<n, Address>) -> ignorable Placemen
 
   claim @has_split_as_needed(old self, contact.id, result)
   claim @has_taken_in(old self, contact, has_answered: false, result)
-  claim @is_placed(contact, result)
+  claim @is_placed(contact, has_answered: false, result)
   claim if (old self).stores_contact(contact) { result == :known and identical(self, old self) }
   claim terminates
 
@@ -123,14 +123,19 @@ pub fn Table.answered(edit self, contact: Contact<n, Address>) -> ignorable Plac
 
   // Nobody else becomes stored, starts waiting or has their failures cleared.
   claim every entry: Entry<n, Address> {
-    if @stores(entry) { (old self).stores(entry) or entry == Entry { contact } }
+    if @stores(entry) {
+      (old self).stores(entry) or entry == Entry { contact, has_answered: true }
+    }
   }
 
   claim every other: Contact<n, Address> {
     if @holds_contact(other) { (old self).holds_contact(other) or other == contact }
   }
 
-  claim if (old self).stores_contact(contact) { result == :known and @stores(Entry { contact }) }
+  claim if (old self).stores_contact(contact) {
+    result == :known and @stores(Entry { contact, has_answered: true })
+  }
+
   claim if (old self).stores_contact(contact) {
     @buckets.size == old @buckets.size
       and every i, each in @buckets { bucket.is_answer_recorded((old @buckets)[i], each, contact) }
@@ -140,7 +145,7 @@ pub fn Table.answered(edit self, contact: Contact<n, Address>) -> ignorable Plac
     @has_taken_in(old self, contact, has_answered: true, result)
   }
 
-  claim @is_placed(contact, result)
+  claim @is_placed(contact, has_answered: true, result)
   claim @buckets.size == old @buckets.size or (old self).overflows_own_bucket(contact.id)
   claim @has_split_as_needed(old self, contact.id, result)
 
@@ -318,25 +323,53 @@ pub fn Table.nearest(self, target: Id<n>, count: Size) -> List<Contact<n, Addres
     }
   }
 
+  @look_up(target, count, only_good: false)
+}
+
+// Does the same as `nearest` among good contacts alone, which are the ones to give to other peers.
+// A good contact isn't stale, and was stored by its answer or has answered since it was stored.
+pub fn Table.nearest_good(self, target: Id<n>, count: Size) -> List<Contact<n, Address>> {
+  claim result.size <= count and bucket.is_nearest_first(result, target)
+  claim every contact in result {
+    @buckets[@bucket_index(contact.id)].can_return(contact, only_good: true, @limits)
+  }
+
+  // A good contact is only left out if the result is full of closer ones.
+  claim every each in @buckets {
+    every entry in each.stored {
+      result.has(entry.contact)
+        or not entry.is_good(@limits)
+        or (result.size == count and bucket.are_all_closer(result, entry.contact.id, target))
+    }
+  }
+
+  @look_up(target, count, only_good: true)
+}
+
+fn Table.look_up(self, target: Id<n>, count: Size, only_good: Bool) -> List<Contact<n, Address>> {
+  claim @has_found(result, target, count, only_good, 2 * @buckets.size)
+
   // Bucket i's contacts first differ from those of all later buckets in bit i, where the later ones
   // match own_id. So bucket i is wholly nearer than them if the target differs from own_id in that
   // bit, and wholly farther if not. That orders the buckets, and only those needed are sorted.
   var found = List<Contact<n, Address>>()
   last = @buckets.size - 1
   for i in 0..@buckets.size {
-    invariant @has_found(found, target, count, i)
+    invariant @has_found(found, target, count, only_good, i)
 
     if found.size >= count { return found }
     if i == last or bits.differ_at(@own_id, target, i) {
-      @add_nearest(edit found, i, target, count)
+      @add_nearest(edit found, i, target, count, only_good)
     }
   }
 
   for i in reverse 0..last {
-    invariant @has_found(found, target, count, 2 * last - i + 1)
+    invariant @has_found(found, target, count, only_good, 2 * last - i + 1)
 
     if found.size >= count { return found }
-    if not bits.differ_at(@own_id, target, i) { @add_nearest(edit found, i, target, count) }
+    if not bits.differ_at(@own_id, target, i) {
+      @add_nearest(edit found, i, target, count, only_good)
+    }
   }
 
   found
@@ -348,14 +381,15 @@ fn Table.add_nearest(
   index: Size,
   target: Id<n>,
   count: Size,
+  only_good: Bool,
 ) {
   require index < @buckets.size, found.size <= count
-  proved require @has_found(found, target, count, @turn(index, target))
+  proved require @has_found(found, target, count, only_good, @turn(index, target))
 
-  claim @has_found(found, target, count, @turn(index, target) + 1)
+  claim @has_found(found, target, count, only_good, @turn(index, target) + 1)
 
-  more = @buckets[index].nearest(target, count - found.size)
-  proof joining_keeps_order(self, found, more, index, target, count)
+  more = @buckets[index].nearest(target, count - found.size, only_good, @limits)
+  proof joining_keeps_order(self, found, more, index, target, count, only_good)
   found.append(more)
 }
 
@@ -436,7 +470,7 @@ pub fn is_closer<n>(a: Id<n>, b: Id<n>, target: Id<n>) -> Bool {
 
 // The claims above are written in these terms, which are never compiled.
 
-// Whether this contact is stored, with this many failures.
+// Whether this contact is stored, with all that the entry says of it.
 pub spec fn Table.stores(self, entry: Entry<n, Address>) -> Bool {
   @buckets[@bucket_index(entry.contact.id)].stored.has(entry)
 }
@@ -461,11 +495,12 @@ pub spec fn Table.overflows_own_bucket(self, id: Id<n>) -> Bool {
 pub spec fn Table.is_placed(
   self,
   contact: Contact<n, Address>,
+  has_answered: Bool,
   placement: Placement<n, Address>,
 ) -> Bool {
   home = @buckets[@bucket_index(contact.id)]
   match placement {
-    :added | :replaced(_) => @stores(Entry { contact })
+    :added | :replaced(_) => @stores(Entry { contact, has_answered })
     :known => @stores_contact(contact)
     :waiting(check) => home.stored.size == @limits.bucket_size
       and home.is_queued(contact)

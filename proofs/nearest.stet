@@ -17,16 +17,19 @@ spec fn Table.has_found(
   found: [Contact<n, Address>],
   target: Id<n>,
   count: Int,
+  only_good: Bool,
   turn: Int,
 ) -> Bool {
   found.size <= count
     and bucket.is_nearest_first(found, target)
     and (every contact in found {
-      @stores_contact(contact) and @turn(@bucket_index(contact.id), target) < turn
+      home = @bucket_index(contact.id)
+      @buckets[home].can_return(contact, only_good, @limits) and @turn(home, target) < turn
     })
     and every i, each in @buckets {
       every entry in each.stored {
         found.has(entry.contact)
+          or (only_good and not entry.is_good(@limits))
           or (bucket.are_all_closer(found, entry.contact.id, target)
             and (found.size == count or @turn(i, target) >= turn))
       }
@@ -59,20 +62,22 @@ proof fn joining_keeps_order<n, Address: Owned + Copy + Equal>(
   index: Int,
   target: Id<n>,
   count: Int,
+  only_good: Bool,
 ) {
   require 0 <= index < table.buckets.size
-  require table.has_found(found, target, count, table.turn(index, target))
+  require table.has_found(found, target, count, only_good, table.turn(index, target))
   require more.size <= count - found.size, bucket.is_nearest_first(more, target)
   require every contact in more {
-    table.buckets[index].stored.any(entry => entry.contact == contact)
+    table.buckets[index].can_return(contact, only_good, table.limits)
   }
 
   require every entry in table.buckets[index].stored {
     more.has(entry.contact)
+      or (only_good and not entry.is_good(table.limits))
       or (more.size == count - found.size and bucket.are_all_closer(more, entry.contact.id, target))
   }
 
-  claim table.has_found(found + more, target, count, table.turn(index, target) + 1)
+  claim table.has_found(found + more, target, count, only_good, table.turn(index, target) + 1)
 
   prove every contact in more {
     table.bucket_index(contact.id) == index and table.stores_contact(contact)

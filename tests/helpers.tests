@@ -23,6 +23,7 @@ pub const ann = peer(0x80, "ann")
 pub const bob = peer(0xc0, "bob")
 pub const cy = peer(0x01, "cy")
 pub const dee = peer(0xf0, "dee")
+pub const eve = peer(0x02, "eve")
 
 pub const timed_limits = Limits { bucket_size: 2, waiting_size: 3, failure_limit: 3, pause: 10 }
 

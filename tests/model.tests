@@ -6,7 +6,8 @@ import random
 type Peer<n> = Contact<n, Text>
 
 // `shared` is how many leading bits the peer shares with the own identifier. `failures` has the
-// time of each that counted since it was stored or answered. `has_answered` is for those who wait.
+// time of each that counted since it was stored or answered. `has_answered` starts again when a
+// waiting peer is stored.
 data Record<n> { peer: Peer<n>, shared: Int, failures: List<Int> = [], has_answered: Bool = false }
 
 type Model<n> {
@@ -41,6 +42,11 @@ fn Model.waiting_in(self, bucket: Int) -> List<Record<n>> {
   @waiting.filter(record => min(record.shared, @splits) == bucket)
 }
 
+fn Model.nearest_first(self, target: Id<n>) -> List<Record<n>> {
+  pairs = @stored.map(record => (xor(record.peer.id, target), record))
+  pairs.sorted_by(pair => pair.0[..]).map(pair => pair.1)
+}
+
 // A bucket's waiting peers, from the first to be pushed out to the first to get a place.
 fn Model.ranked_in(self, bucket: Int) -> List<Peer<n>> {
   @waiting_in(bucket).sorted_by(record => record.has_answered).map(record => record.peer)
@@ -53,16 +59,20 @@ fn Model.forget(edit self, peer: Peer<n>) {
   @waiting.retain(record => record.peer.id != peer.id)
 }
 
-fn Model.store(edit self, peer: Peer<n>) {
+fn Model.store(edit self, peer: Peer<n>, has_answered: Bool) {
   @forget(peer)
-  @stored.push(@record(peer))
+  @stored.push(Record { ..@record(peer), has_answered })
+}
+
+fn Model.is_good(self, record: Record<n>) -> Bool {
+  record.has_answered and record.failures.size < @limits.failure_limit
 }
 
 fn Model.report(edit self, peer: Peer<n>, has_answered: Bool) -> Placement<n, Text> {
   if peer.id == @own { return :own_id }
   if copy @stored.first_where(record => record.peer.id == peer.id) is some(holder) {
     if holder.peer == peer {
-      if has_answered { @store(peer) }
+      if has_answered { @store(peer, has_answered) }
       return :known
     }
 
@@ -70,7 +80,7 @@ fn Model.report(edit self, peer: Peer<n>, has_answered: Bool) -> Placement<n, Te
       return :conflict(holder.peer)
     }
 
-    @store(peer)
+    @store(peer, has_answered)
     return :replaced(holder.peer)
   }
 
@@ -80,14 +90,14 @@ fn Model.report(edit self, peer: Peer<n>, has_answered: Bool) -> Placement<n, Te
 
   rivals = @stored_in(@bucket_of(peer))
   if rivals.size < @limits.bucket_size {
-    @store(peer)
+    @store(peer, has_answered)
     return :added
   }
 
   stale = rivals.filter(record => record.failures.size >= @limits.failure_limit)
   if has_answered and stale.size > 0 {
     @forget(stale[0].peer)
-    @store(peer)
+    @store(peer, has_answered)
     return :replaced(stale[0].peer)
   }
 
@@ -121,7 +131,7 @@ fn Model.failed(edit self, peer: Peer<n>) -> Setback<n, Text> {
   queue = @ranked_in(@bucket_of(peer))
   successor = queue.last() else return :stale
   @forget(peer)
-  @store(successor)
+  @store(successor, has_answered: false)
   :replaced_by(successor)
 }
 
@@ -131,7 +141,7 @@ fn Model.remove(edit self, peer: Peer<n>) -> Peer<n>? {
   was_stored = not @is_waiting(removed)
   @forget(peer)
   queue = @ranked_in(@bucket_of(peer))
-  if was_stored and queue.last() is some(successor) { @store(successor) }
+  if was_stored and queue.last() is some(successor) { @store(successor, has_answered: false) }
   removed
 }
 
@@ -159,6 +169,8 @@ fn compare_call<n>(edit table: Table<n, Text>, edit model: Model<n>, call: Call,
   for i, bucket in table.buckets {
     expect bucket.stored.map(entry => (entry.contact, entry.failures)) == model.stored_in(i)
       .map(record => (record.peer, min(record.failures.size, model.limits.failure_limit)))
+    expect bucket.stored.map(entry => entry.is_good(table.limits))
+      == model.stored_in(i).map(record => model.is_good(record))
     expect bucket.waiting == model.waiting_in(i)
       .map(record => Candidate { contact: record.peer, has_answered: record.has_answered })
   }
@@ -169,9 +181,11 @@ fn compare_call<n>(edit table: Table<n, Text>, edit model: Model<n>, call: Call,
   expect table.get(peer.id) == peers.first_where(other => other.id == peer.id)
   expect table.has(peer.id) == peers.any(other => other.id == peer.id)
 
-  by_distance = peers.map(other => (xor(other.id, peer.id), other)).sorted_by(pair => pair.0[..])
+  by_distance = model.nearest_first(peer.id)
+  good = by_distance.filter(record => model.is_good(record))
   for count in [5, 20, peers.size + 1] {
-    expect table.nearest(peer.id, count) == by_distance.first_items(count).map(pair => pair.1)
+    expect table.nearest(peer.id, count) == by_distance.first_items(count).map(it => it.peer)
+    expect table.nearest_good(peer.id, count) == good.first_items(count).map(it => it.peer)
   }
 }
 

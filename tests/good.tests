@@ -1,0 +1,52 @@
+// Only a contact that's known to answer should be passed on to other peers.
+import kbuckets { Contact, Table }
+import ./helpers { ann, bob, cy, dee, entry_of, eve, fail_at, peer, timed_table }
+
+fn is_good(table: Table<1, Text>, contact: Contact<1, Text>) -> Bool {
+  entry_of(table, contact).is_good(table.limits)
+}
+
+test "a contact that was stored by a mention isn't good until it answers at that address" {
+  var table = timed_table()
+  table.seen(eve)
+  table.seen(ann)
+  expect table.answered(peer(0x02, "false")) == :conflict(eve)
+  expect table.nearest(eve.id, 2) == [eve, cy] and table.nearest_good(eve.id, 2) == [cy, ann]
+  table.answered(eve)
+  expect table.nearest(eve.id, 2) == [eve, cy] and table.nearest_good(eve.id, 2) == [eve, cy]
+}
+
+test "a contact is good until it's stale, and again once it answers" {
+  var table = timed_table()
+  for now in [0, 10, 20] {
+    expect is_good(table, ann)
+    fail_at(edit table, now, ann)
+  }
+
+  expect table.nearest(ann.id, 2) == [ann, bob] and table.nearest_good(ann.id, 2) == [bob, cy]
+  table.answered(ann)
+  expect is_good(table, ann)
+}
+
+test "a contact from the waiting list has to answer again" {
+  var table = timed_table()
+  table.answered(dee)
+  if each(true, false) {
+    table.remove(ann.id)
+  } else {
+    for now in [50, 60, 70] { fail_at(edit table, now, ann) }
+  }
+
+  expect not is_good(table, dee)
+  table.answered(dee)
+  expect is_good(table, dee)
+}
+
+test "a contact whose answer replaces a stale one is good" {
+  var table = timed_table()
+  for now in [0, 10, 20] { fail_at(edit table, now, ann) }
+  table.seen(dee)
+  newcomer = each(dee, peer(0x90), peer(0x80, "moved"))
+  expect table.answered(newcomer) == :replaced(ann)
+  expect is_good(table, newcomer)
+}
