@@ -18,6 +18,8 @@ pub data Limits {
   // How many failures, with no answer between them, make a contact stale. Only then can it be
   // replaced.
   failure_limit: Positive = 3,
+  // The seconds until a contact is due for a check, once it has answered or gone stale.
+  check_interval: Positive = 900,
   // The seconds after a contact's failure in which another doesn't count.
   pause: Positive = 10,
 }
@@ -61,6 +63,19 @@ pub data Entry<n, Address: Owned + Copy + Equal> {
   failed_at: Time = 0,
   // Whether it was stored by its answer, or has answered since it was stored.
   has_answered: Bool = false,
+  // When to check it. That's a time plus a limit, which may be too large for an Int.
+  due: i128 = 0,
+}
+
+// The entry of a contact that has just been stored, or has just answered.
+fn Entry.fresh(
+  contact: Contact<n, Address>,
+  has_answered: Bool,
+  now: Time,
+  limits: Limits,
+) -> Entry<n, Address> {
+  delay = if has_answered { limits.check_interval } else { 0 }
+  Entry { contact, has_answered, due: i128(now) + delay }
 }
 
 pub fn Entry.is_stale(self, limits: Limits) -> Bool { @failures >= limits.failure_limit }
@@ -107,12 +122,22 @@ internal fn Bucket.offer(
   edit self,
   contact: Contact<n, Address>,
   has_answered: Bool,
+  now: Time,
   limits: Limits,
 ) -> Placement<n, Address> {
   proved require @keeps_to(limits)
 
   claim @keeps_to(limits)
-  claim is_offer_settled(old @stored, old @waiting, self, contact, has_answered, limits, result)
+  claim is_offer_settled(
+    old @stored,
+    old @waiting,
+    self,
+    contact,
+    has_answered,
+    now,
+    limits,
+    result,
+  )
   claim has_answered or spares_answered(old @waiting, @waiting, limits)
   claim every other in @waiting { other.contact == contact or (old @waiting).has(other) }
   claim every entry in old @stored {
@@ -123,11 +148,11 @@ internal fn Bucket.offer(
   }
 
   claim every entry in @stored {
-    (old @stored).has(entry) or entry == Entry { contact, has_answered }
+    (old @stored).has(entry) or entry == new_entry(contact, has_answered, now, limits)
   }
 
   claim match result {
-    :added | :replaced(_) => @stored.has(Entry { contact, has_answered })
+    :added | :replaced(_) => @stored.has(new_entry(contact, has_answered, now, limits))
     :known => @stored.any(entry => entry.contact == contact)
     :waiting(check) => @is_queued(contact) and is_next_to_check(@stored, check, limits)
     :conflict(holder) => holder.id == contact.id and holder != contact and @defends(holder)
@@ -137,14 +162,14 @@ internal fn Bucket.offer(
   if @position(contact.id) is some(at) {
     holder = @stored[at].contact
     if has_answered and holder != contact and @stored[at].is_stale(limits) {
-      return :replaced(@replace(at, Entry { contact, has_answered }))
+      return :replaced(@replace(at, Entry.fresh(contact, has_answered, now, limits)))
     }
 
     return if holder == contact { :known } else { :conflict(holder) }
   }
 
   if @stored.size < limits.bucket_size {
-    @stored.push(Entry { contact, has_answered })
+    @stored.push(Entry.fresh(contact, has_answered, now, limits))
     return :added
   }
 
@@ -152,7 +177,7 @@ internal fn Bucket.offer(
   first_stale = @stored.find_where(entry => entry.is_stale(limits))
   if has_answered and first_stale is some(at) {
     @waiting.retain(other => other.contact.id != contact.id)
-    return :replaced(@replace(at, Entry { contact, has_answered }))
+    return :replaced(@replace(at, Entry.fresh(contact, has_answered, now, limits)))
   }
 
   // Nor does a mention change a waiting contact that has answered.
@@ -196,15 +221,17 @@ fn Bucket.replace(edit self, at: Int, take successor: Entry<n, Address>) -> Cont
   removed.contact
 }
 
-internal fn Bucket.record_answer(edit self, contact: Contact<n, Address>) {
-  claim every limits: Limits {
-    if (old self).keeps_to(limits) { @keeps_to(limits) }
-  }
-
-  claim is_answer_recorded(old self, self, contact)
+internal fn Bucket.record_answer(
+  edit self,
+  contact: Contact<n, Address>,
+  now: Time,
+  limits: Limits,
+) {
+  claim if (old self).keeps_to(limits) { @keeps_to(limits) }
+  claim is_answer_recorded(old self, self, contact, now, limits)
   claim every id: [u8; n] { @holds(id) == (old self).holds(id) }
   claim if (old @stored).any(entry => entry.contact == contact) {
-    @stored.last() == Entry { contact, has_answered: true }
+    @stored.last() == new_entry(contact, has_answered: true, now, limits)
   }
 
   claim every entry: Entry<n, Address> {
@@ -212,7 +239,7 @@ internal fn Bucket.record_answer(edit self, contact: Contact<n, Address>) {
   }
 
   at = @stored.find_where(entry => entry.contact == contact) else return
-  _ = @replace(at, Entry { contact, has_answered: true })
+  _ = @replace(at, Entry.fresh(contact, has_answered: true, now, limits))
 }
 
 internal fn Bucket.record_failure(
@@ -240,7 +267,7 @@ internal fn Bucket.record_failure(
         and @stored.any(after => after.contact == contact and after.failures == entry.failures + 1)
     } else if next_in_line(old @waiting) is some(successor) {
       result == :replaced_by(successor)
-        and @stored.has(Entry { contact: successor })
+        and @stored.has(Entry { contact: successor, due: now })
         and not @holds(contact.id)
     } else {
       result == :stale and @stored.any(after => after.contact == contact and after.is_stale(limits))
@@ -259,22 +286,29 @@ internal fn Bucket.record_failure(
 
   @stored[at].failed_at = now
   if not @stored[at].is_stale(limits) { @stored[at].failures += 1 }
-  if not @stored[at].is_stale(limits) { return :retry }
+  if not @stored[at].is_stale(limits) {
+    @stored[at].due = i128(now) + limits.pause
+    return :retry
+  }
+
+  @stored[at].due = i128(now) + limits.check_interval
 
   // With nobody to take its place it stays, or losing our own connection would empty the table.
   successor = @pop_successor() else return :stale
-  _ = @replace(at, Entry { contact: successor })
+  _ = @replace(at, Entry.fresh(successor, has_answered: false, now, limits))
   :replaced_by(successor)
 }
 
-internal fn Bucket.remove(edit self, id: [u8; n]) -> Contact<n, Address>? {
-  claim every limits: Limits {
-    if (old self).keeps_to(limits) { @keeps_to(limits) }
-  }
-
+internal fn Bucket.remove(
+  edit self,
+  id: [u8; n],
+  now: Time,
+  limits: Limits,
+) -> Contact<n, Address>? {
+  claim if (old self).keeps_to(limits) { @keeps_to(limits) }
   claim every other: [u8; n] { @holds(other) == (other != id and (old self).holds(other)) }
   claim every entry in old @stored { entry.contact.id == id or @stored.has(entry) }
-  claim is_removed(old self, self, id, result)
+  claim is_removed(old self, self, id, now, result)
 
   if @waiting.find_where(other => other.contact.id == id) is some(at) {
     return @waiting.remove(at).contact
@@ -282,7 +316,7 @@ internal fn Bucket.remove(edit self, id: [u8; n]) -> Contact<n, Address>? {
 
   at = try @position(id)
   if @pop_successor() is some(successor) {
-    @replace(at, Entry { contact: successor })
+    @replace(at, Entry.fresh(successor, has_answered: false, now, limits))
   } else {
     @stored.remove(at).contact
   }
@@ -427,6 +461,20 @@ pub spec fn is_next_to_check<n, Address: Owned + Copy + Equal>(
   at < stored.size and stored[at].contact == check
 }
 
+// A contact is stored with no failures. It's due a check interval after an answer, or else at once.
+pub spec fn new_entry<n, Address: Owned + Copy + Equal>(
+  contact: Contact<n, Address>,
+  has_answered: Bool,
+  now: Time,
+  limits: Limits,
+) -> Entry<n, Address> {
+  if has_answered {
+    Entry { contact, has_answered: true, due: now + limits.check_interval }
+  } else {
+    Entry { contact, due: now }
+  }
+}
+
 // All that a report does to a bucket that had these two lists, and what the caller is told.
 pub spec fn is_offer_settled<n, Address: Owned + Copy + Equal>(
   stored: [Entry<n, Address>],
@@ -434,9 +482,11 @@ pub spec fn is_offer_settled<n, Address: Owned + Copy + Equal>(
   after: Bucket<n, Address>,
   contact: Contact<n, Address>,
   has_answered: Bool,
+  now: Time,
   limits: Limits,
   placement: Placement<n, Address>,
 ) -> Bool {
+  newcomer = new_entry(contact, has_answered, now, limits)
   if stored.find_where(entry => entry.contact.id == contact.id) is some(at) {
     holder = stored[at].contact
     after.waiting == waiting
@@ -445,17 +495,14 @@ pub spec fn is_offer_settled<n, Address: Owned + Copy + Equal>(
       } else if not has_answered or stored[at].failures < limits.failure_limit {
         placement == :conflict(holder) and after.stored == stored
       } else {
-        placement == :replaced(holder)
-          and after.stored == stored.without(at) + [Entry { contact, has_answered }]
+        placement == :replaced(holder) and after.stored == stored.without(at) + [newcomer]
       }
   } else if stored.size < limits.bucket_size {
-    placement == :added
-      and after.stored == stored + [Entry { contact, has_answered }]
-      and after.waiting == waiting
+    placement == :added and after.stored == stored + [newcomer] and after.waiting == waiting
   } else if has_answered
       and stored.find_where(entry => entry.failures >= limits.failure_limit) is some(at) {
     placement == :replaced(stored[at].contact)
-      and after.stored == stored.without(at) + [Entry { contact, has_answered }]
+      and after.stored == stored.without(at) + [newcomer]
       and after.waiting == waiting.filter(other => other.contact.id != contact.id)
   } else if not has_answered
       and waiting.find_where(other => other.has_answered and other.contact.id == contact.id)
@@ -502,9 +549,12 @@ pub spec fn is_answer_recorded<n, Address: Owned + Copy + Equal>(
   before: Bucket<n, Address>,
   after: Bucket<n, Address>,
   contact: Contact<n, Address>,
+  now: Time,
+  limits: Limits,
 ) -> Bool {
   if before.stored.find_where(entry => entry.contact == contact) is some(at) {
-    after.stored == before.stored.without(at) + [Entry { contact, has_answered: true }]
+    after.stored
+        == before.stored.without(at) + [new_entry(contact, has_answered: true, now, limits)]
       and after.waiting == before.waiting
   } else {
     after == before
@@ -517,10 +567,11 @@ pub spec fn is_promoted<n, Address: Owned + Copy + Equal>(
   after: Bucket<n, Address>,
   at: Int,
   successor: Contact<n, Address>,
+  now: Time,
 ) -> Bool {
   require 0 <= at < before.stored.size
 
-  after.stored == before.stored.without(at) + [Entry { contact: successor }]
+  after.stored == before.stored.without(at) + [Entry { contact: successor, due: now }]
     and before.waiting.find_where(other => other.contact == successor) is some(place)
     and after.waiting == before.waiting.without(place)
 }
@@ -550,9 +601,10 @@ pub spec fn is_failure_counted<n, Address: Owned + Copy + Equal>(
     if is_too_soon(before.stored[at], now, knows_time, limits) {
       setback == :too_soon and after == before
     } else if failures == limits.failure_limit and next_in_line(before.waiting) is some(successor) {
-      setback == :replaced_by(successor) and is_promoted(before, after, at, successor)
+      setback == :replaced_by(successor) and is_promoted(before, after, at, successor, now)
     } else {
-      counted = Entry { ..before.stored[at], failures, failed_at: now }
+      delay = if failures < limits.failure_limit { limits.pause } else { limits.check_interval }
+      counted = Entry { ..before.stored[at], failures, failed_at: now, due: now + delay }
       setback == (if failures < limits.failure_limit { :retry } else { :stale })
         and after.stored == before.stored.with_item_at(at, counted)
         and after.waiting == before.waiting
@@ -571,12 +623,13 @@ pub spec fn is_removed<n, Address: Owned + Copy + Equal>(
   before: Bucket<n, Address>,
   after: Bucket<n, Address>,
   id: [u8; n],
+  now: Time,
   removed: Contact<n, Address>?,
 ) -> Bool {
   if before.stored.find_where(entry => entry.contact.id == id) is some(at) {
     removed == before.stored[at].contact
       and if next_in_line(before.waiting) is some(successor) {
-        is_promoted(before, after, at, successor)
+        is_promoted(before, after, at, successor, now)
       } else {
         after.stored == before.stored.without(at) and after.waiting.size == 0
       }

@@ -80,7 +80,9 @@ pub fn Table.seen(edit self, contact: Contact<n, Address>) -> ignorable Placemen
   }
 
   claim every entry: Entry<n, Address> {
-    if @stores(entry) { (old self).stores(entry) or entry == Entry { contact } }
+    if @stores(entry) {
+      (old self).stores(entry) or entry == Entry { contact, due: @now }
+    }
   }
 
   claim every other: Contact<n, Address> {
@@ -115,6 +117,8 @@ pub fn Table.seen(edit self, contact: Contact<n, Address>) -> ignorable Placemen
 // Reports a contact that answered a request. A stored one has its failures cleared, and becomes the
 // last of its bucket to be checked. Any other is a newcomer, which can replace a stale contact.
 pub fn Table.answered(edit self, contact: Contact<n, Address>) -> ignorable Placement<n, Address> {
+  spec renewed = bucket.new_entry(contact, has_answered: true, old @now, old @limits)
+
   claim every entry: Entry<n, Address> {
     if (old self).stores(entry) and not @stores(entry) and entry.contact != contact {
       entry.failures >= @limits.failure_limit and result == :replaced(entry.contact)
@@ -123,22 +127,19 @@ pub fn Table.answered(edit self, contact: Contact<n, Address>) -> ignorable Plac
 
   // Nobody else becomes stored, starts waiting or has their failures cleared.
   claim every entry: Entry<n, Address> {
-    if @stores(entry) {
-      (old self).stores(entry) or entry == Entry { contact, has_answered: true }
-    }
+    if @stores(entry) { (old self).stores(entry) or entry == renewed }
   }
 
   claim every other: Contact<n, Address> {
     if @holds_contact(other) { (old self).holds_contact(other) or other == contact }
   }
 
-  claim if (old self).stores_contact(contact) {
-    result == :known and @stores(Entry { contact, has_answered: true })
-  }
+  claim if (old self).stores_contact(contact) { result == :known and @stores(renewed) }
 
   claim if (old self).stores_contact(contact) {
-    @buckets.size == old @buckets.size
-      and every i, each in @buckets { bucket.is_answer_recorded((old @buckets)[i], each, contact) }
+    @buckets.size == old @buckets.size and every i, each in @buckets {
+      bucket.is_answer_recorded((old @buckets)[i], each, contact, @now, @limits)
+    }
   }
 
   claim if not (old self).stores_contact(contact) {
@@ -150,7 +151,10 @@ pub fn Table.answered(edit self, contact: Contact<n, Address>) -> ignorable Plac
   claim @has_split_as_needed(old self, contact.id, result)
 
   placement = @take_in(contact, has_answered: true)
-  if placement is :known { @buckets[@bucket_index(contact.id)].record_answer(contact) }
+  if placement is :known {
+    @buckets[@bucket_index(contact.id)].record_answer(contact, @now, @limits)
+  }
+
   placement
 }
 
@@ -169,7 +173,7 @@ fn Table.take_in(
       or @buckets[@buckets.size - 1].stored.any(entry => entry.contact.id == contact.id)
   }
 
-  @buckets[@bucket_index(contact.id)].offer(contact, has_answered, @limits)
+  @buckets[@bucket_index(contact.id)].offer(contact, has_answered, @now, @limits)
 }
 
 // Reports a contact that didn't answer a request. The address has to match too, so that a request
@@ -190,8 +194,12 @@ pub fn Table.failed(edit self, contact: Contact<n, Address>) -> ignorable Setbac
       if bucket.is_too_soon(entry, @now, @knows_time, @limits) {
         result == :too_soon and @buckets == old @buckets
       } else if entry.failures + 1 < @limits.failure_limit {
-        result == :retry
-          and @stores(Entry { ..entry, failures: entry.failures + 1, failed_at: @now })
+        result == :retry and @stores(Entry {
+          ..entry,
+          failures: entry.failures + 1,
+          failed_at: @now,
+          due: @now + @limits.pause,
+        })
       }
     }
   }
@@ -241,9 +249,9 @@ pub fn Table.remove(edit self, id: Id<n>) -> ignorable Contact<n, Address>? {
   }
 
   claim every i, each in @buckets { i == home or each == (old @buckets)[i] }
-  claim bucket.is_removed(before, @buckets[home], id, result)
+  claim bucket.is_removed(before, @buckets[home], id, @now, result)
 
-  @buckets[@bucket_index(id)].remove(id)
+  @buckets[@bucket_index(id)].remove(id, @now, @limits)
 }
 
 // Splits the bucket that covers own_id, for as long as a newcomer would find it full.
@@ -500,7 +508,7 @@ pub spec fn Table.is_placed(
 ) -> Bool {
   home = @buckets[@bucket_index(contact.id)]
   match placement {
-    :added | :replaced(_) => @stores(Entry { contact, has_answered })
+    :added | :replaced(_) => @stores(bucket.new_entry(contact, has_answered, @now, @limits))
     :known => @stores_contact(contact)
     :waiting(check) => home.stored.size == @limits.bucket_size
       and home.is_queued(contact)
@@ -585,7 +593,9 @@ pub spec fn Table.has_taken_in(
     stored = before.stored_once_split(@buckets.size, i)
     waiting = before.buckets[min(i, before.buckets.size - 1)].waiting
     if i == @bucket_index(contact.id) {
-      bucket.is_offer_settled(stored, waiting, each, contact, has_answered, @limits, placement)
+      bucket.is_offer_settled(
+        stored, waiting, each, contact, has_answered, @now, @limits, placement,
+      )
     } else {
       each.stored == stored and each.waiting == waiting
     }

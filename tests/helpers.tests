@@ -25,7 +25,13 @@ pub const cy = peer(0x01, "cy")
 pub const dee = peer(0xf0, "dee")
 pub const eve = peer(0x02, "eve")
 
-pub const timed_limits = Limits { bucket_size: 2, waiting_size: 3, failure_limit: 3, pause: 10 }
+pub const timed_limits = Limits {
+  bucket_size: 2,
+  waiting_size: 3,
+  failure_limit: 3,
+  check_interval: 100,
+  pause: 10,
+}
 
 // The time is 0. The far bucket stores Ann and Bob, the near one stores Cy, and all have answered.
 pub fn timed_table(limits: Limits = timed_limits) -> Table<1, Text> {

@@ -1,7 +1,13 @@
 import kbuckets { Contact, Limits, Positive, Table, Time }
 
 // These are the numbers in README.md.
-const defaults = Limits { bucket_size: 20, waiting_size: 5, failure_limit: 3, pause: 10 }
+const defaults = Limits {
+  bucket_size: 20,
+  waiting_size: 5,
+  failure_limit: 3,
+  check_interval: 900,
+  pause: 10,
+}
 
 expect Limits {} == defaults
 expect Table<20, Text>.new([0; 20]).limits == defaults

@@ -8,7 +8,13 @@ type Peer<n> = Contact<n, Text>
 // `shared` is how many leading bits the peer shares with the own identifier. `failures` has the
 // time of each that counted since it was stored or answered. `has_answered` starts again when a
 // waiting peer is stored.
-data Record<n> { peer: Peer<n>, shared: Int, failures: List<Int> = [], has_answered: Bool = false }
+data Record<n> {
+  peer: Peer<n>,
+  shared: Int,
+  failures: List<Int> = [],
+  has_answered: Bool = false,
+  due: i128 = 0,
+}
 
 type Model<n> {
   own: Id<n>,
@@ -26,6 +32,8 @@ fn xor<n>(a: Id<n>, b: Id<n>) -> Id<n> {
 }
 
 fn Model.now(self) -> Int { @latest_time else 0 }
+
+fn Model.after(self, seconds: Int) -> i128 { i128(@now()) + seconds }
 
 fn Model.record(self, peer: Peer<n>) -> Record<n> {
   digits = xor(@own, peer.id).map(byte => Int(byte).to_radix(2, 8)).join("")
@@ -61,7 +69,8 @@ fn Model.forget(edit self, peer: Peer<n>) {
 
 fn Model.store(edit self, peer: Peer<n>, has_answered: Bool) {
   @forget(peer)
-  @stored.push(Record { ..@record(peer), has_answered })
+  due = @after(if has_answered { @limits.check_interval } else { 0 })
+  @stored.push(Record { ..@record(peer), has_answered, due })
 }
 
 fn Model.is_good(self, record: Record<n>) -> Bool {
@@ -127,7 +136,9 @@ fn Model.failed(edit self, peer: Peer<n>) -> Setback<n, Text> {
   }
 
   @stored[at].failures.push(@now())
-  if @stored[at].failures.size < @limits.failure_limit { return :retry }
+  is_stale = @stored[at].failures.size >= @limits.failure_limit
+  @stored[at].due = @after(if is_stale { @limits.check_interval } else { @limits.pause })
+  if not is_stale { return :retry }
   queue = @ranked_in(@bucket_of(peer))
   successor = queue.last() else return :stale
   @forget(peer)
@@ -169,8 +180,8 @@ fn compare_call<n>(edit table: Table<n, Text>, edit model: Model<n>, call: Call,
   for i, bucket in table.buckets {
     expect bucket.stored.map(entry => (entry.contact, entry.failures)) == model.stored_in(i)
       .map(record => (record.peer, min(record.failures.size, model.limits.failure_limit)))
-    expect bucket.stored.map(entry => entry.is_good(table.limits))
-      == model.stored_in(i).map(record => model.is_good(record))
+    expect bucket.stored.map(entry => (entry.is_good(table.limits), entry.due))
+      == model.stored_in(i).map(record => (model.is_good(record), record.due))
     expect bucket.waiting == model.waiting_in(i)
       .map(record => Candidate { contact: record.peer, has_answered: record.has_answered })
   }
