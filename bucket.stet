@@ -20,7 +20,8 @@ pub data Limits {
   failure_limit: Positive = 3,
   // The seconds until a contact is due for a check, once it has answered or gone stale.
   check_interval: Positive = 900,
-  // The seconds after a contact's failure in which another doesn't count.
+  // The seconds after a contact's failure in which another doesn't count. It's also how long until
+  // a contact is due again, once it has failed or been handed out for a check.
   pause: Positive = 10,
 }
 
@@ -320,6 +321,16 @@ internal fn Bucket.remove(
   } else {
     @stored.remove(at).contact
   }
+}
+
+// Changes a stored contact's due time.
+internal fn Bucket.postpone(edit self, contact: Contact<n, Address>, due: i128) {
+  claim @waiting == old @waiting and @stored.size == old @stored.size
+  claim every at, entry in old @stored {
+    @stored[at] == if entry.contact == contact { Entry { ..entry, due } } else { entry }
+  }
+
+  if @stored.find_where(entry => entry.contact == contact) is some(at) { @stored[at].due = due }
 }
 
 // Moves the contacts that share more than `depth` bits with own_id to a new bucket, in order.

@@ -401,6 +401,56 @@ fn Table.add_nearest(
   found.append(more)
 }
 
+// Hands out up to `count` stored contacts whose due time has come, earliest first, with ties going
+// to the nearest to own_id. Each is due again a pause later, in case its check is never reported.
+pub fn Table.next_checks(edit self, count: Size) -> List<Contact<n, Address>> {
+  claim result == (old self).most_overdue(count).map(entry => entry.contact)
+  claim @has_handed_out(old self, result)
+
+  checks = @most_overdue(count).map(entry => entry.contact)
+  for done, contact in checks {
+    invariant @has_handed_out(old self, checks[..done])
+
+    @buckets[@bucket_index(contact.id)].postpone(contact, i128(@now) + @limits.pause)
+  }
+
+  checks
+}
+
+fn Table.most_overdue(self, count: Size) -> List<Entry<n, Address>> {
+  claim result.size <= count, every entry in result { @stores(entry) and entry.due <= @now }
+  claim every j in 0..result.size {
+    every i in 0..j { is_checked_before(result[i], result[j], @own_id) }
+  }
+
+  // A contact that's due is only left out if the result is full of those who come before it.
+  claim every each in @buckets {
+    every entry in each.stored {
+      result.has(entry)
+        or entry.due > @now
+        or (result.size == count and result.all(other => is_checked_before(other, entry, @own_id)))
+    }
+  }
+
+  var due = @buckets.flat_map(each => each.stored.filter(entry => entry.due <= @now))
+  due.sort_with((a, b) => is_checked_before(a, b, @own_id))
+  due.truncate(count)
+  due
+}
+
+fn is_checked_before<n, Address: Owned + Copy + Equal>(
+  a: Entry<n, Address>,
+  b: Entry<n, Address>,
+  own_id: Id<n>,
+) -> Bool {
+  claim result
+    == (a.due < b.due
+      or (a.due == b.due
+        and bits.distance(a.contact.id, own_id) < bits.distance(b.contact.id, own_id)))
+
+  if a.due == b.due { bits.is_closer(a.contact.id, b.contact.id, own_id) } else { a.due < b.due }
+}
+
 // The position in `buckets` of the one bucket that covers an identifier.
 pub fn Table.bucket_index(self, id: Id<n>) -> Size {
   // The identifier matches own_id up to that bit, and differs in it unless the bucket is the last.
@@ -599,5 +649,25 @@ pub spec fn Table.has_taken_in(
     } else {
       each.stored == stored and each.waiting == waiting
     }
+  }
+}
+
+// Whether this is an earlier table, except that these contacts are due a pause from now.
+pub spec fn Table.has_handed_out(
+  self,
+  before: Table<n, Address>,
+  checks: [Contact<n, Address>],
+) -> Bool {
+  @buckets.size == before.buckets.size and every i, each in before.buckets {
+    @buckets[i].waiting == each.waiting
+      and @buckets[i].stored.size == each.stored.size
+      and every at, entry in each.stored {
+        @buckets[i].stored[at]
+          == if checks.has(entry.contact) {
+            Entry { ..entry, due: @now + @limits.pause }
+          } else {
+            entry
+          }
+      }
   }
 }

@@ -1,4 +1,7 @@
-import ./helpers { ann, bob, cy, dee, entry_of, eve, fail_at, peer, timed_table }
+import kbuckets { Limits }
+import ./helpers {
+  ann, bob, cy, dee, entry_of, eve, fail_at, peer, stored_ids, table_of, timed_limits, timed_table,
+}
 
 test "a contact that's stored by a mention is due at once, and later mentions change nothing" {
   var table = timed_table()
@@ -9,6 +12,8 @@ test "a contact that's stored by a mention is due at once, and later mentions ch
   table.set_time(30)
   for contact in [ann, eve] { table.seen(contact) }
   expect [eve, ann, bob, cy].map(contact => entry_of(table, contact).due) == [20, 100, 100, 105]
+  table.set_time(105)
+  expect table.next_checks(5) == [eve, ann, bob, cy]
 }
 
 test "a contact that fails is due a pause later, and its successor at once" {
@@ -20,9 +25,11 @@ test "a contact that fails is due a pause later, and its successor at once" {
   expect entry.failures == 1 and entry.is_good(table.limits) and entry.due == 60
   expect fail_at(edit table, 59, ann) == :too_soon
   table.set_time(60)
+  expect table.next_checks(5) == [ann]
   expect table.failed(ann) == :retry
   expect fail_at(edit table, 70, ann) == :replaced_by(dee)
   expect entry_of(table, dee).due == 70 and not entry_of(table, dee).is_good(table.limits)
+  expect table.next_checks(5) == [dee]
 }
 
 test "a stale contact is due a check interval after each failure that counts" {
@@ -49,4 +56,42 @@ test "a split changes no contact's due time, and leaves it good" {
   for id in [u8(0x40), 0x20] { table.answered(peer(id)) }
   expect table.buckets.size == 3
   expect entry_of(table, cy).due == 100 and entry_of(table, cy).is_good(table.limits)
+}
+
+test "checks go by due time and then by nearness, and come round again until they're reported" {
+  var table = timed_table()
+  table.set_time(99)
+  expect table.next_checks(5) == []
+  table.set_time(100)
+  expect table.next_checks(0) == []
+  expect table.next_checks(2) == [cy, ann]
+  expect table.next_checks(5) == [bob]
+  expect table.next_checks(5) == []
+  table.set_time(103)
+  table.answered(ann)
+  table.set_time(109)
+  expect table.next_checks(5) == []
+  table.set_time(110)
+  expect table.next_checks(5) == [cy, bob]
+  table.set_time(203)
+  expect table.next_checks(5) == [cy, bob, ann]
+  expect [ann, bob, cy].all(contact => entry_of(table, contact).failures == 0)
+  expect stored_ids(table) == [[0xc0, 0x80], [0x01]]
+}
+
+test "a table that hasn't been told a time hands out checks as at 0" {
+  var table = table_of([0x80, 0x01])
+  expect table.next_checks(5) == [peer(0x01), peer(0x80)]
+  expect table.next_checks(5) == [] and not table.knows_time
+}
+
+test "a due time past the largest time never comes" {
+  largest = Int.max_value()
+  var table = timed_table(Limits { ..timed_limits, check_interval: largest, pause: largest })
+  table.set_time(5)
+  table.answered(ann)
+  table.failed(bob)
+  expect fail_at(edit table, largest, bob) == :too_soon
+  expect table.next_checks(1 << 56) == [cy]
+  expect table.next_checks(5) == [] and entry_of(table, cy).due == 2 * i128(largest)
 }

@@ -156,8 +156,23 @@ fn Model.remove(edit self, peer: Peer<n>) -> Peer<n>? {
   removed
 }
 
+fn Model.next_checks(edit self, count: Int) -> List<Peer<n>> {
+  later = @after(@limits.pause)
+  var checks = List<Peer<n>>()
+  while checks.size < count {
+    queue = @nearest_first(@own).sorted_by(record => record.due)
+    if queue.is_empty() or queue[0].due > @now() { break }
+    checks.push(queue[0].peer)
+    for edit record in @stored {
+      if record.peer == queue[0].peer { record.due = later }
+    }
+  }
+
+  checks
+}
+
 // `set_time` gives any time at all, and `tick` one that's a second after the table's.
-type Call = seen | answered | failed | remove | set_time(Time) | tick
+type Call = seen | answered | failed | remove | set_time(Time) | tick | checks(Size)
 
 fn set_times<n>(edit table: Table<n, Text>, edit model: Model<n>, now: Time) {
   table.set_time(now)
@@ -171,6 +186,7 @@ fn compare_call<n>(edit table: Table<n, Text>, edit model: Model<n>, call: Call,
     :answered => expect table.answered(peer) == model.report(peer, has_answered: true)
     :failed => expect table.failed(peer) == model.failed(peer)
     :remove => expect table.remove(peer.id) == model.remove(peer)
+    :checks(count) => expect table.next_checks(count) == model.next_checks(count)
     :set_time(now) => set_times(edit table, edit model, now)
     :tick => if model.now().checked_add(1) is some(now) { set_times(edit table, edit model, now) }
   }
@@ -285,13 +301,14 @@ test "it still agrees after a long run" {
   compare_long_run(limits, calls)
 }
 
-const upkeep: List<Call> = [:tick, :tick, :set_time(100), :answered]
+const upkeep: List<Call> = [:tick, :tick, :set_time(100), :answered, :checks(1), :checks(4)]
 
 test "it agrees after a long run in which time passes" {
   limits = Limits {
     bucket_size: each(1, 3),
     waiting_size: 2,
     failure_limit: each(1, 3),
+    check_interval: 20,
     pause: each(3, 25),
   }
 
