@@ -71,3 +71,17 @@ pub fn differ_at(a: [u8], b: [u8], bit: Size) -> Bool {
 
   ((a[bit / 8] ^ b[bit / 8]) >> (7 - bit % 8)) & 1 == 1
 }
+
+// Makes `id` share exactly `depth` leading bits with `own`, and leaves its later bits alone.
+pub fn branch_off(edit id: [u8], own: [u8], depth: Size) {
+  require id.size == own.size, depth < 8 * own.size
+
+  claim shared(own, id) == depth
+  claim every bit in depth + 1..8 * own.size { bit_at(id, bit) == bit_at(old id, bit) }
+
+  at = depth / 8
+  id[..at].copy_from(own[..at])
+  flipped = own[at] ^ (0x80 >> (depth % 8))
+  later: u8 = 0x7f >> (depth % 8)
+  id[at] = (flipped & ~later) | (id[at] & later)
+}

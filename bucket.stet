@@ -23,6 +23,8 @@ pub data Limits {
   // The seconds after a contact's failure in which another doesn't count. It's also how long until
   // a contact is due again, once it has failed or been handed out for a check.
   pause: Positive = 10,
+  // The seconds after a bucket's refresh until it can need another.
+  refresh_interval: Positive = 3600,
 }
 
 // What became of a contact that was seen, or that answered.
@@ -99,6 +101,8 @@ pub type Bucket<n, Address: Owned + Copy + Equal> {
   pub readonly stored: List<Entry<n, Address>>,
   // The oldest is first. A report makes one the newest, unless it has answered and is only seen.
   pub readonly waiting: List<Candidate<n, Address>>,
+  // When it last had a refresh, or none if it hasn't had one since it was made or split.
+  pub readonly refreshed_at: Time? = none,
 }
   // No identifier is held twice.
   claim every i, a in @stored {
@@ -333,8 +337,11 @@ internal fn Bucket.postpone(edit self, contact: Contact<n, Address>, due: i128) 
   if @stored.find_where(entry => entry.contact == contact) is some(at) { @stored[at].due = due }
 }
 
+internal fn Bucket.record_refresh(edit self, now: Time) { @refreshed_at = now }
+
 // Moves the contacts that share more than `depth` bits with own_id to a new bucket, in order.
-// Nobody waits at a bucket that can split, so there's no waiting list to divide.
+// Nobody waits at a bucket that can split, so there's no waiting list to divide. Neither half
+// counts as having had a refresh.
 internal fn Bucket.split_off(edit self, own_id: [u8; n], depth: Int) -> Bucket<n, Address> {
   claim every entry: Entry<n, Address> {
     if bits.shared(own_id, entry.contact.id) > depth {
@@ -350,6 +357,7 @@ internal fn Bucket.split_off(edit self, own_id: [u8; n], depth: Int) -> Bucket<n
 
   nearer = @stored.filter(entry => bits.shared(own_id, entry.contact.id) > depth)
   @stored.retain(entry => bits.shared(own_id, entry.contact.id) <= depth)
+  @refreshed_at = none
   Bucket { stored: nearer, waiting: [] }
 }
 

@@ -39,6 +39,7 @@ pub type Table<n, Address: Owned + Copy + Equal> {
 } where 1 <= buckets.size <= 8 * n
   claim every method { @own_id == old @own_id and @limits == old @limits }
   claim every method except [set_time] { @now == old @now and @knows_time == old @knows_time }
+  claim every method except [next_refresh] { @has_kept_refreshes(old self) }
   claim every each in @buckets { each.keeps_to(@limits) }
   claim @buckets[@buckets.size - 1].waiting.size == 0
   // An identifier can only be in the one bucket that covers it, and own_id is in none.
@@ -55,7 +56,7 @@ pub fn Table.new(own_id: Id<n>, limits: Limits = Limits {}) -> Table<n, Address>
 
   claim result.own_id == own_id and result.limits == limits
   claim result.buckets.size == 1 and result.buckets[0].stored.size == 0
-  claim result.now == 0 and not result.knows_time
+  claim result.now == 0 and not result.knows_time and result.buckets[0].refreshed_at is none
 
   Table { own_id, limits, buckets: [Bucket<n, Address>.new()] }
 }
@@ -451,6 +452,62 @@ fn is_checked_before<n, Address: Owned + Copy + Equal>(
   if a.due == b.due { bits.is_closer(a.contact.id, b.contact.id, own_id) } else { a.due < b.due }
 }
 
+// Returns an identifier to look up, for the bucket that has gone longest without a refresh of those
+// that need one, or none if none does. That bucket has then had its refresh.
+pub fn Table.next_refresh(edit self, random_id: Id<n>) -> Id<n>? {
+  claim if result is some(target) {
+    home = old @bucket_index(target)
+    (old self).is_next_to_refresh(home) and @has_refreshed(old self, home)
+  } else {
+    @buckets == old @buckets and every i in 0..@buckets.size { not (old self).needs_refresh(i) }
+  }
+
+  claim if result is some(target) {
+    if @bucket_index(target) == @bucket_index(@own_id) {
+      target == @own_id
+    } else {
+      every bit in @bucket_index(target) + 1..8 * n {
+        bits.bit_at(target, bit) == bits.bit_at(random_id, bit)
+      }
+    }
+  }
+
+  index = try @bucket_to_refresh()
+  @buckets[index].record_refresh(@now)
+  if index == @buckets.size - 1 { return @own_id }
+  var target = copy random_id
+  bits.branch_off(edit target, @own_id, index)
+  target
+}
+
+fn Table.bucket_to_refresh(self) -> Size? {
+  claim if result is some(index) { index < @buckets.size }
+
+  // The nearest bucket is tried first, so that it wins a tie.
+  var chosen: Size? = none, earliest = 0
+  for i in reverse 0..@buckets.size {
+    invariant if chosen is some(index) { index < @buckets.size }
+
+    if not @needs_refresh(i) { continue }
+    refreshed_at = @buckets[i].refreshed_at else return i
+    if chosen is none or refreshed_at < earliest {
+      chosen = i
+      earliest = refreshed_at
+    }
+  }
+
+  chosen
+}
+
+fn Table.needs_refresh(self, index: Size) -> Bool {
+  require index < @buckets.size
+
+  each = @buckets[index]
+  if each.refreshed_at is some(then) and @now - then < @limits.refresh_interval { return false }
+  index == @buckets.size - 1
+    or each.stored.count(entry => entry.is_good(@limits)) < @limits.bucket_size
+}
+
 // The position in `buckets` of the one bucket that covers an identifier.
 pub fn Table.bucket_index(self, id: Id<n>) -> Size {
   // The identifier matches own_id up to that bit, and differs in it unless the bucket is the last.
@@ -669,5 +726,38 @@ pub spec fn Table.has_handed_out(
             entry
           }
       }
+  }
+}
+
+// Whether this bucket needs a refresh, and has gone longer without than any other that does, or as
+// long as a farther one.
+pub spec fn Table.is_next_to_refresh(self, index: Size) -> Bool {
+  require index < @buckets.size
+
+  // Never is earlier than any time.
+  ours = @buckets[index].refreshed_at else -1
+  @needs_refresh(index) and every i, each in @buckets {
+    theirs = each.refreshed_at else -1
+    not @needs_refresh(i) or ours < theirs or (ours == theirs and index >= i)
+  }
+}
+
+// Whether this is an earlier table, except that one bucket has now had a refresh.
+pub spec fn Table.has_refreshed(self, before: Table<n, Address>, index: Int) -> Bool {
+  @buckets.size == before.buckets.size and every i, each in before.buckets {
+    @buckets[i].stored == each.stored
+      and @buckets[i].waiting == each.waiting
+      and @buckets[i].refreshed_at == if i == index { @now } else { each.refreshed_at }
+  }
+}
+
+// Whether each bucket's last refresh is as it was, except that those from a split have had none.
+pub spec fn Table.has_kept_refreshes(self, before: Table<n, Address>) -> Bool {
+  every i, each in @buckets {
+    if i < before.buckets.size - 1 or @buckets.size == before.buckets.size {
+      each.refreshed_at == before.buckets[i].refreshed_at
+    } else {
+      each.refreshed_at is none
+    }
   }
 }

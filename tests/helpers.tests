@@ -31,6 +31,7 @@ pub const timed_limits = Limits {
   failure_limit: 3,
   check_interval: 100,
   pause: 10,
+  refresh_interval: 1000,
 }
 
 // The time is 0. The far bucket stores Ann and Bob, the near one stores Cy, and all have answered.

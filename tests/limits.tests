@@ -7,6 +7,7 @@ const defaults = Limits {
   failure_limit: 3,
   check_interval: 900,
   pause: 10,
+  refresh_interval: 3600,
 }
 
 expect Limits {} == defaults

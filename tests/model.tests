@@ -21,6 +21,8 @@ type Model<n> {
   limits: Limits,
   latest_time: Int? = none,
   splits: Int = 0,
+  // When each bucket that has had a refresh last had one.
+  refreshes: Map<Int, Int> = Map(),
   stored: List<Record<n>> = [],
   waiting: List<Record<n>> = [],
 }
@@ -94,6 +96,7 @@ fn Model.report(edit self, peer: Peer<n>, has_answered: Bool) -> Placement<n, Te
   }
 
   while @bucket_of(peer) == @splits and @stored_in(@splits).size == @limits.bucket_size {
+    @refreshes.swap_remove(@splits)
     @splits += 1
   }
 
@@ -171,8 +174,26 @@ fn Model.next_checks(edit self, count: Int) -> List<Peer<n>> {
   checks
 }
 
+fn Model.next_refresh(edit self, random_id: Id<n>) -> Id<n>? {
+  needy = List.filled_by(@splits + 1, bucket => bucket).filter(bucket => {
+    is_recent = @refreshes.get(bucket) is some(time) and @now() - time < @limits.refresh_interval
+    good = @stored_in(bucket).filter(record => @is_good(record))
+    not is_recent and (bucket == @splits or good.size < @limits.bucket_size)
+  })
+
+  chosen = try needy.min_by(bucket => (@refreshes.get(bucket) else -1, -bucket))
+  @refreshes[chosen] = @now()
+  if chosen == @splits { return @own }
+
+  // The target's distance starts with `chosen` zeros, and then a one.
+  var distance = xor(@own, random_id)
+  for bit in 0..chosen { distance[bit / 8] &= ~(u8(0x80) >> (bit % 8)) }
+  distance[chosen / 8] |= 0x80 >> (chosen % 8)
+  xor(@own, distance)
+}
+
 // `set_time` gives any time at all, and `tick` one that's a second after the table's.
-type Call = seen | answered | failed | remove | set_time(Time) | tick | checks(Size)
+type Call = seen | answered | failed | remove | set_time(Time) | tick | checks(Size) | refresh(u8)
 
 fn set_times<n>(edit table: Table<n, Text>, edit model: Model<n>, now: Time) {
   table.set_time(now)
@@ -187,6 +208,10 @@ fn compare_call<n>(edit table: Table<n, Text>, edit model: Model<n>, call: Call,
     :failed => expect table.failed(peer) == model.failed(peer)
     :remove => expect table.remove(peer.id) == model.remove(peer)
     :checks(count) => expect table.next_checks(count) == model.next_checks(count)
+    :refresh(byte) => {
+      random_id = xor(peer.id, [byte; n])
+      expect table.next_refresh(random_id) == model.next_refresh(random_id)
+    }
     :set_time(now) => set_times(edit table, edit model, now)
     :tick => if model.now().checked_add(1) is some(now) { set_times(edit table, edit model, now) }
   }
@@ -198,6 +223,7 @@ fn compare_call<n>(edit table: Table<n, Text>, edit model: Model<n>, call: Call,
       .map(record => (record.peer, min(record.failures.size, model.limits.failure_limit)))
     expect bucket.stored.map(entry => (entry.is_good(table.limits), entry.due))
       == model.stored_in(i).map(record => (model.is_good(record), record.due))
+    expect bucket.refreshed_at == model.refreshes.get(i)
     expect bucket.waiting == model.waiting_in(i)
       .map(record => Candidate { contact: record.peer, has_answered: record.has_answered })
   }
@@ -301,7 +327,15 @@ test "it still agrees after a long run" {
   compare_long_run(limits, calls)
 }
 
-const upkeep: List<Call> = [:tick, :tick, :set_time(100), :answered, :checks(1), :checks(4)]
+const upkeep: List<Call> = [
+  :tick,
+  :tick,
+  :set_time(100),
+  :answered,
+  :checks(1),
+  :checks(4),
+  :refresh(0xd3),
+]
 
 test "it agrees after a long run in which time passes" {
   limits = Limits {
@@ -310,6 +344,7 @@ test "it agrees after a long run in which time passes" {
     failure_limit: each(1, 3),
     check_interval: 20,
     pause: each(3, 25),
+    refresh_interval: each(5, 40),
   }
 
   compare_long_run(limits, calls + upkeep)

@@ -1,0 +1,67 @@
+import kbuckets { Limits, Table }
+import ./helpers { ann, bob, fail_at, peer, stored_ids, table_of, timed_limits, timed_table }
+
+// Asks until there's none.
+fn refreshes(edit table: Table<1, Text>, random_id: u8) -> List<u8> {
+  var targets = List<u8>()
+  while table.next_refresh([random_id]) is some(target) { targets.push(target[0]) }
+  targets
+}
+
+test "a far bucket needs a refresh once it's short of good contacts" {
+  var table = timed_table()
+  expect refreshes(edit table, 0xff) == [0x00]
+  for now in [0, 10, 20] { fail_at(edit table, now, ann) }
+  expect refreshes(edit table, 0x35) == [0xb5]
+  table.set_time(999)
+  expect refreshes(edit table, 0xff) == []
+  table.set_time(1020)
+  expect refreshes(edit table, 0xff) == [0x00, 0xff]
+}
+
+test "neither half of a split has had a refresh" {
+  var table = timed_table()
+  expect refreshes(edit table, 0xff) == [0x00]
+  table.set_time(5)
+  for id in [u8(0x40), 0x20] { table.answered(peer(id)) }
+  expect stored_ids(table) == [[0x80, 0xc0], [0x40], [0x01, 0x20]]
+  expect refreshes(edit table, 0xff) == [0x00, 0x7f]
+}
+
+test "the bucket that has gone longest comes before a nearer one" {
+  var table = timed_table()
+  table.remove(ann.id)
+  expect table.next_refresh([0xff]) == [0x00]
+  table.set_time(1000)
+  expect table.next_refresh([0xff]) == [0xff]
+  table.set_time(1001)
+  expect refreshes(edit table, 0xff) == [0x00]
+  table.set_time(2001)
+  expect refreshes(edit table, 0xff) == [0xff, 0x00]
+}
+
+test "a table that hasn't been told a time refreshes each bucket once" {
+  var table = table_of([0x04, 0x08, 0x05])
+  expect refreshes(edit table, 0xaa) == [0x00, 0x0a, 0x1a, 0x2a, 0x6a, 0xaa]
+}
+
+test "the largest limits never run out" {
+  largest = Int.max_value()
+  var table = timed_table(Limits {
+    ..timed_limits,
+    check_interval: largest,
+    pause: largest,
+    refresh_interval: largest,
+  })
+
+  table.set_time(5)
+  table.answered(ann)
+  expect table.failed(bob) == :retry
+  expect table.next_refresh([0xff]) == [0x00]
+  table.set_time(1_000_000_000_000)
+  expect table.next_checks(5) == []
+  expect table.next_refresh([0xff]) is none
+  expect table.failed(bob) == :too_soon
+  table.set_time(largest)
+  expect table.next_refresh([0xff]) is none
+}
