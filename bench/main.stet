@@ -26,6 +26,17 @@ fn time_lookups(table: Table<32, Int>, peers: [Contact<32, Int>]) {
   })
 }
 
+fn time_upkeep(take table: Table<32, Int>, peers: [Contact<32, Int>]) {
+  for contact in table.contacts() { table.answered(contact) }
+  time("nearest 20 good", 100_000, i => table.nearest_good(peers[i].id, 20)[19].address)
+  time("asking for a refresh", 10_000, i => Int(table.next_refresh(peers[i].id) is none))
+  time("5 checks, with none due", 10_000, _ => table.next_checks(5).size)
+  time("5 checks, with all due", 1000, i => {
+    table.set_time((i + 1) * table.limits.check_interval)
+    table.next_checks(5).size
+  })
+}
+
 fn main() {
   var rng = random.new(1), table = Table<32, Int>.new([0; 32])
   peers = List.filled_by(network_size, address => Contact { id: random_id(edit rng), address })
@@ -35,6 +46,7 @@ fn main() {
   time("answered", network_size, i => Int(table.answered(stored[i % stored.size]) is :known))
   time("failed", network_size, i => Int(table.failed(stored[i % stored.size]) is :stale))
   time_lookups(table, peers)
+  time_upkeep(table, peers)
 
   // Chosen identifiers can fill every bucket, which is the largest that a table gets.
   time("seen, at every depth", network_size, i => {
@@ -46,4 +58,5 @@ fn main() {
   })
 
   time_lookups(table, peers)
+  time_upkeep(table, peers)
 }

@@ -32,9 +32,14 @@ fn call_everything<n, Address: Owned + Copy + Equal>(address: Address) -> Bool {
   var table = Table<n, Address>.new([0; n], Limits { bucket_size: 1 })
   near = Contact<n, Address> { id: [0x01; n], address }
   far = Contact<n, Address> { id: [0xff; n], address }
+  table.set_time(5)
   table.seen(near) == :added
     and table.answered(far) == :added
     and table.failed(far) == :retry
+    and table.failed(far) == :too_soon
+    and table.next_checks(5) == [near]
+    and table.next_refresh(far.id) == table.own_id
+    and table.nearest_good(near.id, 20) == [far]
     and table.nearest(far.id, 20) == [far, near]
     and table.contacts() == [far, near]
     and table.size() == 2

@@ -66,5 +66,40 @@ test "a flood of mentions costs the largest table one waiting contact a bucket" 
   }
 }
 
+test "the largest table hands out every check and every refresh, in order" {
+  var rng = random.new(3), table = Table<32, Int>.new([0; 32])
+  for depth in 0..256 {
+    for address in 0..100 {
+      table.seen(Contact { id: id_at<32>(depth, edit rng), address })
+    }
+  }
+
+  expect table.next_refresh([0xff; 32]) == table.own_id
+  for depth in reverse 0..252 {
+    var target = [u8(0); 32]
+    target[depth / 8..].fill(0xff)
+    target[depth / 8] >>= depth % 8
+    expect table.next_refresh([0xff; 32]) == target
+  }
+
+  expect table.next_refresh([0xff; 32]) is none
+
+  contacts = table.contacts().sorted_by(contact => contact.id[..])
+  expect contacts.size == 5051 and table.nearest_good(table.own_id, 20) == []
+  expect table.next_checks(1000) == contacts[..1000]
+  table.set_time(10)
+  expect table.next_checks(1 << 56) == contacts[1000..] + contacts[..1000]
+
+  good = contacts.filter(contact => contact.address % 3 == 0)
+  for contact in good { table.answered(contact) }
+  for depth in [0, 128, 255] {
+    target = id_at<32>(depth, edit rng)
+    sorted = good.sorted_by(contact => distance(contact.id, target))
+    for count in [20, 5051] {
+      expect table.nearest_good(target, count) == sorted.first_items(count)
+    }
+  }
+}
+
 test "the largest table of 20-byte identifiers" { fill_every_bucket<20>() }
 test "the largest table of 32-byte identifiers" { fill_every_bucket<32>() }

@@ -302,6 +302,22 @@ test "it agrees at widths that aren't proved" (
   compare(own_64, Limits { bucket_size, waiting_size, failure_limit }, steps)
 }
 
+test "it agrees with any limits on time, from any time" (
+  own_20: Id<20>,
+  own_64: Id<64>,
+  any_limits: Limits,
+  bucket_size: Few,
+  failure_limit: Few,
+  start: Time,
+  steps: [Step],
+) {
+  limits = Limits { ..any_limits, bucket_size, failure_limit }
+  var run: List<Step> = [Step { call: :set_time(start), pattern: 0, shift: 0, has_moved: false }]
+  run.extend(steps)
+  compare(own_20, limits, run)
+  compare(own_64, limits, run)
+}
+
 const calls: List<Call> = [:seen, :seen, :seen, :answered, :failed, :failed, :failed, :remove]
 
 // Generated runs are short, and seldom fill a waiting list or make a contact stale.
