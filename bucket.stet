@@ -459,6 +459,13 @@ pub spec fn Bucket.keeps_to(self, limits: Limits) -> Bool {
     }
 }
 
+// Whether it has had no refresh for a refresh interval or more, and either covers the table's own
+// identifier or has fewer good contacts than it could.
+pub spec fn Bucket.needs_refresh(self, covers_own_id: Bool, now: Time, limits: Limits) -> Bool {
+  (if @refreshed_at is some(then) { now >= then + limits.refresh_interval } else { true })
+    and (covers_own_id or @stored.count(entry => entry.is_good(limits)) < limits.bucket_size)
+}
+
 // The newest waiting contact that has answered, or the newest of all if none has.
 pub spec fn next_in_line<n, Address: Owned + Copy + Equal>(
   waiting: [Candidate<n, Address>],

@@ -433,9 +433,29 @@ fn Table.most_overdue(self, count: Size) -> List<Entry<n, Address>> {
     }
   }
 
-  var due = @buckets.flat_map(each => each.stored.filter(entry => entry.due <= @now))
+  var due = @due_entries()
   due.sort_with((a, b) => is_checked_before(a, b, @own_id))
+
+  prove every j in 0..due.size {
+    every i in 0..j { is_checked_before(due[i], due[j], @own_id) }
+  } by {
+    bits.no_ties(due[i].contact.id, due[j].contact.id, @own_id)
+  }
+
   due.truncate(count)
+  due
+}
+
+fn Table.due_entries(self) -> List<Entry<n, Address>> {
+  claim @are_due_entries(result, @buckets.size)
+
+  var due = List<Entry<n, Address>>()
+  for done, each in @buckets {
+    invariant @are_due_entries(due, done)
+
+    due.append(each.stored.filter(entry => entry.due <= @now))
+  }
+
   due
 }
 
@@ -482,11 +502,27 @@ pub fn Table.next_refresh(edit self, random_id: Id<n>) -> Id<n>? {
 
 fn Table.bucket_to_refresh(self) -> Size? {
   claim if result is some(index) { index < @buckets.size }
+  claim if result is some(index) {
+    @is_next_to_refresh(index)
+  } else {
+    every i in 0..@buckets.size { not @needs_refresh(i) }
+  }
 
   // The nearest bucket is tried first, so that it wins a tie.
   var chosen: Size? = none, earliest = 0
   for i in reverse 0..@buckets.size {
-    invariant if chosen is some(index) { index < @buckets.size }
+    invariant if chosen is some(index) { i <= index < @buckets.size }
+    invariant if chosen is some(index) {
+      @needs_refresh(index) and @buckets[index].refreshed_at == earliest
+    }
+
+    invariant every other in i..@buckets.size {
+      if @needs_refresh(other) {
+        chosen is some(index)
+          and @buckets[other].refreshed_at is some(then)
+          and (earliest < then or (earliest == then and index >= other))
+      }
+    }
 
     if not @needs_refresh(i) { continue }
     refreshed_at = @buckets[i].refreshed_at else return i
@@ -501,6 +537,8 @@ fn Table.bucket_to_refresh(self) -> Size? {
 
 fn Table.needs_refresh(self, index: Size) -> Bool {
   require index < @buckets.size
+
+  claim result == @buckets[index].needs_refresh(index == @bucket_index(@own_id), @now, @limits)
 
   each = @buckets[index]
   if each.refreshed_at is some(then) and @now - then < @limits.refresh_interval { return false }
@@ -707,6 +745,19 @@ pub spec fn Table.has_taken_in(
       each.stored == stored and each.waiting == waiting
     }
   }
+}
+
+// Whether these are all the entries that are due in the first `count` buckets, with none repeated.
+spec fn Table.are_due_entries(self, entries: [Entry<n, Address>], count: Int) -> Bool {
+  (every entry in entries {
+    @stores(entry) and entry.due <= @now and @bucket_index(entry.contact.id) < count
+  })
+    and (every i, each in @buckets {
+      every entry in each.stored { i >= count or entry.due > @now or entries.has(entry) }
+    })
+    and every i, a in entries {
+      every j, b in entries { i == j or a.contact.id != b.contact.id }
+    }
 }
 
 // Whether this is an earlier table, except that these contacts are due a pause from now.

@@ -1,8 +1,16 @@
 // This file is only here for its proofs, and the package's users can't import it.
-import ./kbuckets { Contact, Entry, Id, Limits, Table }
+import ./kbuckets { Contact, Entry, Id, Limits, Table, Time }
 
 type Peer<n> = Contact<n, Text>
-pub type Report<n> = seen(Peer<n>) | answered(Peer<n>) | failed(Peer<n>) | remove(Id<n>)
+
+pub type Report<n> =
+  | seen(Peer<n>)
+  | answered(Peer<n>)
+  | failed(Peer<n>)
+  | remove(Id<n>)
+  | set_time(Time)
+  | next_checks(Size)
+  | next_refresh(Id<n>)
 
 // Counts a contact's failures since it last answered.
 spec fn silence<n>(contact: Peer<n>, reports: [Report<n>]) -> Int {
@@ -19,10 +27,49 @@ spec fn silence<n>(contact: Peer<n>, reports: [Report<n>]) -> Int {
   }
 }
 
+spec fn entry_of<n>(table: Table<n, Text>, contact: Peer<n>) -> Entry<n, Text>? {
+  stored = table.buckets[table.bucket_index(contact.id)].stored
+  stored[try stored.find_where(entry => entry.contact == contact)]
+}
+
+// Makes one call. Its claims say what that can do to any one contact.
+fn apply_report<n>(edit table: Table<n, Text>, report: Report<n>, contact: Peer<n>) {
+  spec before = entry_of(old table, contact)
+
+  claim table.limits == (old table).limits
+  claim if before is some(entry) and entry_of(table, contact) is none {
+    report == :remove(contact.id)
+      or entry.failures + Int(report == :failed(contact)) >= table.limits.failure_limit
+  }
+
+  claim if before is some(entry) and entry_of(table, contact) is some(after) {
+    after.failures
+      <= if report == :answered(contact) {
+        0
+      } else {
+        entry.failures + Int(report == :failed(contact))
+      }
+  }
+
+  claim if table.holds_contact(contact) {
+    (old table).holds_contact(contact) or report == :seen(contact) or report == :answered(contact)
+  }
+
+  match report {
+    :seen(peer) => table.seen(peer)
+    :answered(peer) => table.answered(peer)
+    :failed(peer) => table.failed(peer)
+    :remove(id) => table.remove(id)
+    :set_time(now) => table.set_time(now)
+    :next_checks(count) => _ = table.next_checks(count)
+    :next_refresh(random_id) => _ = table.next_refresh(random_id)
+  }
+}
+
 fn apply_reports<n>(edit table: Table<n, Text>, contact: Peer<n>, reports: [Report<n>]) {
   // Whatever is reported, of however many newcomers, a stored contact that answers again before it
   // reaches the failure limit keeps its place and its address. Only the user can remove it.
-  spec keeps_answering = (old table).stores(Entry { contact, failures: 0 })
+  spec keeps_answering = entry_of(old table, contact)?.failures == 0
     and not reports.has(:remove(contact.id))
     and every done in 0..=reports.size {
       silence(contact, reports[..done]) < old table.limits.failure_limit
@@ -40,17 +87,13 @@ fn apply_reports<n>(edit table: Table<n, Text>, contact: Peer<n>, reports: [Repo
 
   for done, report in reports {
     invariant if keeps_answering {
-      table.stores(Entry { contact, failures: silence(contact, reports[..done]) })
+      entry_of(table, contact) is some(entry)
+        and entry.failures <= silence(contact, reports[..done])
     }
 
     invariant if stays_away { not table.holds_contact(contact) }
 
-    match report {
-      :seen(peer) => table.seen(peer)
-      :answered(peer) => table.answered(peer)
-      :failed(peer) => table.failed(peer)
-      :remove(id) => table.remove(id)
-    }
+    apply_report(edit table, report, contact)
   }
 }
 
@@ -126,6 +169,7 @@ fn call_everything<n>(
 
   id = kbuckets.id_from_bytes<n>(message) else return
   _ = table.nearest(id, table.size())
+  _ = table.nearest_good(id, table.size())
   _ = table.contacts()
   _ = table.get(id)
   _ = table.has(id)
