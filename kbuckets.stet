@@ -205,6 +205,8 @@ pub fn Table.failed(edit self, contact: Contact<n, Address>) -> ignorable Setbac
     }
   }
 
+  claim @knows_time or result != :too_soon
+
   // Nobody becomes stored but the next in line, in place of one that's at the limit.
   claim every other: Contact<n, Address> {
     if @stores_contact(other) and not (old self).stores_contact(other) {

@@ -32,10 +32,21 @@ spec fn entry_of<n>(table: Table<n, Text>, contact: Peer<n>) -> Entry<n, Text>? 
   stored[try stored.find_where(entry => entry.contact == contact)]
 }
 
-// Makes one call. Its claims say what that can do to any one contact.
 fn apply_report<n>(edit table: Table<n, Text>, report: Report<n>, contact: Peer<n>) {
   spec before = entry_of(old table, contact)
 
+  // Telling the time, and asking for checks or refreshes, moves nobody and counts no failure.
+  claim if report is :set_time(_) | :next_checks(_) | :next_refresh(_) {
+    table.buckets.size == (old table).buckets.size and every i, each in (old table).buckets {
+      table.buckets[i].waiting == each.waiting
+        and table.buckets[i].stored.size == each.stored.size
+        and every at, entry in table.buckets[i].stored {
+          entry.contact == each.stored[at].contact and entry.failures == each.stored[at].failures
+        }
+    }
+  }
+
+  // The rest say what a call can do to any one contact, for the proofs about runs of calls.
   claim table.limits == (old table).limits
   claim if before is some(entry) and entry_of(table, contact) is none {
     report == :remove(contact.id)
@@ -49,6 +60,21 @@ fn apply_report<n>(edit table: Table<n, Text>, report: Report<n>, contact: Peer<
       } else {
         entry.failures + Int(report == :failed(contact))
       }
+  }
+
+  claim table.now >= (old table).now and (table.knows_time or not (old table).knows_time)
+  claim if (old table).knows_time
+      and entry_of(table, contact) is some(after)
+      and after.failures != 0 {
+    before is some(entry)
+      and ((after.failures == entry.failures and after.failed_at == entry.failed_at)
+        or (after.failures <= entry.failures + 1
+          and after.failed_at == table.now
+          and (entry.failures == 0 or table.now >= entry.failed_at + table.limits.pause)))
+  }
+
+  claim if entry_of(table, contact)?.has_answered == true {
+    before?.has_answered == true or report == :answered(contact)
   }
 
   claim if table.holds_contact(contact) {
@@ -85,6 +111,16 @@ fn apply_reports<n>(edit table: Table<n, Text>, contact: Peer<n>, reports: [Repo
 
   claim if stays_away { not table.holds_contact(contact) }
 
+  // Nobody can get a contact passed on to other peers without its answering, at that address.
+  spec stays_silent =
+    entry_of(old table, contact)?.has_answered != true and not reports.has(:answered(contact))
+
+  claim if stays_silent {
+    every target: Id<n> {
+      every count: Size { not table.nearest_good(target, count).has(contact) }
+    }
+  }
+
   for done, report in reports {
     invariant if keeps_answering {
       entry_of(table, contact) is some(entry)
@@ -92,9 +128,63 @@ fn apply_reports<n>(edit table: Table<n, Text>, contact: Peer<n>, reports: [Repo
     }
 
     invariant if stays_away { not table.holds_contact(contact) }
+    invariant if stays_silent { entry_of(table, contact)?.has_answered != true }
 
     apply_report(edit table, report, contact)
   }
+}
+
+fn apply_burst<n>(edit table: Table<n, Text>, contact: Peer<n>, reports: [Report<n>]) {
+  spec start = (old table).now
+  spec limits = (old table).limits
+  spec starts_clean = (old table).knows_time and entry_of(old table, contact)?.failures == 0
+  spec safe_until = start + (limits.failure_limit - 1) * limits.pause
+
+  // Whatever is reported, a contact with no failures takes that long to become stale. Until then
+  // only the user can remove it.
+  claim if starts_clean and table.now < safe_until {
+    if entry_of(table, contact) is some(entry) {
+      entry.failures < limits.failure_limit
+    } else {
+      reports.has(:remove(contact.id))
+    }
+  }
+
+  for report in reports {
+    invariant table.limits == limits and table.now >= start
+    invariant if starts_clean { table.knows_time }
+    invariant if starts_clean and entry_of(table, contact) is some(entry) and entry.failures != 0 {
+      start + (entry.failures - 1) * limits.pause <= entry.failed_at <= table.now
+    }
+
+    invariant if starts_clean and table.now < safe_until and entry_of(table, contact) is none {
+      reports.has(:remove(contact.id))
+    }
+
+    apply_report(edit table, report, contact)
+  }
+}
+
+// Asking again at the same time doesn't check a contact twice.
+fn check_twice<n>(
+  edit table: Table<n, Text>,
+  count: Size,
+  more: Size,
+) -> (List<Peer<n>>, List<Peer<n>>) {
+  claim every contact in result.1 { not result.0.has(contact) }
+
+  first = table.next_checks(count)
+  (first, table.next_checks(more))
+}
+
+// Nor does it refresh the same bucket.
+fn refresh_twice<n>(edit table: Table<n, Text>, a: Id<n>, b: Id<n>) -> (Id<n>?, Id<n>?) {
+  claim if result.0 is some(first) and result.1 is some(second) {
+    table.bucket_index(first) != table.bucket_index(second)
+  }
+
+  target = table.next_refresh(a)
+  (target, table.next_refresh(b))
 }
 
 fn apply_mentions<n>(edit table: Table<n, Text>, mentions: [Peer<n>]) {
@@ -165,11 +255,14 @@ fn call_everything<n>(
   var table = Table<n, Text>.new(own_id, limits)
   table.answered(contact)
   apply_reports(edit table, contact, reports)
+  apply_burst(edit table, contact, reports)
   apply_mentions(edit table, [contact])
 
   id = kbuckets.id_from_bytes<n>(message) else return
   _ = table.nearest(id, table.size())
   _ = table.nearest_good(id, table.size())
+  _ = check_twice(edit table, 1, 1)
+  _ = refresh_twice(edit table, id, id)
   _ = table.contacts()
   _ = table.get(id)
   _ = table.has(id)

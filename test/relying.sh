@@ -34,6 +34,21 @@ fn mention(edit table: Peers, peer: Peer, friend: Peer) {
   table.seen(peer)
 }
 
+fn keep_fresh(edit table: Peers, random_id: Id<20>) -> List<Peer> {
+  claim result.size <= 5, every peer in result { (old table).stores_contact(peer) }
+  claim table.buckets[0].waiting == (old table).buckets[0].waiting
+
+  table.set_time(60)
+  _ = table.next_refresh(random_id)
+  table.next_checks(5)
+}
+
+fn reply(table: Peers, target: Id<20>) -> List<Peer> {
+  claim every peer in result { table.stores_contact(peer) }
+
+  table.nearest_good(target, 20)
+}
+
 fn closest(table: Peers, target: Id<20>) -> List<Peer> {
   claim every peer in result { table.stores_contact(peer) }
   claim if result.size == 2 { kbuckets.is_closer(result[0].id, result[1].id, target) }
@@ -58,6 +73,7 @@ fn main() {
   peer = Peer { id: [1; 20], address: Endpoint { ip: [192, 0, 2, 1], port: 6881 } }
   report(edit table, peer)
   mention(edit table, peer, peer)
+  Console.print("{keep_fresh(edit table, peer.id).size} {reply(table, peer.id).size}")
   Console.print("{closest(table, peer.id).size} {is_stored(table, peer)} {count(table)}")
 }
 END
