@@ -168,6 +168,14 @@ fn Table.take_in(
   if contact.id == @own_id { return :own_id }
   @make_room(contact.id)
 
+  // Only the final split divided the contacts. Without this, `has_split_as_needed` is a long
+  // search.
+  prove if @buckets.size != old @buckets.size {
+    every entry in (old @buckets)[old @buckets.size - 1].stored {
+      @stores(entry) and bits.shared(@own_id, entry.contact.id) >= @buckets.size - 2
+    }
+  }
+
   // Nobody is turned away from the bucket that covers own_id, since it now has room.
   prove if @bucket_index(contact.id) == @buckets.size - 1 {
     @buckets[@buckets.size - 1].stored.size < @limits.bucket_size
