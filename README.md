@@ -1,7 +1,7 @@
 # kbuckets
 A bounded contact table for a member of a peer-to-peer network, in the style of Kademlia. It keeps many contacts near your own identifier and few far away, and finds the closest ones to any target by exclusive-or distance.
 
-You report each contact that you see, that answers or that fails to. The table says what became of it, and whom to check. It uses no network and no clock, so sending the checks is up to you.
+You report each contact that you see, that answers or that fails to. The table says what became of it, whom to check and what to look up. It uses no network and no clock, so telling it the time and sending the requests is up to you.
 
 ## Using it
 Add it to your project with `stet add PATH/TO/THIS/FOLDER p2p/kbuckets`.
@@ -49,8 +49,12 @@ A `Table<n, Address>` has identifiers of n bytes, from 1 to 4,095, which are pla
 | `failed(contact)` | Reports a request that got no answer. |
 | `remove(id)` | Forgets a stored or waiting contact at once, and returns it. A place that this frees goes to a waiting contact, as it does after a failure. |
 | `nearest(target, count)` | Returns up to `count` stored contacts, closest first. |
+| `nearest_good(target, count)` | Does the same among *good* contacts alone. Use it for replies to peers. A stored contact is good if it isn't stale, and was stored by its answer or has answered since it was stored. One from the waiting list has to answer again. |
+| `set_time(now)` | Tells the table the time, in whole seconds from 0 up. An earlier time than its own leaves it where it is. `now` shows its time, which starts at 0, and `knows_time` whether it has been told one. |
+| `next_checks(count)` | Hands out up to `count` stored contacts whose due time has come, earliest first, with ties going to the nearest to your identifier. |
+| `next_refresh(random_id)` | Hands out one target to look up, or none if no bucket needs a refresh. |
 | `get(id)`, `has(id)`, `size()`, `contacts()` | Read the stored contacts. |
-| `buckets`, `bucket_index(id)` | Show each bucket's `stored` and `waiting` lists, and which bucket covers an identifier. A waiting list is oldest first, and each of its items has a `contact` and `has_answered`, which is true if it began to wait by an answer or has given one since. |
+| `buckets`, `bucket_index(id)` | Show each bucket's `stored` and `waiting` lists and its `refreshed_at`, and which bucket covers an identifier. A stored entry has its `contact`, `failures`, `due` time and `is_good(table.limits)`. A waiting list is oldest first, and each of its items has a `contact` and `has_answered`, which is true if it began to wait by an answer or has given one since. |
 | `id_from_bytes<n>(bytes)` | Reads an identifier from a message, or returns none if it's the wrong size. |
 | `shared_bits(a, b)`, `is_closer(a, b, target)` | Compare identifiers, as when you merge other peers' replies. |
 
@@ -59,8 +63,11 @@ A `Table<n, Address>` has identifiers of n bytes, from 1 to 4,095, which are pla
 | `bucket_size` | 20 | The most contacts that a bucket stores |
 | `waiting_size` | 5 | The most newcomers that wait at a bucket. The oldest that hasn't answered makes room, or the oldest of all if every one has. |
 | `failure_limit` | 3 | How many failures in a row make a contact *stale*, so that it can be replaced |
+| `check_interval` | 900 | The seconds until a contact is due for a check, once it has answered or gone stale |
+| `pause` | 10 | The seconds after a failure in which another doesn't count, and until a check is tried again |
+| `refresh_interval` | 3,600 | The seconds after a bucket's refresh until it can need another |
 
-Each limit is at least 1. A table has at most one bucket for each bit of an identifier.
+Each limit is at least 1, and no limit or time is too large. A table has at most one bucket for each bit of an identifier.
 
 | `seen` and `answered` return | Meaning |
 |-|-|
@@ -73,7 +80,8 @@ Each limit is at least 1. A table has at most one bucket for each bit of an iden
 
 | `failed` returns | Meaning |
 |-|-|
-| `:retry` | It's still under the failure limit. **Check it again.** |
+| `:retry` | It's still under the failure limit. **Check it again.** `next_checks` hands it out after a pause. |
+| `:too_soon` | Nothing changed, even if it's stale. Less than a pause has passed since its last counted failure, with no answer between. A table that has never been told a time doesn't return this. |
 | `:replaced_by(new)` | It's gone, and the *next in line* is now stored. That's the newest waiting contact that has answered, or the newest of all if none has. |
 | `:stale` | Nobody is waiting, so it stays until a newcomer that answers needs its place, or it fails again while somebody waits. Lookups still return it, unless you `remove` it. |
 | `:dropped` | It was only waiting, and is now forgotten, even if it had answered. |
@@ -81,13 +89,85 @@ Each limit is at least 1. A table has at most one bucket for each bit of an iden
 
 **A peer that has moved gets in by answering at its new address.** While its old address is stored, a mention of the new one is a `:conflict`, even if the old one is stale. So check the old address, and if that turns out stale or gone, send the new one a request and report its answer. That replaces a stale entry at once. If a waiting contact has taken the place by then, the peer is a newcomer like any other. The table doesn't remember the new address for you. A peer that was only waiting moves as soon as it answers at the new address.
 
-**Send a contact one check at a time.** The table goes on naming it until you report its answer, and each `failed` counts, so three checks that are lost together would make it stale.
+**Send a contact one check at a time.** The table goes on naming it until you report its answer, and unless you tell it the time each `failed` counts, so three checks that are lost together would make it stale.
 
 **Only report an answer that comes from the contact's identifier.** If any reply from its address counts, then made-up identifiers at one live address pass every check, and can hold a whole bucket for good.
+
+## Keeping it fresh
+Reports only name a contact to check when a newcomer wants its place, which seldom happens in your nearest buckets. So a node should also run an upkeep loop:
+
+```stet
+import p2p/kbuckets { Contact, Id, Table }
+import tasks
+
+type Peer = Contact<20, Text>
+type Peers = Table<20, Text>
+
+fn main() {
+  start = Clock.monotonic()
+  var table = Peers.new(random_id())
+
+  // Add your first contacts before the loop, since a refresh is used up even with nobody to ask.
+  table.seen(Peer { id: random_id(), address: "ann" })
+  table.seen(Peer { id: random_id(), address: "bob" })
+
+  for _ in 0..2 {  // A real node goes on until it's stopped.
+    keep_fresh(edit table, start)
+    if tasks.sleep(1s) is not :woke { break }
+  }
+
+  for peer in table.nearest_good(random_id(), 20) { Console.print(peer.address) }  // only bob
+}
+
+fn keep_fresh(edit table: Peers, start: MonotonicTime) {
+  tell_time(edit table, start)
+  for peer in table.next_checks(8) {
+    has_answered = ping(peer)
+    tell_time(edit table, start)  // A report counts as of the last time that the table was told.
+    if has_answered { table.answered(peer) } else { table.failed(peer) }
+  }
+
+  if table.next_refresh(random_id()) is some(target) { look_up(edit table, target) }
+}
+
+fn tell_time(edit table: Peers, start: MonotonicTime) {
+  table.set_time((Clock.monotonic() - start).seconds())
+}
+
+fn random_id() -> Id<20> {
+  kbuckets.id_from_bytes<20>(Random.bytes(20)) else panic("20 bytes make an identifier")
+}
+
+// Your own requests go here. A real lookup also reports each failure, and each peer that's mentioned.
+fn ping(peer: Peer) -> Bool { peer.address != "ann" }
+
+fn look_up(edit table: Peers, target: Id<20>) {
+  for peer in table.nearest(target, 3) {
+    if ping(peer) { table.answered(peer) }
+  }
+}
+```
+
+**Use a monotonic clock,** such as the seconds since your node started, and not the time of day. The table's time never goes back. So if a clock jumps ahead and is then put right, time stands still for the table until the clock catches up: checks and refreshes stop coming round, and each repeated failure is too soon.
+
+**Make the pause longer than a request's time limit,** or a contact can be handed out again while its check is under way. A check that you never report isn't a failure.
+
+Whichever of these happened last sets a stored contact's *due time*. It's an i128, so it's exact even past the largest Int. Being named by a `:waiting` or a `:conflict` doesn't change it.
+
+| The contact | It's due |
+|-|-|
+| Is stored by a mention, or from the waiting list | At once |
+| Answers, or is stored by its answer | A check interval later |
+| Has a failure that counts | A pause later, or a check interval later if it's now stale |
+| Is handed out by `next_checks` | A pause later |
+
+A bucket *needs a refresh* if it hasn't had one for a refresh interval or more, and either covers your identifier or has fewer good contacts than the bucket size. A new table's bucket and both halves of a split have never had one, which counts as longest of all. `next_refresh` chooses the one that has gone longest without, with ties going to the nearest to your identifier, and it has then had its refresh. If it covers your identifier, that's the target. Otherwise the target has the leading bits that put it in that bucket, and the rest of `random_id`.
 
 ## What's proved
 These hold for any limits, for identifiers of 20 and 32 bytes with Text addresses.
 - A stored contact that answers again before it reaches the failure limit keeps its place and its address, whatever else is reported, unless you remove it.
+- Once the table has been told a time, a stored contact with no failures takes at least (failure limit − 1) pauses to become stale or be replaced, whatever is reported. Until it's told one, no failure is too soon.
+- Telling the time, and asking for checks or refreshes, never changes who is stored or waiting, their order or their failures. Only `set_time` changes the time, and never to an earlier one.
 - No run of mentions, however long, removes a stored contact or changes its address, even if it's stale.
 - No run of mentions pushes out more than one of a bucket's waiting contacts that have answered, or changes the address of any that stays. That one can only be the oldest of a full list, all of whom had answered. A mention of one's identifier changes nothing.
 - A contact only gets in by being seen or by answering, at that address. One that was removed or replaced doesn't come back until it's reported again.
@@ -95,26 +175,30 @@ These hold for any limits, for identifiers of 20 and 32 bytes with Text addresse
 - An identifier is held at most once, in the bucket for the number of leading bits that it shares with yours, or the last bucket if it shares more. Your own is never held.
 - Only the bucket that covers your identifier splits, and only for a newcomer that finds it full. It splits until the newcomer has room or belongs to a farther bucket, and no further. Nobody is lost, and contacts keep their order.
 - A newcomer whose identifier isn't stored takes a free place if there is one. If not, and it answered, it takes that of its bucket's first stale contact, and stops waiting. Failing that it goes last on the waiting list, unless it's a mention of one there that has answered. The list only forgets somebody when it would be over its size: its oldest that hasn't answered, or else its oldest. The bucket's first stale contact, or else its first contact, is named for a check. A contact goes last in its bucket when it's stored or answers.
-- Each failure of a stored contact counts once. At or past the limit the next in line takes its place, and if nobody is waiting it stays. The next in line also gets a place that `remove` frees.
+- Each failure of a stored contact counts once, unless it's too soon. If it counts at or past the limit the next in line takes its place, and if nobody is waiting it stays. The next in line also gets a place that `remove` frees.
 - `seen`, `answered`, `failed` and `remove` return what the tables above say, and change nothing else. Apart from a split, each touches only the one bucket.
 - `nearest` returns only stored contacts, in strictly increasing distance, and leaves one out only if it returns `count` closer ones. Distance is the exclusive or of two identifiers, read as one number.
+- `nearest_good` does the same among good contacts. It never returns one that hasn't answered at that address, whatever else is reported.
+- Due times are set as their table says. `next_checks` hands out only contacts that are due, in the order given above, and leaves one out only if it hands out `count` that come before it.
+- `next_refresh` chooses the bucket and the target as described above, and returns none only if no bucket needs a refresh. Only it and a split change when a bucket last had one.
+- Asking twice in a row never hands out the same contact twice, or refreshes the same bucket twice.
 - `get` and `has` find exactly the stored contacts, `contacts` returns each of them once, and `size` counts them.
 - `shared_bits`, `is_closer` and `bucket_index` are right to the last bit, and `id_from_bytes` accepts exactly the right size and keeps every byte.
-- No call panics, whatever identifiers it's given. Your own release proves this one again for your width and address type.
+- No call panics, whatever identifiers and times it's given. Your own release proves this one again for your width and address type.
 
-The proofs stop at the table's calls. They take your reports as true, so it's up to you to report each answer, and to send one check at a time.
+The proofs stop at the table's calls. They take your reports and times as true, so it's up to you to report each answer, to keep the time current and to send one check at a time.
 
 To have a rule proved for your own types, put it as a claim on a function of yours that calls the table, as test/relying.sh does. That won't work for an address type that can hold a float.
 
 ## What's checked at run time
-A limit below 1, a negative count or a table with identifiers of no bytes is the caller's mistake. It's refused where it's passed, by the compiler if it can tell, and otherwise by a panic.
+A limit below 1, a negative count or time, or a table with identifiers of no bytes is the caller's mistake. It's refused where it's passed, by the compiler if it can tell, and otherwise by a panic.
 
 ## What's only tested
 - The default limits, and the order of the list that `contacts` returns.
 - What the calls do with other widths and address types. The private bit arithmetic in bits.stet is proved for every width, but the calls that you make aren't. The tests use the table with widths from 1 to 64 bytes, and with addresses that are Text, integers, records and variants.
-- That a program which imports the package can be released. The scripts in test/ release the example above, and a program that makes every call under `must not panic`.
+- That a program which imports the package can be released. The scripts in test/ release the two examples above, and a program that makes every call under `must not panic`.
 
-The tests compare each call with a slow model that has no buckets, and each lookup with a full sort. They do that at 2, 3, 20, 32 and 64 bytes with small limits, and at 20 and 32 bytes with crowded buckets of the default size. They also fill every bucket of a table of each of those two widths, and flood one of 32 bytes with mentions.
+The tests compare each call with a slow model that has no buckets, and each lookup with a full sort. They do that at 2, 3, 20, 32 and 64 bytes with small limits, and at 20 and 32 bytes with crowded buckets of the default size, where time doesn't pass. They also fill every bucket of a table of each of those two widths. At 32 bytes they flood it with mentions, and ask for all its checks and refreshes.
 
 ## Speed
-bench/main.stet reports a million peers with 32-byte identifiers. On one core, a report takes about 0.1 µs, and finding the nearest 20 takes about 0.5 µs, whether the table has 300 contacts or 5,000. A lookup only sorts the buckets that it needs.
+bench/main.stet reports a million peers with 32-byte identifiers. On one core, a report takes about 0.1 µs, and finding the nearest 20 takes about 0.5 µs, whether the table has 300 contacts or 5,000. A lookup only sorts the buckets that it needs. Asking for checks or a refresh can read every contact, which takes up to 0.5 µs for 300 and 5 µs for 5,000. `next_checks` also sorts those that are due, which takes 0.4 ms if all 5,000 are, so ask for several at once.

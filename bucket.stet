@@ -45,7 +45,8 @@ pub type Placement<n, Address: Owned + Copy + Equal> =
 
 // What became of a contact that failed to answer.
 pub type Setback<n, Address: Owned + Copy + Equal> =
-  // It keeps its place, as it's still under the failure limit. Check it again.
+  // It keeps its place, as it's still under the failure limit. Check it again, after a pause if the
+  // table has been told a time.
   | retry
   // Its last counted failure was less than a pause ago, with no answer since, so nothing changed.
   | too_soon
