@@ -1,14 +1,14 @@
 # Notes
 
 ## Open questions about the spec
-None.
+**Should an answer under a new identifier displace its address's holder, if that's stored and isn't stale?** The ticket on *one per address* takes such an answer as a restart, and forgets the holder. But the holder may still be answering, so that breaks rule 1, which is in SPEC.md and which the ticket doesn't name. Rule 1 is kept: the answer is a conflict that names the holder, and changes nothing. As everywhere else, that protects any stored contact until it's stale, even one that has yet to answer. The price is that a peer that restarts only gets in once its old identifier is stale or removed. A yes would need an exception to rule 1.
 
 ## Rules that must always hold
 1. A contact that keeps answering is never displaced by a newcomer.
 2. No bucket, and no waiting list, ever exceeds its size.
 3. Each identifier belongs to exactly one bucket, chosen by how many leading bits it shares with ours, and is never held twice.
 4. Only the bucket that covers our own identifier splits, and a split loses nobody.
-5. A newcomer to a full bucket is kept waiting, and the table names a contact of that bucket to check, unless a split makes room, or it has answered and replaces a stale contact. One whose identifier is already stored doesn't wait, and nor does a mention at another address of a waiting contact that has answered.
+5. A newcomer to a full bucket is kept waiting, and the table names a contact of that bucket to check, unless a split makes room, or it has answered and replaces a stale contact. One whose identifier is already stored doesn't wait, and nor does a mention at another address of a waiting contact that has answered, or one that's refused because its address has a holder.
 6. A nearest lookup returns the closest stored contacts, in exact order of exclusive-or distance. The second lookup does the same among good contacts alone.
 7. A program that imports the package can be released without proving the package's claims again.
 8. No run of mentions (reports by `seen`), however long, removes a stored contact or changes its address.
@@ -17,15 +17,18 @@ None.
 11. Telling the time, and asking for checks or refreshes, never changes who is stored or waiting, their order or their failures.
 12. In a table that's never told a time, no failure is too soon.
 13. The table reads no clock, its time never goes back, and no time or limit is too large.
+14. With one per address, no two contacts in the table, stored or waiting, ever have the same address.
+15. Without it, which is the default, no call is affected by whether contacts share an address.
 
 ## Other rules
 - An answer only replaces a stale contact when there's no other room: a free place or a split comes first. The exception is an answer from its own identifier at a new address, which replaces it at once.
 - A stored identifier's new address isn't remembered. So if somebody waits when the old address reaches the failure limit, they get the place, and not the peer that moved.
 - If a bucket has several stale contacts, the one that has gone longest since it answered, or was stored, is the one that's named for a check, or replaced by an answer.
-- An answer from a waiting identifier makes it the newest, at that address. So does a mention of one that hasn't answered.
+- An answer from a waiting identifier makes it the newest, at that address. So does a mention of one that hasn't answered. If either is refused because that address has a holder, it goes on waiting as it was.
 - Rule 1 is about stored contacts. A waiting one that has answered can still be pushed out of a full list, and is then forgotten, so a later mention of its identifier waits at whatever address it gives.
 - A waiting contact that gets a place starts with no failures, and goes last in its bucket, so a report names it last, though it's due at once.
 - Buckets never merge, even when they're empty.
 - Whatever happens before the table is told a time happens at 0. Checks and refreshes are handed out as at 0, and a failure from then makes another too soon until the time is a pause.
 - A due time is exact, even past the largest time that the table can be told. Such a contact never comes due.
 - A stale contact's failure that isn't too soon counts, though its failures stay at the limit. So it starts a new pause, and sets its due time.
+- A restart places the newcomer before it forgets the old holder. So it can split a bucket, replace another stale contact or push somebody off a full waiting list, even where the holder's leaving would have made room.
