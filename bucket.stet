@@ -5,6 +5,10 @@ import ./bits
 
 pub data Contact<n, Address: Owned + Copy + Equal> { id: [u8; n], address: Address }
 
+fn Contact.is_rival_of(self, other: Contact<n, Address>) -> Bool {
+  @address == other.address and @id != other.id
+}
+
 pub type Positive = Int where it >= 1
 
 // A time, in whole seconds since a start that the user chooses.
@@ -25,6 +29,9 @@ pub data Limits {
   pause: Positive = 10,
   // The seconds after a bucket's refresh until it can need another.
   refresh_interval: Positive = 3600,
+  // Whether an address is held by at most one identifier, stored or waiting. A report may then read
+  // every contact.
+  one_per_address: Bool = false,
 }
 
 // What became of a contact that was seen, or that answered.
@@ -37,8 +44,8 @@ pub type Placement<n, Address: Owned + Copy + Equal> =
   | known
   // Its bucket is full, so it's on the waiting list. Check the stored contact that this names.
   | waiting(Contact<n, Address>)
-  // Its identifier is held at another address, so it was ignored. Check that contact, which is
-  // stored, or is waiting and has answered.
+  // It was ignored, since this contact has its identifier at another address or, with one per
+  // address, holds its address. Check that contact, which is stored or waiting.
   | conflict(Contact<n, Address>)
   // It has the table's own identifier, so it was ignored.
   | own_id
@@ -122,6 +129,30 @@ internal fn Bucket.position(self, id: [u8; n]) -> Int? {
   claim if result is some(at) { 0 <= at < @stored.size }
 
   @stored.find_where(entry => entry.contact.id == id)
+}
+
+// Finds a contact that's stored or waiting here at this one's address, under another identifier.
+internal fn Bucket.address_rival(self, contact: Contact<n, Address>) -> Contact<n, Address>? {
+  @stored.first_where(entry => entry.contact.is_rival_of(contact))?.contact
+    else @waiting.first_where(other => other.contact.is_rival_of(contact))?.contact
+}
+
+// The contact that `offer` would name in a conflict, since it keeps its identifier from moving.
+internal fn Bucket.id_conflict(
+  self,
+  contact: Contact<n, Address>,
+  has_answered: Bool,
+  limits: Limits,
+) -> Contact<n, Address>? {
+  if @position(contact.id) is some(at) {
+    entry = @stored[at]
+    gives_way = has_answered and entry.is_stale(limits)
+    return if entry.contact == contact or gives_way { none } else { entry.contact }
+  }
+
+  candidate = try @waiting.first_where(other => other.contact.id == contact.id)
+  gives_way = has_answered or not candidate.has_answered
+  if candidate.contact == contact or gives_way { none } else { candidate.contact }
 }
 
 internal fn Bucket.offer(

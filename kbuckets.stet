@@ -73,7 +73,7 @@ pub fn Table.set_time(edit self, now: Time) {
 
 // Reports a contact that sent a request, or that another peer mentioned. That doesn't show that it
 // answers, so it never takes a stored contact's place. Nothing changes if it's stored already, or
-// is waiting and has answered.
+// is waiting and has answered, or if with one per address another identifier holds its address.
 pub fn Table.seen(edit self, contact: Contact<n, Address>) -> ignorable Placement<n, Address> {
   // Nobody loses their place, not even a stale contact.
   claim every entry: Entry<n, Address> {
@@ -111,6 +111,10 @@ pub fn Table.seen(edit self, contact: Contact<n, Address>) -> ignorable Placemen
   claim @is_placed(contact, has_answered: false, result)
   claim if (old self).stores_contact(contact) { result == :known and identical(self, old self) }
   claim terminates
+
+  if @limits.one_per_address and @address_rival(contact) is some(holder) {
+    return :conflict(@id_conflict(contact, has_answered: false) else holder)
+  }
 
   @take_in(contact, has_answered: false)
 }
@@ -151,12 +155,35 @@ pub fn Table.answered(edit self, contact: Contact<n, Address>) -> ignorable Plac
   claim @buckets.size == old @buckets.size or (old self).overflows_own_bucket(contact.id)
   claim @has_split_as_needed(old self, contact.id, result)
 
+  if @limits.one_per_address and @address_rival(contact) is some(holder) {
+    return :conflict(@id_conflict(contact, has_answered: true) else holder)
+  }
+
   placement = @take_in(contact, has_answered: true)
   if placement is :known {
     @buckets[@bucket_index(contact.id)].record_answer(contact, @now, @limits)
   }
 
   placement
+}
+
+// Finds the holder of a newcomer's address, in any bucket, if that has another identifier.
+fn Table.address_rival(self, contact: Contact<n, Address>) -> Contact<n, Address>? {
+  // Most answers come from stored contacts, which hold their own addresses and so need no search.
+  if contact.id == @own_id or @get(contact.id) == contact { return none }
+  for each in @buckets {
+    if each.address_rival(contact) is some(holder) { return holder }
+  }
+
+  none
+}
+
+fn Table.id_conflict(
+  self,
+  contact: Contact<n, Address>,
+  has_answered: Bool,
+) -> Contact<n, Address>? {
+  @buckets[@bucket_index(contact.id)].id_conflict(contact, has_answered, @limits)
 }
 
 // Offers a contact to its bucket, after any splits that it needs.

@@ -8,6 +8,7 @@ const defaults = Limits {
   check_interval: 900,
   pause: 10,
   refresh_interval: 3600,
+  one_per_address: false,
 }
 
 expect Limits {} == defaults

@@ -79,7 +79,20 @@ fn Model.is_good(self, record: Record<n>) -> Bool {
   record.has_answered and record.failures.size < @limits.failure_limit
 }
 
+fn Model.everyone(self) -> List<Peer<n>> { (@stored + @waiting).map(record => record.peer) }
+
 fn Model.report(edit self, peer: Peer<n>, has_answered: Bool) -> Placement<n, Text> {
+  holders = @everyone().filter(other => other.address == peer.address and other.id != peer.id)
+  if not @limits.one_per_address or holders.is_empty() { return @place(peer, has_answered) }
+
+  // A copy shows what the report would do without the option.
+  var trial = copy self
+  placement = trial.place(peer, has_answered)
+  if placement is :own_id | :conflict(_) { return placement }
+  :conflict(holders[0])
+}
+
+fn Model.place(edit self, peer: Peer<n>, has_answered: Bool) -> Placement<n, Text> {
   if peer.id == @own { return :own_id }
   if copy @stored.first_where(record => record.peer.id == peer.id) is some(holder) {
     if holder.peer == peer {
@@ -150,7 +163,7 @@ fn Model.failed(edit self, peer: Peer<n>) -> Setback<n, Text> {
 }
 
 fn Model.remove(edit self, peer: Peer<n>) -> Peer<n>? {
-  everyone = (@stored + @waiting).map(record => record.peer)
+  everyone = @everyone()
   removed = try everyone.first_where(other => other.id == peer.id)
   was_stored = not @is_waiting(removed)
   @forget(peer)

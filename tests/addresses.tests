@@ -1,0 +1,88 @@
+// With one per address, an address is held by at most one identifier.
+import kbuckets { Contact, Limits, Table }
+import ./helpers { peer, stored_ids, waiting_ids }
+
+type Peer = Contact<1, Text>
+
+const limits = Limits { bucket_size: 2, waiting_size: 3, failure_limit: 3, one_per_address: true }
+
+// The far bucket stores 80 at A and c0 at B, and the near one stores 01 at C.
+fn start(one_per_address: Bool = true) -> Table<1, Text> {
+  var table = Table<1, Text>.new([0], Limits { ..limits, one_per_address })
+  for contact in [peer(0x80, "A"), peer(0xc0, "B"), peer(0x01, "C")] { table.answered(contact) }
+  table
+}
+
+fn make_stale(edit table: Table<1, Text>, contact: Peer) {
+  expect table.failed(contact) == :retry
+  expect table.failed(contact) == :retry
+  expect table.failed(contact) == :stale
+}
+
+test "a mention at a held address is a conflict, whichever bucket has the holder" {
+  var table = start()
+  expect table.seen(peer(0x02, "A")) == :conflict(peer(0x80, "A"))
+  expect table.seen(peer(0xf0, "C")) == :conflict(peer(0x01, "C"))
+  expect table.size() == 3 and waiting_ids(table) == []
+  expect table.buckets == start().buckets
+}
+
+test "without the option, identifiers share an address" {
+  var table = start(one_per_address: false)
+  expect table.seen(peer(0x02, "A")) == :added
+  expect table.seen(peer(0xf0, "C")) == :waiting(peer(0x80, "A"))
+}
+
+test "a mention at a held address splits no bucket, until the holder is removed" {
+  var table = start()
+  expect table.answered(peer(0x02, "D")) == :added
+  expect table.seen(peer(0x40, "A")) == :conflict(peer(0x80, "A"))
+  expect table.buckets.size == 2
+  table.remove([0x80])
+  expect table.seen(peer(0x40, "A")) == :added
+  expect table.buckets.size == 3
+}
+
+test "a report that's ignored without the option gives the same result with it" {
+  var table = start()
+  make_stale(edit table, peer(0x80, "A"))
+  before = table
+  expect table.answered(peer(0x00, "A")) == :own_id
+  expect table.seen(peer(0x00, "A")) == :own_id
+  expect table.answered(peer(0xc0, "A")) == :conflict(peer(0xc0, "B"))
+  expect table.seen(peer(0xc0, "A")) == :conflict(peer(0xc0, "B"))
+  expect table.seen(peer(0x80, "B")) == :conflict(peer(0x80, "A"))
+  expect table.get([0x80]) == peer(0x80, "A") and table.buckets == before.buckets
+}
+
+test "a mention doesn't move a waiting contact to a held address" {
+  var table = start()
+  table.seen(peer(0xe0, "E"))
+  table.answered(peer(0xf0, "D"))
+  before = table
+  expect table.seen(peer(0xf0, "C")) == :conflict(peer(0xf0, "D"))
+  expect table.seen(peer(0xe0, "C")) == :conflict(peer(0x01, "C"))
+  expect table.buckets == before.buckets
+}
+
+test "an address is free once its holder is pushed off the waiting list" {
+  var table = start()
+  for contact in [peer(0x90, "D"), peer(0xa0, "E"), peer(0xb0, "F"), peer(0xd0, "G")] {
+    table.seen(contact)
+  }
+
+  expect table.seen(peer(0x02, "E")) == :conflict(peer(0xa0, "E"))
+  expect table.seen(peer(0x02, "D")) == :added
+}
+
+test "an address is free once its holder has moved, been dropped or been replaced" {
+  var table = start()
+  make_stale(edit table, peer(0x80, "A"))
+  table.seen(peer(0xf0, "D"))
+  table.seen(peer(0xf0, "E"))
+  expect table.seen(peer(0x02, "D")) == :added
+  expect table.failed(peer(0xf0, "E")) == :dropped
+  expect table.seen(peer(0xe0, "E")) == :waiting(peer(0x80, "A"))
+  expect table.failed(peer(0x80, "A")) == :replaced_by(peer(0xe0, "E"))
+  expect table.seen(peer(0x40, "A")) == :added
+}
