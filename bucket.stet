@@ -137,6 +137,11 @@ internal fn Bucket.address_rival(self, contact: Contact<n, Address>) -> Contact<
     else @waiting.first_where(other => other.contact.is_rival_of(contact))?.contact
 }
 
+// Whether a contact is stored here and isn't stale, so that no newcomer may displace it.
+internal fn Bucket.protects(self, contact: Contact<n, Address>, limits: Limits) -> Bool {
+  @stored.any(entry => entry.contact == contact and not entry.is_stale(limits))
+}
+
 // The contact that `offer` would name in a conflict, since it keeps its identifier from moving.
 internal fn Bucket.id_conflict(
   self,

@@ -121,6 +121,7 @@ pub fn Table.seen(edit self, contact: Contact<n, Address>) -> ignorable Placemen
 
 // Reports a contact that answered a request. A stored one has its failures cleared, and becomes the
 // last of its bucket to be checked. Any other is a newcomer, which can replace a stale contact.
+// With one per address, a newcomer also takes its address from a holder that's stale or waiting.
 pub fn Table.answered(edit self, contact: Contact<n, Address>) -> ignorable Placement<n, Address> {
   spec renewed = bucket.new_entry(contact, has_answered: true, old @now, old @limits)
 
@@ -156,7 +157,7 @@ pub fn Table.answered(edit self, contact: Contact<n, Address>) -> ignorable Plac
   claim @has_split_as_needed(old self, contact.id, result)
 
   if @limits.one_per_address and @address_rival(contact) is some(holder) {
-    return :conflict(@id_conflict(contact, has_answered: true) else holder)
+    return @take_over(contact, holder)
   }
 
   placement = @take_in(contact, has_answered: true)
@@ -164,6 +165,23 @@ pub fn Table.answered(edit self, contact: Contact<n, Address>) -> ignorable Plac
     @buckets[@bucket_index(contact.id)].record_answer(contact, @now, @limits)
   }
 
+  placement
+}
+
+// Takes an answer at another identifier's address as a restart, unless that one may be alive.
+fn Table.take_over(
+  edit self,
+  contact: Contact<n, Address>,
+  holder: Contact<n, Address>,
+) -> Placement<n, Address> {
+  if @id_conflict(contact, has_answered: true) is some(other) { return :conflict(other) }
+
+  // One address can answer for many identifiers, so only the holder's own failures show that it has
+  // stopped answering.
+  if @buckets[@bucket_index(holder.id)].protects(holder, @limits) { return :conflict(holder) }
+
+  placement = @take_in(contact, has_answered: true)
+  @remove(holder.id)
   placement
 }
 

@@ -1,6 +1,6 @@
 // With one per address, an address is held by at most one identifier.
 import kbuckets { Contact, Limits, Table }
-import ./helpers { peer, stored_ids, waiting_ids }
+import ./helpers { entry_of, fail_at, peer, stored_ids, waiting_ids }
 
 type Peer = Contact<1, Text>
 
@@ -85,4 +85,86 @@ test "an address is free once its holder has moved, been dropped or been replace
   expect table.seen(peer(0xe0, "E")) == :waiting(peer(0x80, "A"))
   expect table.failed(peer(0x80, "A")) == :replaced_by(peer(0xe0, "E"))
   expect table.seen(peer(0x40, "A")) == :added
+}
+
+test "a restart forgets a stale holder in another bucket, whose place goes to the next in line" {
+  var table = start()
+  make_stale(edit table, peer(0x80, "A"))
+  expect table.seen(peer(0xf0, "D")) == :waiting(peer(0x80, "A"))
+  expect table.answered(peer(0x02, "A")) == :added
+  expect stored_ids(table) == [[0xc0, 0xf0], [0x01, 0x02]] and waiting_ids(table) == []
+  expect table.nearest([0x80], 5).map(contact => contact.id[0]) == [0xc0, 0xf0, 0x01, 0x02]
+}
+
+test "only an answer replaces a stale holder" {
+  var table = start()
+  make_stale(edit table, peer(0x80, "A"))
+  expect table.seen(peer(0x90, "A")) == :conflict(peer(0x80, "A"))
+  expect table.answered(peer(0x90, "A")) == :replaced(peer(0x80, "A"))
+  expect stored_ids(table) == [[0xc0, 0x90], [0x01]]
+}
+
+test "only an answer takes a waiting holder's address" {
+  var table = start()
+  expect table.seen(peer(0xf0, "D")) == :waiting(peer(0x80, "A"))
+  if each(false, true) { table.answered(peer(0xf0, "D")) }
+  expect table.seen(peer(0xe0, "D")) == :conflict(peer(0xf0, "D"))
+  expect table.answered(peer(0xe0, "D")) == :waiting(peer(0x80, "A"))
+  expect waiting_ids(table) == [0xe0]
+  expect table.failed(peer(0xf0, "D")) == :unknown
+}
+
+test "a stale contact that moves to a stale holder's address frees its own" {
+  var table = start()
+  make_stale(edit table, peer(0x80, "A"))
+  make_stale(edit table, peer(0x01, "C"))
+  expect table.answered(peer(0x01, "A")) == :replaced(peer(0x01, "C"))
+  expect table.contacts() == [peer(0xc0, "B"), peer(0x01, "A")]
+  expect table.seen(peer(0x02, "C")) == :added
+}
+
+test "a restart replaces its bucket's first stale contact, and then forgets the holder too" {
+  var table = start()
+  make_stale(edit table, peer(0x80, "A"))
+  make_stale(edit table, peer(0xc0, "B"))
+  table.seen(peer(0xf0, "D"))
+  expect table.answered(peer(0x90, "B")) == :replaced(peer(0x80, "A"))
+  expect stored_ids(table) == [[0x90, 0xf0], [0x01]] and waiting_ids(table) == []
+}
+
+test "a restart joins a full waiting list before the holder leaves it" {
+  var table = start()
+  for contact in [peer(0x90, "D"), peer(0xa0, "E"), peer(0xb0, "F")] { table.seen(contact) }
+  expect table.answered(peer(0xd0, "F")) == :waiting(peer(0x80, "A"))
+  expect waiting_ids(table) == [0xa0, 0xd0]
+}
+
+test "no answer at its address displaces a contact that keeps answering" {
+  var table = start()
+  for _ in 0..each(0, 2) { expect table.failed(peer(0x80, "A")) == :retry }
+  before = table
+  expect table.answered(peer(each(0x02, 0x90), "A")) == :conflict(peer(0x80, "A"))
+  expect table.buckets == before.buckets
+}
+
+test "nor can a stale contact move to its address" {
+  var table = start()
+  make_stale(edit table, peer(0x01, "C"))
+  before = table
+  expect table.answered(peer(0x01, "A")) == :conflict(peer(0x80, "A"))
+  expect table.buckets == before.buckets
+}
+
+test "a peer that restarts gets in once its old identifier has failed its checks" {
+  var table = start()
+  former = peer(0x02, "D")
+  if each(false, true) { table.answered(former) } else { table.seen(former) }
+  for now in [0, 10, 20] {
+    expect table.answered(peer(0x40, "D")) == :conflict(former)
+    fail_at(edit table, now, former)
+  }
+
+  expect table.answered(peer(0x40, "D")) == :added
+  expect stored_ids(table) == [[0x80, 0xc0], [0x40], [0x01]]
+  expect entry_of(table, peer(0x40, "D")).is_good(table.limits)
 }

@@ -89,7 +89,13 @@ fn Model.report(edit self, peer: Peer<n>, has_answered: Bool) -> Placement<n, Te
   var trial = copy self
   placement = trial.place(peer, has_answered)
   if placement is :own_id | :conflict(_) { return placement }
-  :conflict(holders[0])
+  holder = holders[0]
+  may_be_alive =
+    @stored.any(record => record.peer == holder and record.failures.size < @limits.failure_limit)
+  if not has_answered or may_be_alive { return :conflict(holder) }
+  self = trial
+  _ = @remove(holder)
+  placement
 }
 
 fn Model.place(edit self, peer: Peer<n>, has_answered: Bool) -> Placement<n, Text> {
