@@ -1,5 +1,5 @@
 // Times the table with 32-byte identifiers and the default limits, in a network of a million peers.
-import kbuckets { Contact, Id, Table }
+import kbuckets { Contact, Id, Limits, Table }
 import random
 
 const network_size = 1_000_000
@@ -37,6 +37,24 @@ fn time_upkeep(take table: Table<32, Int>, peers: [Contact<32, Int>]) {
   })
 }
 
+// Peer i, with its identifier changed to have i % 256 leading zeros.
+fn spread(peers: [Contact<32, Int>], i: Int) -> Contact<32, Int> {
+  var id = copy peers[i].id
+  depth = i % 256
+  id[..depth / 8].fill(0)
+  id[depth / 8] = (id[depth / 8] | 0x80) >> (depth % 8)
+  Contact { id, address: i }
+}
+
+fn time_one_per_address(peers: [Contact<32, Int>]) {
+  Console.print("With one per address")
+  var table = Table<32, Int>.new([0; 32], Limits { one_per_address: true })
+  time("seen", network_size, i => Int(table.seen(peers[i]) is :added))
+  stored = table.contacts()
+  time("answered", network_size, i => Int(table.answered(stored[i % stored.size]) is :known))
+  time("seen, at every depth", 100_000, i => Int(table.seen(spread(peers, i)) is :added))
+}
+
 fn main() {
   var rng = random.new(1), table = Table<32, Int>.new([0; 32])
   peers = List.filled_by(network_size, address => Contact { id: random_id(edit rng), address })
@@ -49,14 +67,8 @@ fn main() {
   time_upkeep(table, peers)
 
   // Chosen identifiers can fill every bucket, which is the largest that a table gets.
-  time("seen, at every depth", network_size, i => {
-    var id = copy peers[i].id
-    depth = i % 256
-    id[..depth / 8].fill(0)
-    id[depth / 8] = (id[depth / 8] | 0x80) >> (depth % 8)
-    Int(table.seen(Contact { id, address: i }) is :added)
-  })
-
+  time("seen, at every depth", network_size, i => Int(table.seen(spread(peers, i)) is :added))
   time_lookups(table, peers)
   time_upkeep(table, peers)
+  time_one_per_address(peers)
 }

@@ -50,6 +50,22 @@ fn call_everything<n, Address: Owned + Copy + Equal>(address: Address) -> Bool {
     and kbuckets.id_from_bytes<n>(far.id) == far.id
     and kbuckets.shared_bits(table.own_id, near.id) == 7
     and kbuckets.is_closer(near.id, far.id, table.own_id)
+    and can_restart(near, far)
+}
+
+fn can_restart<n, Address: Owned + Copy + Equal>(
+  former: Contact<n, Address>,
+  restarted: Contact<n, Address>,
+) -> Bool {
+  require n > 0
+
+  var table = Table<n, Address>.new([0; n], Limits { failure_limit: 1, one_per_address: true })
+  table.answered(former) == :added
+    and table.answered(restarted) == :conflict(former)
+    and table.failed(former) == :stale
+    and table.seen(restarted) == :conflict(former)
+    and table.answered(restarted) == :added
+    and table.contacts() == [restarted]
 }
 
 fn call_with_each_address<n>() -> Bool {
@@ -62,6 +78,11 @@ fn call_with_each_address<n>() -> Bool {
     and call_everything<n, Measured>(Measured { endpoint, seconds: 0.25 })
     and call_everything<n, Route>(:relayed("bob", [1]))
     and call_everything<n, Named>(Named { host: "cy", note: "" })
+    // It's the address type's own `==` that says whether two are the same.
+    and can_restart<n, Named>(
+      Contact { id: [0x01; n], address: Named { host: "cy", note: "old" } },
+      Contact { id: [0xff; n], address: Named { host: "cy", note: "new" } },
+    )
 }
 
 fn main() -> u8 {

@@ -1,5 +1,5 @@
 // Strangers can choose their identifiers, and so fill every bucket.
-import kbuckets { Contact, Id, Table }
+import kbuckets { Contact, Id, Limits, Table }
 import random
 
 // An identifier that has exactly `depth` leading zeros.
@@ -99,6 +99,57 @@ test "the largest table hands out every check and every refresh, in order" {
       expect table.nearest_good(target, count) == sorted.first_items(count)
     }
   }
+}
+
+test "one address with made-up identifiers gets one place" {
+  var rng = random.new(4), table = Table<32, Int>.new([0; 32], Limits { one_per_address: true })
+  for address in 1..=100 {
+    table.answered(Contact { id: id_at<32>(address % 5, edit rng), address })
+  }
+
+  real = table.contacts()
+  has_answered = each(false, true)
+  starts_near = each(false, true)
+  for step in 0..256 {
+    depth = if starts_near { 255 - step } else { step }
+    for _ in 0..20 {
+      made_up = Contact { id: id_at<32>(depth, edit rng), address: 0 }
+      if has_answered { table.answered(made_up) } else { table.seen(made_up) }
+    }
+  }
+
+  // The far buckets are full, and a mention that waits at one holds the address against the rest.
+  waiting = Int(not has_answered and not starts_near)
+  expect table.size() == 101 - waiting and table.contacts()[..100] == real
+  expect table.buckets.sum(bucket => bucket.waiting.size) == waiting
+}
+
+test "the largest table finds the holder of each address, and lets each peer restart" {
+  limits = Limits { failure_limit: 1, one_per_address: true }
+  var rng = random.new(5), table = Table<32, Int>.new([0; 32], limits)
+  for address in 0..256 * 30 {
+    table.seen(Contact { id: id_at<32>(address / 30, edit rng), address })
+  }
+
+  // These buckets have so many identifiers that a random one is new.
+  before = table
+  for depth, bucket in before.buckets[..200] {
+    expect bucket.stored.size == 20 and bucket.waiting.size == 5
+    for other in bucket.waiting {
+      restarted = Contact { ..other.contact, id: id_at<32>(depth, edit rng) }
+      expect table.seen(restarted) == :conflict(other.contact)
+      expect table.failed(other.contact) == :dropped
+    }
+
+    for entry in bucket.stored {
+      restarted = Contact { ..entry.contact, id: id_at<32>(depth, edit rng) }
+      expect table.answered(restarted) == :conflict(entry.contact)
+      expect table.failed(entry.contact) == :stale
+      expect table.answered(restarted) == :replaced(entry.contact)
+    }
+  }
+
+  expect table.contacts().map(it => it.address) == before.contacts().map(it => it.address)
 }
 
 test "the largest table of 20-byte identifiers" { fill_every_bucket<20>() }

@@ -385,6 +385,50 @@ test "it agrees after a long run in which time passes" {
   compare_long_run(limits, calls + upkeep)
 }
 
+// 24 identifiers, in three ranges of distance, compete for a few addresses.
+fn compare_shared_addresses<n>(limits: Limits, addresses: Int, choices: [Call]) {
+  var rng = random.new(3), own = [u8(0); n]
+  own.copy_from(rng.bytes(n))
+  var table = Table<n, Text>.new(own, limits), model = Model<n> { own, limits }, takeovers = 0
+  for _ in 0..1000 {
+    call = choices[rng.below(choices.size)]
+    before = model.everyone()
+    id = peer_at(own, rng.below(8), [8 * n - 3, 8 * n - 6, 0][rng.below(3)], has_moved: false).id
+    var peer = Peer<n> { id, address: "{rng.below(addresses)}" }
+    if call is :failed and rng.choice(before) is some(held) { peer = held }
+    compare_call(edit table, edit model, call, peer)
+
+    after = model.everyone()
+    if limits.one_per_address {
+      expect Set.of(after.map(it => it.address)).size == after.size
+    }
+
+    was_held = before.any(other => other.address == peer.address and other != peer)
+    if was_held and after.has(peer) { takeovers += 1 }
+  }
+
+  // The run is only of use if it gets this far.
+  expect takeovers >= 5
+}
+
+test "it agrees when identifiers compete for addresses" {
+  limits = Limits {
+    bucket_size: each(1, 2),
+    waiting_size: 2,
+    failure_limit: each(1, 2),
+    pause: 2,
+    one_per_address: each(false, true),
+  }
+
+  compare_shared_addresses<2>(limits, each(6, 20), calls + upkeep)
+}
+
+test "it agrees with one per address, for identifiers of 20 and 32 bytes" {
+  limits = Limits { bucket_size: 2, waiting_size: 1, failure_limit: 2, one_per_address: true }
+  compare_shared_addresses<20>(limits, 16, calls)
+  compare_shared_addresses<32>(limits, 16, calls)
+}
+
 // Crowds three buckets (the farthest, one in the middle and a near one) with 32 peers each, who
 // join and then fail by turns.
 fn compare_crowds<n>(seed: u64) {
