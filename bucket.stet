@@ -180,6 +180,8 @@ internal fn Bucket.offer(
     limits,
     result,
   )
+  claim (old self).id_conflict(contact, has_answered, limits)
+    == if result is :conflict(holder) { holder } else { none }
   claim has_answered or spares_answered(old @waiting, @waiting, limits)
   claim every other in @waiting { other.contact == contact or (old @waiting).has(other) }
   claim every entry in old @stored {

@@ -40,6 +40,10 @@ pub type Table<n, Address: Owned + Copy + Equal> {
   claim every method { @own_id == old @own_id and @limits == old @limits }
   claim every method except [set_time] { @now == old @now and @knows_time == old @knows_time }
   claim every method except [next_refresh] { @has_kept_refreshes(old self) }
+  // A new table has no shared address. A restart has one midway, so only the public calls say this.
+  claim every pub method {
+    if @limits.one_per_address and (old self).has_distinct_addresses() { @has_distinct_addresses() }
+  }
   claim every each in @buckets { each.keeps_to(@limits) }
   claim @buckets[@buckets.size - 1].waiting.size == 0
   // An identifier can only be in the one bucket that covers it, and own_id is in none.
@@ -57,6 +61,7 @@ pub fn Table.new(own_id: Id<n>, limits: Limits = Limits {}) -> Table<n, Address>
   claim result.own_id == own_id and result.limits == limits
   claim result.buckets.size == 1 and result.buckets[0].stored.size == 0
   claim result.now == 0 and not result.knows_time and result.buckets[0].refreshed_at is none
+  claim result.has_distinct_addresses()
 
   Table { own_id, limits, buckets: [Bucket<n, Address>.new()] }
 }
@@ -107,7 +112,13 @@ pub fn Table.seen(edit self, contact: Contact<n, Address>) -> ignorable Placemen
   }
 
   claim @has_split_as_needed(old self, contact.id, result)
-  claim @has_taken_in(old self, contact, has_answered: false, result)
+  claim if (old self).holder_in_the_way(contact) is some(holder) {
+    identical(self, old self)
+      and result == :conflict((old self).id_conflict(contact, has_answered: false) else holder)
+  } else {
+    @has_taken_in(old self, contact, has_answered: false, result)
+  }
+
   claim @is_placed(contact, has_answered: false, result)
   claim if (old self).stores_contact(contact) { result == :known and identical(self, old self) }
   claim terminates
@@ -124,16 +135,23 @@ pub fn Table.seen(edit self, contact: Contact<n, Address>) -> ignorable Placemen
 // With one per address, a newcomer also takes its address from a holder that's stale or waiting.
 pub fn Table.answered(edit self, contact: Contact<n, Address>) -> ignorable Placement<n, Address> {
   spec renewed = bucket.new_entry(contact, has_answered: true, old @now, old @limits)
+  spec rival = (old self).holder_in_the_way(contact)
 
   claim every entry: Entry<n, Address> {
     if (old self).stores(entry) and not @stores(entry) and entry.contact != contact {
-      entry.failures >= @limits.failure_limit and result == :replaced(entry.contact)
+      entry.failures >= @limits.failure_limit
+        and (result == :replaced(entry.contact) or rival == entry.contact)
     }
   }
 
-  // Nobody else becomes stored, starts waiting or has their failures cleared.
+  // Nobody else becomes stored, starts waiting or has their failures cleared, except that a waiting
+  // contact gets the place of a holder that's forgotten.
   claim every entry: Entry<n, Address> {
-    if @stores(entry) { (old self).stores(entry) or entry == renewed }
+    if @stores(entry) {
+      (old self).stores(entry)
+        or entry == renewed
+        or (rival is some(holder) and (old self).may_succeed(entry, holder))
+    }
   }
 
   claim every other: Contact<n, Address> {
@@ -148,7 +166,9 @@ pub fn Table.answered(edit self, contact: Contact<n, Address>) -> ignorable Plac
     }
   }
 
-  claim if not (old self).stores_contact(contact) {
+  claim if rival is some(holder) {
+    @has_settled_restart(old self, contact, holder, result)
+  } else if not (old self).stores_contact(contact) {
     @has_taken_in(old self, contact, has_answered: true, result)
   }
 
@@ -174,6 +194,32 @@ fn Table.take_over(
   contact: Contact<n, Address>,
   holder: Contact<n, Address>,
 ) -> Placement<n, Address> {
+  proved require @holder_in_the_way(contact) == holder
+
+  claim @has_settled_restart(old self, contact, holder, result)
+  claim every entry: Entry<n, Address> {
+    if (old self).stores(entry) and not @stores(entry) {
+      entry.failures >= @limits.failure_limit
+        and (result == :replaced(entry.contact) or entry.contact == holder)
+    }
+  }
+
+  claim every entry: Entry<n, Address> {
+    if @stores(entry) {
+      (old self).stores(entry)
+        or entry == bucket.new_entry(contact, has_answered: true, @now, @limits)
+        or (old self).may_succeed(entry, holder)
+    }
+  }
+
+  claim every other: Contact<n, Address> {
+    if @holds_contact(other) { (old self).holds_contact(other) or other == contact }
+  }
+
+  claim @is_placed(contact, has_answered: true, result)
+  claim @buckets.size == old @buckets.size or (old self).overflows_own_bucket(contact.id)
+  claim @has_split_as_needed(old self, contact.id, result)
+
   if @id_conflict(contact, has_answered: true) is some(other) { return :conflict(other) }
 
   // One address can answer for many identifiers, so only the holder's own failures show that it has
@@ -181,12 +227,62 @@ fn Table.take_over(
   if @buckets[@bucket_index(holder.id)].protects(holder, @limits) { return :conflict(holder) }
 
   placement = @take_in(contact, has_answered: true)
+
+  // A holder that's still stored is stale, so the newcomer isn't waiting behind it.
+  spec home = @buckets[@bucket_index(holder.id)]
+  prove every entry in home.stored {
+    if entry.contact.id == holder.id {
+      (old self).stores(entry) and entry.contact == holder and entry.is_stale(@limits)
+    }
+  }
+
+  prove if @stores_contact(holder) {
+    (old self).stores_contact(holder)
+      and not (placement is :waiting(_) and @bucket_index(contact.id) == @bucket_index(holder.id))
+      and every other in home.waiting {
+        (old @buckets)[old @bucket_index(holder.id)].waiting.has(other)
+      }
+  }
+
+  spec midway = self
+  prove every entry: Entry<n, Address> {
+    if midway.may_succeed(entry, holder) { (old self).may_succeed(entry, holder) }
+  }
+
+  prove if placement is :waiting(_) {
+    @buckets[@bucket_index(contact.id)].waiting.has(Candidate { contact, has_answered: true })
+  }
+
+  prove every other: Contact<n, Address> {
+    if @holds_contact(other) and other.id == holder.id { other == holder }
+  }
+
+  prove @holds_contact(contact)
   @remove(holder.id)
+  prove @has_forgotten(midway, holder)
+  prove if placement is :waiting(_) {
+    @buckets[@bucket_index(contact.id)].waiting.has(Candidate { contact, has_answered: true })
+      and @buckets[@bucket_index(contact.id)].stored
+        == midway.buckets[@bucket_index(contact.id)].stored
+  }
+
   placement
 }
 
 // Finds the holder of a newcomer's address, in any bucket, if that has another identifier.
 fn Table.address_rival(self, contact: Contact<n, Address>) -> Contact<n, Address>? {
+  claim if result is some(holder) {
+    @holds_contact(holder) and holder.address == contact.address and holder.id != contact.id
+  }
+
+  claim if contact.id == @own_id or @stores_contact(contact) {
+    result is none
+  } else if result is none {
+    every other: Contact<n, Address> {
+      if @holds_contact(other) and other.address == contact.address { other.id == contact.id }
+    }
+  }
+
   // Most answers come from stored contacts, which hold their own addresses and so need no search.
   if contact.id == @own_id or @get(contact.id) == contact { return none }
   for each in @buckets {
@@ -210,6 +306,33 @@ fn Table.take_in(
   contact: Contact<n, Address>,
   has_answered: Bool,
 ) -> Placement<n, Address> {
+  claim @has_taken_in(old self, contact, has_answered, result)
+  claim every entry: Entry<n, Address> {
+    if (old self).stores(entry) and not @stores(entry) {
+      has_answered
+        and entry.failures >= @limits.failure_limit
+        and result == :replaced(entry.contact)
+    }
+  }
+
+  claim every entry: Entry<n, Address> {
+    if @stores(entry) {
+      (old self).stores(entry) or entry == bucket.new_entry(contact, has_answered, @now, @limits)
+    }
+  }
+
+  claim every other: Contact<n, Address> {
+    if @holds_contact(other) { (old self).holds_contact(other) or other == contact }
+  }
+
+  claim (old self).id_conflict(contact, has_answered)
+    == if result is :conflict(other) { other } else { none }
+  claim @is_placed(contact, has_answered, result)
+  claim if (old self).stores_contact(contact) { result == :known and identical(self, old self) }
+  claim @buckets.size == old @buckets.size
+    or (@buckets.size > old @buckets.size and (old self).overflows_own_bucket(contact.id))
+  claim @has_split_as_needed(old self, contact.id, result)
+
   if contact.id == @own_id { return :own_id }
   @make_room(contact.id)
 
@@ -304,6 +427,17 @@ pub fn Table.remove(edit self, id: Id<n>) -> ignorable Contact<n, Address>? {
     }
   }
 
+  claim every entry: Entry<n, Address> {
+    if @stores(entry) and not (old self).stores(entry) {
+      result is some(removed) and (old self).may_succeed(entry, removed)
+    }
+  }
+
+  claim every other: Contact<n, Address> {
+    @holds_contact(other) == ((old self).holds_contact(other) and other.id != id)
+  }
+
+  claim if result is some(removed) { removed.id == id and (old self).holds_contact(removed) }
   claim every i, each in @buckets { i == home or each == (old @buckets)[i] }
   claim bucket.is_removed(before, @buckets[home], id, @now, result)
 
@@ -693,6 +827,27 @@ pub spec fn Table.holds_contact(self, contact: Contact<n, Address>) -> Bool {
     or @buckets[@bucket_index(contact.id)].waiting.any(other => other.contact == contact)
 }
 
+// Whether no two contacts, stored or waiting, have the same address.
+pub spec fn Table.has_distinct_addresses(self) -> Bool {
+  every a: Contact<n, Address> {
+    every b: Contact<n, Address> {
+      if @holds_contact(a) and @holds_contact(b) and a.address == b.address { a.id == b.id }
+    }
+  }
+}
+
+// The other identifier that holds a newcomer's address. Without one per address there's never one.
+pub spec fn Table.holder_in_the_way(self, contact: Contact<n, Address>) -> Contact<n, Address>? {
+  if @limits.one_per_address { @address_rival(contact) } else { none }
+}
+
+// Whether this is the entry that a waiting contact would have, in the place of a stored one.
+pub spec fn Table.may_succeed(self, entry: Entry<n, Address>, stored: Contact<n, Address>) -> Bool {
+  @stores_contact(stored)
+    and entry == Entry { contact: entry.contact, due: @now }
+    and @buckets[@bucket_index(stored.id)].waiting.any(other => other.contact == entry.contact)
+}
+
 pub spec fn Table.overflows_own_bucket(self, id: Id<n>) -> Bool {
   @bucket_index(id) == @bucket_index(@own_id)
     and @buckets[@bucket_index(id)].stored.size == @limits.bucket_size
@@ -713,7 +868,11 @@ pub spec fn Table.is_placed(
     :waiting(check) => home.stored.size == @limits.bucket_size
       and home.is_queued(contact)
       and bucket.is_next_to_check(home.stored, check, @limits)
-    :conflict(holder) => holder.id == contact.id and holder != contact and home.defends(holder)
+    :conflict(holder) => if holder.id == contact.id {
+      holder != contact and home.defends(holder)
+    } else {
+      @limits.one_per_address and holder.address == contact.address and @holds_contact(holder)
+    }
     :own_id => contact.id == @own_id
   }
 }
@@ -798,6 +957,48 @@ pub spec fn Table.has_taken_in(
       )
     } else {
       each.stored == stored and each.waiting == waiting
+    }
+  }
+}
+
+// All that an answer does to the table, if another identifier holds its address.
+pub spec fn Table.has_settled_restart(
+  self,
+  before: Table<n, Address>,
+  contact: Contact<n, Address>,
+  holder: Contact<n, Address>,
+  placement: Placement<n, Address>,
+) -> Bool {
+  may_be_alive = before.buckets[before.bucket_index(holder.id)].stored.any(
+    entry => entry.contact == holder and entry.failures < @limits.failure_limit
+  )
+  if before.id_conflict(contact, has_answered: true) is some(other) {
+    placement == :conflict(other) and identical(self, before)
+  } else if may_be_alive {
+    placement == :conflict(holder) and identical(self, before)
+  } else {
+    @holds_contact(contact) and not @holds_contact(holder) and any midway: Table<n, Address> {
+      midway.own_id == @own_id
+        and midway.limits == @limits
+        and midway.now == @now
+        and midway.has_taken_in(before, contact, has_answered: true, placement)
+        and @has_forgotten(midway, holder)
+    }
+  }
+}
+
+// Whether this is an earlier table, except that a contact has been removed if it was there.
+pub spec fn Table.has_forgotten(
+  self,
+  before: Table<n, Address>,
+  contact: Contact<n, Address>,
+) -> Bool {
+  removed: Contact<n, Address>? = if before.holds_contact(contact) { contact } else { none }
+  @buckets.size == before.buckets.size and every i, each in before.buckets {
+    if i == @bucket_index(contact.id) {
+      bucket.is_removed(each, @buckets[i], contact.id, @now, removed)
+    } else {
+      @buckets[i] == each
     }
   }
 }

@@ -46,6 +46,10 @@ fn apply_report<n>(edit table: Table<n, Text>, report: Report<n>, contact: Peer<
     }
   }
 
+  claim if table.limits.one_per_address and (old table).has_distinct_addresses() {
+    table.has_distinct_addresses()
+  }
+
   // The rest say what a call can do to any one contact, for the proofs about runs of calls.
   claim table.limits == (old table).limits
   claim if before is some(entry) and entry_of(table, contact) is none {
@@ -165,6 +169,36 @@ fn apply_burst<n>(edit table: Table<n, Text>, contact: Peer<n>, reports: [Report
   }
 }
 
+fn table_after<n>(
+  own_id: Id<n>,
+  limits: Limits,
+  reports: [Report<n>],
+  contact: Peer<n>,
+) -> Table<n, Text> {
+  // With one per address, whatever is reported, nobody shares a stored or waiting contact's
+  // address.
+  claim if limits.one_per_address and result.holds_contact(contact) {
+    every each in result.buckets {
+      (every entry in each.stored {
+        entry.contact == contact or entry.contact.address != contact.address
+      })
+        and every other in each.waiting {
+          other.contact == contact or other.contact.address != contact.address
+        }
+    }
+  }
+
+  var table = Table<n, Text>.new(own_id, limits)
+  for report in reports {
+    invariant table.limits == limits
+    invariant if limits.one_per_address { table.has_distinct_addresses() }
+
+    apply_report(edit table, report, contact)
+  }
+
+  table
+}
+
 // Asking again at the same time doesn't check a contact twice.
 fn check_twice<n>(
   edit table: Table<n, Text>,
@@ -252,7 +286,7 @@ fn call_everything<n>(
   reports: [Report<n>],
   message: [u8],
 ) {
-  var table = Table<n, Text>.new(own_id, limits)
+  var table = table_after(own_id, limits, reports, contact)
   table.answered(contact)
   apply_reports(edit table, contact, reports)
   apply_burst(edit table, contact, reports)

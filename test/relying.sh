@@ -20,6 +20,9 @@ type Peers = Table<20, Endpoint>
 fn report(edit table: Peers, peer: Peer) {
   claim table.buckets[0].stored.size <= table.limits.bucket_size
   claim not table.holds_contact(peer)
+  claim if table.limits.one_per_address and (old table).has_distinct_addresses() {
+    table.has_distinct_addresses()
+  }
 
   table.seen(peer)
   table.answered(peer)
