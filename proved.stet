@@ -190,7 +190,6 @@ fn table_after<n>(
 
   var table = Table<n, Text>.new(own_id, limits)
   for report in reports {
-    invariant table.limits == limits
     invariant if limits.one_per_address { table.has_distinct_addresses() }
 
     apply_report(edit table, report, contact)
