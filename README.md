@@ -66,8 +66,9 @@ A `Table<n, Address>` has identifiers of n bytes, from 1 to 4,095, which are pla
 | `check_interval` | 900 | The seconds until a contact is due for a check, once it has answered or gone stale |
 | `pause` | 10 | The seconds after a failure in which another doesn't count, and until a check is tried again |
 | `refresh_interval` | 3,600 | The seconds after a bucket's refresh until it can need another |
+| `one_per_address` | false | Whether an address is held by at most one identifier. See [One per address](#one-per-address). |
 
-Each limit is at least 1, and no limit or time is too large. A table has at most one bucket for each bit of an identifier.
+Each number is at least 1, and no limit or time is too large. A table has at most one bucket for each bit of an identifier.
 
 | `seen` and `answered` return | Meaning |
 |-|-|
@@ -75,7 +76,7 @@ Each limit is at least 1, and no limit or time is too large. A table has at most
 | `:replaced(old)` | It answered, and is now stored in place of a stale contact. |
 | `:known` | It was stored already. |
 | `:waiting(contact)` | Its bucket is full, so it waits. **Check `contact`,** which is the bucket's first stale contact, or else its first: the one that has gone longest since it answered or was stored. |
-| `:conflict(contact)` | It was ignored, since `contact` has its identifier at another address. **Check `contact`.** That's a stored contact or, after a mention, may be a waiting one that has answered. |
+| `:conflict(contact)` | It was ignored, since `contact` has its identifier at another address. **Check `contact`.** That's a stored contact or, after a mention, may be a waiting one that has answered. With one per address, it may instead be the stored or waiting contact that holds its address. |
 | `:own_id` | It has your own identifier, so it was ignored. |
 
 | `failed` returns | Meaning |
@@ -92,6 +93,24 @@ Each limit is at least 1, and no limit or time is too large. A table has at most
 **Send a contact one check at a time.** The table goes on naming it until you report its answer, and unless you tell it the time each `failed` counts, so three checks that are lost together would make it stale.
 
 **Only report an answer that comes from the contact's identifier.** If any reply from its address counts, then made-up identifiers at one live address pass every check, and can hold a whole bucket for good.
+
+## One per address
+A peer that restarts often comes back with a new identifier, and one address can make up enough identifiers to fill your nearest buckets. With `Limits { one_per_address: true }`, no two contacts, stored or waiting, have the same address. An address's *holder* is the contact that's stored or waiting at it, in any bucket. It's free again as soon as its holder has left the table or moved.
+
+If you report a contact whose address has a holder with another identifier, the first row that fits applies:
+
+| The report | What happens |
+|-|-|
+| Would be `:own_id` or a `:conflict` without the option | It has that same result, and nothing changes. |
+| Is a mention | It's a `:conflict` that names the holder, and nothing changes. |
+| Is an answer, and the holder is stored and isn't stale | The same, since a contact that keeps answering is never displaced. |
+| Is an answer, and the holder is stale or only waiting | It's a *restart*. It's handled as it would be without the option, with the same result. Then the holder, if it's still there, is forgotten, and a place that this frees goes to the next in line. |
+
+**A peer that has restarted gets in once its old identifier is stale or gone.** Check the holder that the conflict names. A reply from the new identifier counts as a failure of the old one. When that's stale or gone, send the new one a request and report its answer, since the table doesn't remember it for you. If you're sure of a restart, `remove` the holder and report the answer again at once.
+
+**Two addresses are the same only if they're equal,** by your Address type's `==`. So two ports of one machine count as two addresses, as do two spellings of one address.
+
+With the option on, a report takes time in proportion to the number of contacts, unless it's of one that's already stored. See [Speed](#speed).
 
 ## Keeping it fresh
 Reports only name a contact to check when a newcomer wants its place, which seldom happens in your nearest buckets. So a node should also run an upkeep loop:
@@ -173,10 +192,11 @@ These hold for any limits, for identifiers of 20 and 32 bytes with Text addresse
 - A contact only gets in by being seen or by answering, at that address. One that was removed or replaced doesn't come back until it's reported again.
 - No bucket or waiting list exceeds its size, and there are no more buckets than bits. Nobody waits at a bucket that has a free place, and nobody who has answered waits at one that has a stale contact.
 - An identifier is held at most once, in the bucket for the number of leading bits that it shares with yours, or the last bucket if it shares more. Your own is never held.
+- With one per address, no two contacts, stored or waiting, ever have the same address, whatever is reported. A report at an address that another identifier holds does just what that section's table says. Any other report, and every report with the option off, follows the rules below, whatever its address.
 - Only the bucket that covers your identifier splits, and only for a newcomer that finds it full. It splits until the newcomer has room or belongs to a farther bucket, and no further. Nobody is lost, and contacts keep their order.
 - A newcomer whose identifier isn't stored takes a free place if there is one. If not, and it answered, it takes that of its bucket's first stale contact, and stops waiting. Failing that it goes last on the waiting list, unless it's a mention of one there that has answered. The list only forgets somebody when it would be over its size: its oldest that hasn't answered, or else its oldest. The bucket's first stale contact, or else its first contact, is named for a check. A contact goes last in its bucket when it's stored or answers.
 - Each failure of a stored contact counts once, unless it's too soon. If it counts at or past the limit the next in line takes its place, and if nobody is waiting it stays. The next in line also gets a place that `remove` frees.
-- `seen`, `answered`, `failed` and `remove` return what the tables above say, and change nothing else. Apart from a split, each touches only the one bucket.
+- `seen`, `answered`, `failed` and `remove` return what the tables above say, and change nothing else. Apart from a split or a restart, each touches only the one bucket.
 - `nearest` returns only stored contacts, in strictly increasing distance, and leaves one out only if it returns `count` closer ones. Distance is the exclusive or of two identifiers, read as one number.
 - `nearest_good` does the same among good contacts. It never returns one that hasn't answered at that address, whatever else is reported.
 - Due times are set as their table says. `next_checks` hands out only contacts that are due, in the order given above, and leaves one out only if it hands out `count` that come before it.
@@ -198,7 +218,9 @@ A limit below 1, a negative count or time, or a table with identifiers of no byt
 - What the calls do with other widths and address types. The private bit arithmetic in bits.stet is proved for every width, but the calls that you make aren't. The tests use the table with widths from 1 to 64 bytes, and with addresses that are Text, integers, records and variants.
 - That a program which imports the package can be released. The scripts in test/ release the two examples above, and a program that makes every call under `must not panic`.
 
-The tests compare each call with a slow model that has no buckets, and each lookup with a full sort. They do that at 2, 3, 20, 32 and 64 bytes with small limits, and at 20 and 32 bytes with crowded buckets of the default size, where time doesn't pass. They also fill every bucket of a table of each of those two widths. At 32 bytes they flood it with mentions, and ask for all its checks and refreshes.
+The tests compare each call with a slow model that has no buckets, and each lookup with a full sort. They do that at 2, 3, 20, 32 and 64 bytes with small limits, and at 20 and 32 bytes with crowded buckets of the default size, where time doesn't pass. They also fill every bucket of a table of each of those two widths. At 32 bytes they flood it with mentions, and ask for all its checks and refreshes. With one per address, they compare long runs in which identifiers compete for a few addresses, flood a table from one address, and restart 4,000 peers of a full one.
 
 ## Speed
 bench/main.stet reports a million peers with 32-byte identifiers. On one core, a report takes about 0.1 µs, and finding the nearest 20 takes about 0.5 µs, whether the table has 300 contacts or 5,000. A lookup only sorts the buckets that it needs. Asking for checks or a refresh can read every contact, which takes up to 0.5 µs for 300 and 5 µs for 5,000. `next_checks` also sorts those that are due, which takes 0.4 ms if all 5,000 are, so ask for several at once.
+
+With one per address, a report of a contact that isn't stored compares its address with that of every contact, stored or waiting, until it finds the holder. With integer addresses that takes about 0.3 µs for 300 contacts and 3 µs for 5,000, and with short Texts about 0.7 µs and 12 µs. Reports of stored contacts and all other calls cost what they do without it. With the option off, there's no such search.

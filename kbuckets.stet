@@ -258,7 +258,10 @@ fn Table.take_over(
   }
 
   prove @holds_contact(contact)
+
+  // The newcomer may have replaced it or pushed it out already, and then this does nothing.
   @remove(holder.id)
+
   prove @has_forgotten(midway, holder)
   prove if placement is :waiting(_) {
     @buckets[@bucket_index(contact.id)].waiting.has(Candidate { contact, has_answered: true })
