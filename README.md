@@ -183,32 +183,48 @@ Whichever of these happened last sets a stored contact's *due time*. It's an i12
 A bucket *needs a refresh* if it hasn't had one for a refresh interval or more, and either covers your identifier or has fewer good contacts than the bucket size. A new table's bucket and both halves of a split have never had one, which counts as longest of all. `next_refresh` chooses the one that has gone longest without, with ties going to the nearest to your identifier, and it has then had its refresh. If it covers your identifier, that's the target. Otherwise the target has the leading bits that put it in that bucket, and the rest of `random_id`.
 
 ## What's proved
-These hold for any limits, for identifiers of 20 and 32 bytes with Text addresses.
-- A stored contact that answers again before it reaches the failure limit keeps its place and its address, whatever else is reported, unless you remove it.
-- Once the table has been told a time, a stored contact with no failures takes at least (failure limit − 1) pauses to become stale or be replaced, whatever is reported. Until it's told one, no failure is too soon.
-- Telling the time, and asking for checks or refreshes, never changes who is stored or waiting, their order or their failures. Only `set_time` changes the time, and never to an earlier one.
-- No run of mentions, however long, removes a stored contact or changes its address, even if it's stale.
-- No run of mentions pushes out more than one of a bucket's waiting contacts that have answered, or changes the address of any that stays. That one can only be the oldest of a full list, all of whom had answered. A mention of one's identifier changes nothing.
-- A contact only gets in by being seen or by answering, at that address. One that was removed or replaced doesn't come back until it's reported again.
-- No bucket or waiting list exceeds its size, and there are no more buckets than bits. Nobody waits at a bucket that has a free place, and nobody who has answered waits at one that has a stale contact.
+These rules are proved for any limits, for identifiers of 20 and 32 bytes with Text addresses. The proofs take your reports and times as true, so it's up to you to report each answer, to keep the time current and to send one check at a time.
+
+**Keeping a place**
+- A stored contact that answers again before it reaches the failure limit keeps its place and its address, unless you remove it.
+- Once the table has been told a time, a stored contact with no failures takes at least (failure limit − 1) pauses to become stale or be replaced. Until it's told one, every failure counts.
+- No run of mentions removes a stored contact or changes its address, even if it's stale.
+- Of the contacts that wait at a bucket and have answered, a run of mentions pushes out at most the oldest, and only if they filled the whole list. No mention changes the address of one that still waits.
+
+**Buckets**
+- No bucket or waiting list exceeds its size, and there are no more buckets than bits.
 - An identifier is held at most once, in the bucket for the number of leading bits that it shares with yours, or the last bucket if it shares more. Your own is never held.
-- With one per address, no two contacts, stored or waiting, ever have the same address, whatever is reported. A report at an address that another identifier holds does just what that section's table says. Any other report, and every report with the option off, follows the rules below, whatever its address.
-- Only the bucket that covers your identifier splits, and only for a newcomer that finds it full. It splits until the newcomer has room or belongs to a farther bucket, and no further. Nobody is lost, and contacts keep their order.
-- A newcomer whose identifier isn't stored takes a free place if there is one. If not, and it answered, it takes that of its bucket's first stale contact, and stops waiting. Failing that it goes last on the waiting list, unless it's a mention of one there that has answered. The list only forgets somebody when it would be over its size: its oldest that hasn't answered, or else its oldest. The bucket's first stale contact, or else its first contact, is named for a check. A contact goes last in its bucket when it's stored or answers.
+- Only the bucket that covers your identifier splits, and only for a newcomer that finds it full. It splits just until the newcomer has room or belongs to a farther bucket. Nobody is lost, and contacts keep their order.
+- Nobody waits at a bucket that has a free place, and nobody who has answered waits at one that has a stale contact.
+
+**Reports**
+- A contact only gets in by being seen or by answering, at that address. One that was removed or replaced doesn't come back until it's reported again.
+- A newcomer that isn't ignored takes a free place if there is one. If not, and it answered, it replaces its bucket's first stale contact. Failing that, it goes last on the waiting list. A mention of one that already waits and has answered changes nothing.
+- A full waiting list makes room by forgetting its oldest that hasn't answered, or else its oldest.
+- A contact goes last in its bucket when it's stored, and each time that it answers after that.
 - Each failure of a stored contact counts once, unless it's too soon. If it counts at or past the limit the next in line takes its place, and if nobody is waiting it stays. The next in line also gets a place that `remove` frees.
-- `seen`, `answered`, `failed` and `remove` return what the tables above say, and change nothing else. Apart from a split or a restart, each touches only the one bucket.
+- `seen`, `answered`, `failed` and `remove` return what the tables above say, including whom to check, and change nothing else. Apart from a split or a restart, each touches only one bucket.
+
+**One per address**
+- With the option on, no two contacts, stored or waiting, ever have the same address.
+- A report at an address that another identifier holds does just what [that section's table](#one-per-address) says. So any stored holder that isn't stale keeps out a peer that answers there, even if the holder was made up and has never answered.
+- The option affects no other report. With it off, sharing an address makes no difference.
+
+**Lookups**
 - `nearest` returns only stored contacts, in strictly increasing distance, and leaves one out only if it returns `count` closer ones. Distance is the exclusive or of two identifiers, read as one number.
-- `nearest_good` does the same among good contacts. It never returns one that hasn't answered at that address, whatever else is reported.
-- Due times are set as their table says. `next_checks` hands out only contacts that are due, in the order given above, and leaves one out only if it hands out `count` that come before it.
-- `next_refresh` chooses the bucket and the target as described above, and returns none only if no bucket needs a refresh. Only it and a split change when a bucket last had one.
-- Asking twice in a row never hands out the same contact twice, or refreshes the same bucket twice.
+- `nearest_good` does the same among good contacts. It never returns one that hasn't answered at that address.
 - `get` and `has` find exactly the stored contacts, `contacts` returns each of them once, and `size` counts them.
 - `shared_bits`, `is_closer` and `bucket_index` are right to the last bit, and `id_from_bytes` accepts exactly the right size and keeps every byte.
-- No call panics, whatever identifiers and times it's given. Your own release proves this one again for your width and address type.
 
-The proofs stop at the table's calls. They take your reports and times as true, so it's up to you to report each answer, to keep the time current and to send one check at a time.
+**Upkeep**
+- Telling the time, and asking for checks or refreshes, never changes who is stored or waiting, their order or their failures. Only `set_time` changes the time, and never to an earlier one.
+- Due times are set as [their table](#keeping-it-fresh) says. `next_checks` hands out only contacts that are due, earliest first and then nearest to you. It leaves one out only if it hands out `count` that come before it.
+- `next_refresh` chooses the bucket and the target as described above, and returns none only if no bucket needs a refresh. Only it and a split change when a bucket last had one.
+- Asking twice at the same time, with no report between, never hands out the same contact twice, or refreshes the same bucket twice.
 
-To have a rule proved for your own types, put it as a claim on a function of yours that calls the table, as test/relying.sh does. That won't work for an address type that can hold a float.
+**No call panics,** apart from the caller's mistakes in the next section. Your own release proves this again for your width and address type.
+
+To have another rule proved for your own types, put it as a claim on a function of yours that calls the table, as test/relying.sh does. That won't work for an address type that can hold a float, and can fail for one whose `==` ignores a field, such as the port. Without such a claim, you can use the table with either.
 
 ## What's checked at run time
 A limit below 1, a negative count or time, or a table with identifiers of no bytes is the caller's mistake. It's refused where it's passed, by the compiler if it can tell, and otherwise by a panic.
