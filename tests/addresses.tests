@@ -1,40 +1,22 @@
 // With one per address, an address is held by at most one identifier.
-import kbuckets { Contact, Limits, Table }
-import ./helpers { entry_of, fail_at, peer, stored_ids, waiting_ids }
-
-type Peer = Contact<1, Text>
-
-const limits = Limits { bucket_size: 2, waiting_size: 3, failure_limit: 3, one_per_address: true }
-
-// The far bucket stores 80 at A and c0 at B, and the near one stores 01 at C.
-fn start(one_per_address: Bool = true) -> Table<1, Text> {
-  var table = Table<1, Text>.new([0], Limits { ..limits, one_per_address })
-  for contact in [peer(0x80, "A"), peer(0xc0, "B"), peer(0x01, "C")] { table.answered(contact) }
-  table
-}
-
-fn make_stale(edit table: Table<1, Text>, contact: Peer) {
-  expect table.failed(contact) == :retry
-  expect table.failed(contact) == :retry
-  expect table.failed(contact) == :stale
-}
+import ./helpers { entry_of, fail_at, make_stale, peer, stored_ids, usual_table, waiting_ids }
 
 test "a mention at a held address is a conflict, whichever bucket has the holder" {
-  var table = start()
+  var table = usual_table()
   expect table.seen(peer(0x02, "A")) == :conflict(peer(0x80, "A"))
   expect table.seen(peer(0xf0, "C")) == :conflict(peer(0x01, "C"))
   expect table.size() == 3 and waiting_ids(table) == []
-  expect table.buckets == start().buckets
+  expect table.buckets == usual_table().buckets
 }
 
 test "without the option, identifiers share an address" {
-  var table = start(one_per_address: false)
+  var table = usual_table(one_per_address: false)
   expect table.seen(peer(0x02, "A")) == :added
   expect table.seen(peer(0xf0, "C")) == :waiting(peer(0x80, "A"))
 }
 
 test "a mention at a held address splits no bucket, until the holder is removed" {
-  var table = start()
+  var table = usual_table()
   expect table.answered(peer(0x02, "D")) == :added
   expect table.seen(peer(0x40, "A")) == :conflict(peer(0x80, "A"))
   expect table.buckets.size == 2
@@ -44,7 +26,7 @@ test "a mention at a held address splits no bucket, until the holder is removed"
 }
 
 test "a report that's ignored without the option gives the same result with it" {
-  var table = start()
+  var table = usual_table()
   make_stale(edit table, peer(0x80, "A"))
   before = table
   expect table.answered(peer(0x00, "A")) == :own_id
@@ -56,7 +38,7 @@ test "a report that's ignored without the option gives the same result with it" 
 }
 
 test "a mention doesn't move a waiting contact to a held address" {
-  var table = start()
+  var table = usual_table()
   table.seen(peer(0xe0, "E"))
   table.answered(peer(0xf0, "D"))
   before = table
@@ -66,7 +48,7 @@ test "a mention doesn't move a waiting contact to a held address" {
 }
 
 test "an address is free once its holder is pushed off the waiting list" {
-  var table = start()
+  var table = usual_table()
   for contact in [peer(0x90, "D"), peer(0xa0, "E"), peer(0xb0, "F"), peer(0xd0, "G")] {
     table.seen(contact)
   }
@@ -76,7 +58,7 @@ test "an address is free once its holder is pushed off the waiting list" {
 }
 
 test "an address is free once its holder has moved, been dropped or been replaced" {
-  var table = start()
+  var table = usual_table()
   make_stale(edit table, peer(0x80, "A"))
   table.seen(peer(0xf0, "D"))
   table.seen(peer(0xf0, "E"))
@@ -88,7 +70,7 @@ test "an address is free once its holder has moved, been dropped or been replace
 }
 
 test "a restart forgets a stale holder in another bucket, whose place goes to the next in line" {
-  var table = start()
+  var table = usual_table()
   make_stale(edit table, peer(0x80, "A"))
   expect table.seen(peer(0xf0, "D")) == :waiting(peer(0x80, "A"))
   expect table.answered(peer(0x02, "A")) == :added
@@ -97,7 +79,7 @@ test "a restart forgets a stale holder in another bucket, whose place goes to th
 }
 
 test "only an answer replaces a stale holder" {
-  var table = start()
+  var table = usual_table()
   make_stale(edit table, peer(0x80, "A"))
   expect table.seen(peer(0x90, "A")) == :conflict(peer(0x80, "A"))
   expect table.answered(peer(0x90, "A")) == :replaced(peer(0x80, "A"))
@@ -105,7 +87,7 @@ test "only an answer replaces a stale holder" {
 }
 
 test "only an answer takes a waiting holder's address" {
-  var table = start()
+  var table = usual_table()
   expect table.seen(peer(0xf0, "D")) == :waiting(peer(0x80, "A"))
   if each(false, true) { table.answered(peer(0xf0, "D")) }
   expect table.seen(peer(0xe0, "D")) == :conflict(peer(0xf0, "D"))
@@ -115,7 +97,7 @@ test "only an answer takes a waiting holder's address" {
 }
 
 test "a stale contact that moves to a stale holder's address frees its own" {
-  var table = start()
+  var table = usual_table()
   make_stale(edit table, peer(0x80, "A"))
   make_stale(edit table, peer(0x01, "C"))
   expect table.answered(peer(0x01, "A")) == :replaced(peer(0x01, "C"))
@@ -124,7 +106,7 @@ test "a stale contact that moves to a stale holder's address frees its own" {
 }
 
 test "a restart replaces its bucket's first stale contact, and then forgets the holder too" {
-  var table = start()
+  var table = usual_table()
   make_stale(edit table, peer(0x80, "A"))
   make_stale(edit table, peer(0xc0, "B"))
   table.seen(peer(0xf0, "D"))
@@ -133,14 +115,14 @@ test "a restart replaces its bucket's first stale contact, and then forgets the 
 }
 
 test "a restart joins a full waiting list before the holder leaves it" {
-  var table = start()
+  var table = usual_table()
   for contact in [peer(0x90, "D"), peer(0xa0, "E"), peer(0xb0, "F")] { table.seen(contact) }
   expect table.answered(peer(0xd0, "F")) == :waiting(peer(0x80, "A"))
   expect waiting_ids(table) == [0xa0, 0xd0]
 }
 
 test "no answer at its address displaces a contact that keeps answering" {
-  var table = start()
+  var table = usual_table()
   for _ in 0..each(0, 2) { expect table.failed(peer(0x80, "A")) == :retry }
   before = table
   expect table.answered(peer(each(0x02, 0x90), "A")) == :conflict(peer(0x80, "A"))
@@ -148,7 +130,7 @@ test "no answer at its address displaces a contact that keeps answering" {
 }
 
 test "nor can a stale contact move to its address" {
-  var table = start()
+  var table = usual_table()
   make_stale(edit table, peer(0x01, "C"))
   before = table
   expect table.answered(peer(0x01, "A")) == :conflict(peer(0x80, "A"))
@@ -156,7 +138,7 @@ test "nor can a stale contact move to its address" {
 }
 
 test "a peer that restarts gets in once its old identifier has failed its checks" {
-  var table = start()
+  var table = usual_table()
   former = peer(0x02, "D")
   if each(false, true) { table.answered(former) } else { table.seen(former) }
   for now in [0, 10, 20] {

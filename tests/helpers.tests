@@ -55,3 +55,18 @@ pub fn fail_at(
   table.set_time(now)
   table.failed(contact)
 }
+
+pub const usual_limits = Limits { bucket_size: 2, waiting_size: 3, one_per_address: true }
+
+// The far bucket stores 80 at A and c0 at B, the near one stores 01 at C, and all have answered.
+pub fn usual_table(one_per_address: Bool = true) -> Table<1, Text> {
+  var table = Table<1, Text>.new([0], Limits { ..usual_limits, one_per_address })
+  for contact in [peer(0x80, "A"), peer(0xc0, "B"), peer(0x01, "C")] { table.answered(contact) }
+  table
+}
+
+pub fn make_stale(edit table: Table<1, Text>, contact: Contact<1, Text>) {
+  expect table.failed(contact) == :retry
+  expect table.failed(contact) == :retry
+  expect table.failed(contact) == :stale
+}
