@@ -23,3 +23,20 @@ printf 'dee\nbob\n' | diff - printed
 
 run_example 2
 printf 'bob\n' | diff - printed
+
+cat > src/main.tests <<'END'
+test "a lookup starts from good contacts, or from any if none is good" {
+  var table = Peers.new([0; 20])
+  bob = Peer { id: [0xff; 20], address: "bob" }
+  table.seen(bob)
+  look_up(edit table, table.own_id)
+  expect table.nearest_good(table.own_id, 20) == [bob]
+
+  // Bob's answer clears his failure, which shows that he was asked.
+  for byte in [u8(1), 2, 3] { table.seen(Peer { id: [byte; 20], address: "ann" }) }
+  table.failed(bob)
+  look_up(edit table, table.own_id)
+  expect table.buckets[0].stored.any(entry => entry.contact == bob and entry.failures == 0)
+}
+END
+stet test
