@@ -88,3 +88,41 @@ test "21 made-up neighbors are forgotten, and don't add to a day's refreshes" {
   expect table.nearest(table.own_id, 20) == neighbors
   expect keep_fresh(edit table, hours: 24) == 48
 }
+
+type Few = Int where 1 <= it <= 3
+type Depth = Int where 0 <= it < 160
+
+// A peer whose identifier has about `depth` leading zeros, and how we hear of it.
+data Arrival { depth: Depth, last_byte: u8, how: Source }
+type Source = answer | true_mention | false_mention
+
+test "whatever was mentioned, upkeep ends up being spent on live peers alone" (
+  bucket_size: Few,
+  waiting_size: Few,
+  failure_limit: Few,
+  one_per_address: Bool,
+  arrivals: [Arrival],
+) {
+  limits = Limits { bucket_size, waiting_size, failure_limit, one_per_address }
+  var table = Table<20, Int>.new([0; 20], limits)
+  table.answered(Contact { id: [0xff; 20], address: 0 })
+  for i, arrival in arrivals {
+    var id = [u8(0); 20]
+    id[19] = arrival.last_byte
+    id[arrival.depth / 8] |= 0x80 >> (arrival.depth % 8)
+    match arrival.how {
+      :answer => table.answered(Contact { id, address: i + 1 })
+      :true_mention => table.seen(Contact { id, address: i + 1 })
+      :false_mention => table.seen(Contact { id, address: -i - 1 })
+    }
+  }
+
+  live = table.contacts().filter(contact => contact.address >= 0)
+  keep_fresh(edit table, hours: 1)
+  expect table.contacts().all(contact => contact.address >= 0)
+  expect live.all(contact => table.has(contact.id))
+
+  // Our own bucket is refreshed, and at most those from the farthest to our nearest neighbor's.
+  neighbor = table.nearest(table.own_id, 1)[0]
+  expect 1 <= keep_fresh(edit table, hours: 1) <= table.bucket_index(neighbor.id) + 2
+}

@@ -7,12 +7,13 @@ type Peer<n> = Contact<n, Text>
 
 // `shared` is how many leading bits the peer shares with the own identifier. `failures` has the
 // time of each that counted since it was stored or answered. `has_answered` starts again when a
-// waiting peer is stored.
+// waiting peer is stored, and `is_hearsay` doesn't.
 data Record<n> {
   peer: Peer<n>,
   shared: Int,
   failures: List<Int> = [],
   has_answered: Bool = false,
+  is_hearsay: Bool = true,
   due: i128 = 0,
 }
 
@@ -70,9 +71,10 @@ fn Model.forget(edit self, peer: Peer<n>) {
 }
 
 fn Model.store(edit self, peer: Peer<n>, has_answered: Bool) {
+  is_hearsay = not has_answered and @waiting.all(record => record.peer != peer or record.is_hearsay)
   @forget(peer)
   due = @after(if has_answered { @limits.check_interval } else { 0 })
-  @stored.push(Record { ..@record(peer), has_answered, due })
+  @stored.push(Record { ..@record(peer), has_answered, is_hearsay, due })
 }
 
 fn Model.is_good(self, record: Record<n>) -> Bool {
@@ -142,7 +144,7 @@ fn Model.place(edit self, peer: Peer<n>, has_answered: Bool) -> Placement<n, Tex
   @forget(peer)
   queue = @ranked_in(@bucket_of(peer))
   if queue.size == @limits.waiting_size { @forget(queue[0]) }
-  @waiting.push(Record { ..@record(peer), has_answered })
+  @waiting.push(Record { ..@record(peer), has_answered, is_hearsay: not has_answered })
   :waiting(to_check)
 }
 
@@ -162,6 +164,11 @@ fn Model.failed(edit self, peer: Peer<n>) -> Setback<n, Text> {
   @stored[at].due = @after(if is_stale { @limits.check_interval } else { @limits.pause })
   if not is_stale { return :retry }
   queue = @ranked_in(@bucket_of(peer))
+  if queue.is_empty() and @stored[at].is_hearsay and @stored.any(record => @is_good(record)) {
+    @forget(peer)
+    return :dropped
+  }
+
   successor = queue.last() else return :stale
   @forget(peer)
   @store(successor, has_answered: false)
@@ -197,7 +204,8 @@ fn Model.next_refresh(edit self, random_id: Id<n>) -> Id<n>? {
   needy = List.filled_by(@splits + 1, bucket => bucket).filter(bucket => {
     is_recent = @refreshes.get(bucket) is some(time) and @now() - time < @limits.refresh_interval
     good = @stored_in(bucket).filter(record => @is_good(record))
-    not is_recent and (bucket == @splits or good.size < @limits.bucket_size)
+    is_in_reach = @stored.any(record => @is_good(record) and record.shared >= bucket)
+    not is_recent and (bucket == @splits or (is_in_reach and good.size < @limits.bucket_size))
   })
 
   chosen = try needy.min_by(bucket => (@refreshes.get(bucket) else -1, -bucket))
