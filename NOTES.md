@@ -19,6 +19,7 @@
 13. The table reads no clock, its time never goes back, and no time or limit is too large.
 14. With one per address, no two contacts in the table, stored or waiting, ever have the same address.
 15. Without it, which is the default, no call is affected by whether contacts share an address.
+16. With nobody waiting, failures never remove a stored contact that has answered, even if it only answered while it waited.
 
 ## Other rules
 - An answer only replaces a stale contact when there's no other room: a free place or a split comes first. The exception is an answer from its own identifier at a new address, which replaces it at once.
@@ -27,6 +28,7 @@
 - An answer from a waiting identifier makes it the newest, at that address. So does a mention of one that hasn't answered. If either is refused because that address has a holder, it goes on waiting as it was.
 - Rule 1 is about stored contacts. A waiting one that has answered can still be pushed out of a full list, and is then forgotten, so a later mention of its identifier waits at whatever address it gives.
 - A waiting contact that gets a place starts with no failures, and goes last in its bucket, so a report names it last, though it's due at once.
+- Hearsay that went stale while nobody was good is only dropped by its next failure that counts, and not as soon as somebody is good.
 - Buckets never merge, even when they're empty.
 - Whatever happens before the table is told a time happens at 0. Checks and refreshes are handed out as at 0, and a failure from then makes another too soon until the time is a pause.
 - A due time is exact, even past the largest time that the table can be told. Such a contact never comes due.

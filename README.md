@@ -46,15 +46,15 @@ A `Table<n, Address>` has identifiers of n bytes, from 1 to 4,095, which are pla
 | `Table.new(own_id, limits)` | Makes an empty table. The limits can be left out. |
 | `seen(contact)` | Reports a contact that sent a request, or that a peer mentioned. Anyone can make up such a *mention*, so it never replaces a stored contact. Nothing changes if it's stored already, or is waiting and has answered. |
 | `answered(contact)` | Reports an answer. A stored contact has its failures cleared, and any other is a newcomer, which can replace a stale contact. |
-| `failed(contact)` | Reports a request that got no answer. |
+| `failed(contact)` | Reports a request that got no answer. This is how made-up contacts get forgotten. A contact is *hearsay* if it hasn't answered since it entered the table, whether stored or waiting. |
 | `remove(id)` | Forgets a stored or waiting contact at once, and returns it. A place that this frees goes to a waiting contact, as it does after a failure. |
 | `nearest(target, count)` | Returns up to `count` stored contacts, closest first. |
-| `nearest_good(target, count)` | Does the same among *good* contacts alone. Use it for replies to peers. A stored contact is good if it isn't stale, and was stored by its answer or has answered since it was stored. One from the waiting list has to answer again. |
+| `nearest_good(target, count)` | Does the same among *good* contacts alone. Use it for replies to peers, and to start your own lookups. A stored contact is good if it isn't stale, and was stored by its answer or has answered since it was stored. One from the waiting list has to answer again. |
 | `set_time(now)` | Tells the table the time, in whole seconds from 0 up. An earlier time than its own leaves it where it is. `now` shows its time, which starts at 0, and `knows_time` whether it has been told one. |
 | `next_checks(count)` | Hands out up to `count` stored contacts whose due time has come, earliest first, with ties going to the nearest to your identifier. |
 | `next_refresh(random_id)` | Hands out one target to look up, or none if no bucket needs a refresh. |
 | `get(id)`, `has(id)`, `size()`, `contacts()` | Read the stored contacts. |
-| `buckets`, `bucket_index(id)` | Show each bucket's `stored` and `waiting` lists and its `refreshed_at`, and which bucket covers an identifier. A stored entry has its `contact`, `failures`, `due` time and `is_good(table.limits)`. A waiting list is oldest first, and each of its items has a `contact` and `has_answered`, which is true if it began to wait by an answer or has given one since. |
+| `buckets`, `bucket_index(id)` | Show each bucket's `stored` and `waiting` lists and its `refreshed_at`, and which bucket covers an identifier. A stored entry has its `contact`, `failures`, `due` time, `is_good(table.limits)` and `is_hearsay()`. A waiting list is oldest first, and each of its items has a `contact` and `has_answered`, which is true if it began to wait by an answer or has given one since. |
 | `id_from_bytes<n>(bytes)` | Reads an identifier from a message, or returns none if it's the wrong size. |
 | `shared_bits(a, b)`, `is_closer(a, b, target)` | Compare identifiers, as when you merge other peers' replies. |
 
@@ -85,7 +85,7 @@ Each number is at least 1, and no limit or time is too large. A table has at mos
 | `:too_soon` | Nothing changed, even if it's stale. Less than a pause has passed since its last counted failure, with no answer between. A table that has never been told a time doesn't return this. |
 | `:replaced_by(new)` | It's gone, and the *next in line* is now stored. That's the newest waiting contact that has answered, or the newest of all if none has. |
 | `:stale` | Nobody is waiting, so it stays until a newcomer that answers needs its place, or it fails again while somebody waits. Lookups still return it, unless you `remove` it. |
-| `:dropped` | It was only waiting, and is now forgotten, even if it had answered. |
+| `:dropped` | It's now forgotten. Either it was only waiting, even if it had answered, or it would have been `:stale`, but it's hearsay and the table stores a good contact. While nobody is good hearsay stays, so your first contacts survive starting offline. |
 | `:unknown` | The table doesn't hold that identifier at that address. |
 
 **A peer that has moved gets in by answering at its new address.** While its old address is stored, a mention of the new one is a `:conflict`, even if the old one is stale. So check the old address, and if that turns out stale or gone, send the new one a request and report its answer. That replaces a stale entry at once. If a waiting contact has taken the place by then, the peer is a newcomer like any other. The table doesn't remember the new address for you. A peer that was only waiting moves as soon as it answers at the new address.
@@ -161,7 +161,10 @@ fn random_id() -> Id<20> {
 fn ping(peer: Peer) -> Bool { peer.address != "ann" }
 
 fn look_up(edit table: Peers, target: Id<20>) {
-  for peer in table.nearest(target, 3) {
+  // Start from good contacts, since the others may be made up. A new node has none yet.
+  var peers = table.nearest_good(target, 3)
+  if peers.is_empty() { peers = table.nearest(target, 3) }
+  for peer in peers {
     if ping(peer) { table.answered(peer) }
   }
 }
@@ -180,7 +183,7 @@ Whichever of these happened last sets a stored contact's *due time*. It's an i12
 | Has a failure that counts | A pause later, or a check interval later if it's now stale |
 | Is handed out by `next_checks` | A pause later |
 
-A bucket *needs a refresh* if it hasn't had one for a refresh interval or more, and either covers your identifier or has fewer good contacts than the bucket size. A new table's bucket and both halves of a split have never had one, which counts as longest of all. `next_refresh` chooses the one that has gone longest without, with ties going to the nearest to your identifier, and it has then had its refresh. If it covers your identifier, that's the target. Otherwise the target has the leading bits that put it in that bucket, and the rest of `random_id`.
+A bucket *needs a refresh* if it hasn't had one for a refresh interval or more, and either covers your identifier or has fewer good contacts than the bucket size. But one that doesn't cover your identifier needs none unless it, or a nearer bucket, stores a good contact. A new table's bucket and both halves of a split have never had one, which counts as longest of all. `next_refresh` chooses the one that has gone longest without, with ties going to the nearest to your identifier, and it has then had its refresh. If it covers your identifier, that's the target. Otherwise the target has the leading bits that put it in that bucket, and the rest of `random_id`.
 
 ## What's proved
 These rules are proved for any limits, for identifiers of 20 and 32 bytes with Text addresses. The proofs take your reports and times as true, so it's up to you to report each answer, to keep the time current and to send one check at a time.

@@ -61,7 +61,8 @@ pub type Setback<n, Address: Owned + Copy + Equal> =
   | stale
   // It's gone, and this waiting contact is now stored.
   | replaced_by(Contact<n, Address>)
-  // It was only waiting, and is now forgotten.
+  // It's now forgotten. It was only waiting, or it was hearsay that would have stayed as stale, and
+  // the table stores a good contact.
   | dropped
   // The table doesn't hold that identifier at that address, so nothing changed.
   | unknown
@@ -74,6 +75,8 @@ pub data Entry<n, Address: Owned + Copy + Equal> {
   failed_at: Time = 0,
   // Whether it was stored by its answer, or has answered since it was stored.
   has_answered: Bool = false,
+  // Whether its last answer came while it was on the waiting list. That doesn't make it good.
+  answered_while_waiting: Bool = false,
   // When to check it. That's a time plus a limit, which may be too large for an Int.
   due: i128 = 0,
 }
@@ -96,6 +99,9 @@ pub fn Entry.is_good(self, limits: Limits) -> Bool {
 
   @has_answered and not @is_stale(limits)
 }
+
+// Whether it hasn't answered since it entered the table, and so may be made up.
+pub fn Entry.is_hearsay(self) -> Bool { not @has_answered and not @answered_while_waiting }
 
 // A contact that's waiting for a place.
 pub data Candidate<n, Address: Owned + Copy + Equal> {
@@ -129,6 +135,10 @@ internal fn Bucket.position(self, id: [u8; n]) -> Int? {
   claim if result is some(at) { 0 <= at < @stored.size }
 
   @stored.find_where(entry => entry.contact.id == id)
+}
+
+internal fn Bucket.stores_hearsay(self, id: [u8; n]) -> Bool {
+  @stored.any(entry => entry.is_hearsay() and entry.contact.id == id)
 }
 
 // Finds a contact that's stored or waiting here at this one's address, under another identifier.
@@ -247,11 +257,12 @@ fn Bucket.keep_waiting(edit self, take newcomer: Candidate<n, Address>, limits: 
   @waiting.push(newcomer)
 }
 
-// Takes the contact that gets a freed place off the waiting list.
-fn Bucket.pop_successor(edit self) -> Contact<n, Address>? {
+// Takes the contact that gets a freed place off the waiting list, and returns its entry.
+fn Bucket.pop_successor(edit self, now: Time) -> Entry<n, Address>? {
   if @waiting.is_empty() { return none }
   at = @waiting.find_last_where(other => other.has_answered) else (@waiting.size - 1)
-  @waiting.remove(at).contact
+  Candidate { contact, has_answered } = @waiting.remove(at)
+  Entry { contact, answered_while_waiting: has_answered, due: now }
 }
 
 // Removes a stored contact and returns it. Its successor goes last.
@@ -338,9 +349,9 @@ internal fn Bucket.record_failure(
   @stored[at].due = i128(now) + limits.check_interval
 
   // With nobody to take its place it stays, or losing our own connection would empty the table.
-  successor = @pop_successor() else return :stale
-  _ = @replace(at, Entry.fresh(successor, has_answered: false, now, limits))
-  :replaced_by(successor)
+  successor = @pop_successor(now) else return :stale
+  _ = @replace(at, successor)
+  :replaced_by(successor.contact)
 }
 
 internal fn Bucket.remove(
@@ -359,8 +370,8 @@ internal fn Bucket.remove(
   }
 
   at = try @position(id)
-  if @pop_successor() is some(successor) {
-    @replace(at, Entry.fresh(successor, has_answered: false, now, limits))
+  if @pop_successor(now) is some(successor) {
+    @replace(at, successor)
   } else {
     @stored.remove(at).contact
   }
@@ -496,13 +507,6 @@ pub spec fn Bucket.keeps_to(self, limits: Limits) -> Bool {
         not other.has_answered or entry.failures < limits.failure_limit
       }
     }
-}
-
-// Whether it has had no refresh for a refresh interval or more, and either covers the table's own
-// identifier or has fewer good contacts than it could.
-pub spec fn Bucket.needs_refresh(self, covers_own_id: Bool, now: Time, limits: Limits) -> Bool {
-  (if @refreshed_at is some(then) { now >= then + limits.refresh_interval } else { true })
-    and (covers_own_id or @stored.count(entry => entry.is_good(limits)) < limits.bucket_size)
 }
 
 // The newest waiting contact that has answered, or the newest of all if none has.

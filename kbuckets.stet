@@ -358,7 +358,8 @@ fn Table.take_in(
 
 // Reports a contact that didn't answer a request. The address has to match too, so that a request
 // to a false address doesn't count against the identifier's real holder. Once the table has been
-// told a time, a stored contact's failures only count if they're a pause apart.
+// told a time, a stored contact's failures only count if they're a pause apart. One that has never
+// answered is dropped, and not kept as stale, if the table stores a good contact.
 pub fn Table.failed(edit self, contact: Contact<n, Address>) -> ignorable Setback<n, Address> {
   spec home = old @bucket_index(contact.id)
   spec before = (old @buckets)[home]
@@ -408,7 +409,23 @@ pub fn Table.failed(edit self, contact: Contact<n, Address>) -> ignorable Setbac
     result,
   )
 
-  @buckets[@bucket_index(contact.id)].record_failure(contact, @now, @knows_time, @limits)
+  index = @bucket_index(contact.id)
+  setback = @buckets[index].record_failure(contact, @now, @knows_time, @limits)
+
+  // If nobody is good we may be offline, and hearsay may be our only way into the network.
+  if setback is :stale
+      and @buckets[index].stores_hearsay(contact.id)
+      and @nearest_good_bucket() is not none {
+    _ = @buckets[index].remove(contact.id, @now, @limits)
+    return :dropped
+  }
+
+  setback
+}
+
+// The position of the nearest bucket to own_id that stores a good contact.
+fn Table.nearest_good_bucket(self) -> Int? {
+  @buckets.find_last_where(each => each.stored.any(entry => entry.is_good(@limits)))
 }
 
 // Forgets a stored or waiting contact at once and returns it, as for a peer that has left or is
@@ -700,6 +717,8 @@ fn Table.bucket_to_refresh(self) -> Size? {
     every i in 0..@buckets.size { not @needs_refresh(i) }
   }
 
+  nearest_good = @nearest_good_bucket()
+
   // The nearest bucket is tried first, so that it wins a tie.
   var chosen: Size? = none, earliest = 0
   for i in reverse 0..@buckets.size {
@@ -716,7 +735,7 @@ fn Table.bucket_to_refresh(self) -> Size? {
       }
     }
 
-    if not @needs_refresh(i) { continue }
+    if not @should_refresh(i, nearest_good) { continue }
     refreshed_at = @buckets[i].refreshed_at else return i
     if chosen is none or refreshed_at < earliest {
       chosen = i
@@ -727,15 +746,19 @@ fn Table.bucket_to_refresh(self) -> Size? {
   chosen
 }
 
-fn Table.needs_refresh(self, index: Size) -> Bool {
+fn Table.should_refresh(self, index: Size, nearest_good: Int?) -> Bool {
   require index < @buckets.size
 
-  claim result == @buckets[index].needs_refresh(index == @bucket_index(@own_id), @now, @limits)
+  claim if nearest_good == @nearest_good_bucket() { result == @needs_refresh(index) }
 
   each = @buckets[index]
   if each.refreshed_at is some(then) and @now - then < @limits.refresh_interval { return false }
-  index == @buckets.size - 1
-    or each.stored.count(entry => entry.is_good(@limits)) < @limits.bucket_size
+  if index == @buckets.size - 1 { return true }
+
+  // Made-up mentions can split off many buckets that are nearer than any real peer.
+  nearest_good is some(nearest)
+    and index <= nearest
+    and each.stored.count(entry => entry.is_good(@limits)) < @limits.bucket_size
 }
 
 // The position in `buckets` of the one bucket that covers an identifier.
@@ -1037,6 +1060,24 @@ pub spec fn Table.has_handed_out(
           }
       }
   }
+}
+
+// Whether bucket `index`, or a nearer one, stores a good contact.
+pub spec fn Table.stores_good_from(self, index: Int) -> Bool {
+  any i, each in @buckets {
+    i >= index and each.stored.any(entry => entry.is_good(@limits))
+  }
+}
+
+// Whether this bucket has had no refresh for a refresh interval or more, and either covers own_id,
+// or is short of good contacts without being nearer than all of the table's.
+pub spec fn Table.needs_refresh(self, index: Size) -> Bool {
+  require index < @buckets.size
+
+  each = @buckets[index]
+  is_short = each.stored.count(entry => entry.is_good(@limits)) < @limits.bucket_size
+  (if each.refreshed_at is some(then) { @now >= then + @limits.refresh_interval } else { true })
+    and (index == @bucket_index(@own_id) or (is_short and @stores_good_from(index)))
 }
 
 // Whether this bucket needs a refresh, and has gone longer without than any other that does, or as

@@ -72,7 +72,7 @@ fn keep_fresh(edit table: Table<20, Int>, hours: Int) -> ignorable Int {
   refreshes
 }
 
-test "21 made-up neighbors are forgotten, and don't add to a day's refreshes" {
+test "21 made-up neighbors are forgotten, and the buckets that they leave empty aren't refreshed" {
   var rng = random.new(1), table = Table<20, Int>.new([0; 20], Limits { one_per_address: true })
   for address in 0..2000 { table.answered(Contact { id: random_id(edit rng), address }) }
   neighbors = table.nearest(table.own_id, 20)
@@ -86,7 +86,10 @@ test "21 made-up neighbors are forgotten, and don't add to a day's refreshes" {
 
   keep_fresh(edit table, hours: 6 * 24)
   expect table.nearest(table.own_id, 20) == neighbors
-  expect keep_fresh(edit table, hours: 24) == 48
+
+  // Buckets never merge, so our real neighbors stay spread over four more, which are all short.
+  expect table.buckets.size == 157 and table.bucket_index(neighbors[0].id) == 10
+  expect keep_fresh(edit table, hours: 24) == 48 + 4 * 24
 }
 
 type Few = Int where 1 <= it <= 3

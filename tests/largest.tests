@@ -75,13 +75,6 @@ test "the largest table hands out every check and every refresh, in order" {
   }
 
   expect table.next_refresh([0xff; 32]) == table.own_id
-  for depth in reverse 0..252 {
-    var target = [u8(0); 32]
-    target[depth / 8..].fill(0xff)
-    target[depth / 8] >>= depth % 8
-    expect table.next_refresh([0xff; 32]) == target
-  }
-
   expect table.next_refresh([0xff; 32]) is none
 
   contacts = table.contacts().sorted_by(contact => contact.id[..])
@@ -92,6 +85,15 @@ test "the largest table hands out every check and every refresh, in order" {
 
   good = contacts.filter(contact => contact.address % 3 == 0)
   for contact in good { table.answered(contact) }
+  for depth in reverse 0..252 {
+    var target = [u8(0); 32]
+    target[depth / 8..].fill(0xff)
+    target[depth / 8] >>= depth % 8
+    expect table.next_refresh([0xff; 32]) == target
+  }
+
+  expect table.next_refresh([0xff; 32]) is none
+
   for depth in [0, 128, 255] {
     target = id_at<32>(depth, edit rng)
     sorted = good.sorted_by(contact => distance(contact.id, target))
@@ -128,7 +130,7 @@ test "the largest table finds the holder of each address, and lets each peer res
   limits = Limits { failure_limit: 1, one_per_address: true }
   var rng = random.new(5), table = Table<32, Int>.new([0; 32], limits)
   for address in 0..256 * 30 {
-    table.seen(Contact { id: id_at<32>(address / 30, edit rng), address })
+    table.answered(Contact { id: id_at<32>(address / 30, edit rng), address })
   }
 
   // These buckets have so many identifiers that a random one is new.

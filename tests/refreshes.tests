@@ -42,6 +42,7 @@ test "the bucket that has gone longest comes before a nearer one" {
 
 test "a table that hasn't been told a time refreshes each bucket once" {
   var table = table_of([0x04, 0x08, 0x05])
+  table.answered(peer(0x04))
   expect refreshes(edit table, 0xaa) == [0x00, 0x0a, 0x1a, 0x2a, 0x6a, 0xaa]
 }
 
