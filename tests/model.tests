@@ -95,9 +95,15 @@ fn Model.report(edit self, peer: Peer<n>, has_answered: Bool) -> Placement<n, Te
   may_be_alive =
     @stored.any(record => record.peer == holder and record.failures.size < @limits.failure_limit)
   if not has_answered or may_be_alive { return :conflict(holder) }
-  self = trial
+  neighbors = @stored_in(@bucket_of(peer)).map(record => record.peer.id)
+  if neighbors.has(holder.id) and not neighbors.has(peer.id) {
+    @forget(holder)
+    @store(peer, has_answered)
+    return :replaced(holder)
+  }
+
   _ = @remove(holder)
-  placement
+  @place(peer, has_answered)
 }
 
 fn Model.place(edit self, peer: Peer<n>, has_answered: Bool) -> Placement<n, Text> {

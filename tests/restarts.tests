@@ -1,4 +1,6 @@
 // With one per address, an answer can take an address from a holder with another identifier.
+import kbuckets { Contact, Limits, Table }
+import random
 import ./helpers { make_stale, peer, stored_ids, usual_table, waiting_ids }
 
 test "a waiting holder leaves a full list before the newcomer joins it" {
@@ -35,4 +37,54 @@ test "a newcomer that's stored replaces itself, and the next in line gets the ho
   table.seen(peer(0xf0, "D"))
   expect table.answered(peer(0x80, "B")) == :replaced(peer(0x80, "A"))
   expect table.contacts() == [peer(0xf0, "D"), peer(0x80, "B"), peer(0x01, "C")]
+}
+
+type Peer = Contact<1, Text>
+type Few = Int where 1 <= it <= 3
+
+// So few identifiers and addresses that they often meet. Most belong to the far bucket.
+const ids: List<u8> = [0x80, 0x90, 0xa0, 0xb0, 0xc0, 0xd0, 0xe0, 0x40, 0x50, 0x02, 0x01]
+const peers = ids.flat_map(id => List.filled_by(8, address => peer(id, "{address}")))
+
+fn held_in(table: Table<1, Text>, index: Int) -> List<Peer> {
+  bucket = table.buckets[index]
+  bucket.stored.map(entry => entry.contact) + bucket.waiting.map(other => other.contact)
+}
+
+fn holds(table: Table<1, Text>, contact: Peer) -> Bool {
+  held_in(table, table.bucket_index(contact.id)).has(contact)
+}
+
+fn random_table(limits: Limits, seed: u64) -> Table<1, Text> {
+  var rng = random.new(seed), table = Table<1, Text>.new([0], limits)
+  for _ in 0..rng.below(60) {
+    contact = peers[rng.below(peers.size)]
+    match rng.below(3) {
+      0 => table.seen(contact)
+      1 => table.failed(table.get(contact.id) else contact)
+      else => table.answered(contact)
+    }
+  }
+
+  table
+}
+
+test "in the holder's bucket, a restart forgets only the holder and whoever it replaced" (
+  bucket_size: Few,
+  waiting_size: Few,
+  failure_limit: Few,
+  seed: u64,
+) {
+  limits = Limits { bucket_size, waiting_size, failure_limit, one_per_address: true }
+  before = random_table(limits, seed)
+  for index in 0..before.buckets.size {
+    for holder in held_in(before, index) {
+      for id in ids {
+        var table = copy before
+        placement = table.answered(peer(id, holder.address))
+        bystanders = held_in(before, index).filter(other => other != holder and other.id != [id])
+        expect bystanders.all(other => holds(table, other) or placement == :replaced(other))
+      }
+    }
+  }
 }
