@@ -22,7 +22,7 @@
 16. With nobody waiting, failures never remove a stored contact that has answered, even if it only answered while it waited.
 
 ## Other rules
-- An answer only replaces a stale contact when there's no other room: a free place or a split comes first. The exception is an answer from its own identifier at a new address, which replaces it at once.
+- An answer only replaces a stale contact when there's no other room: a free place or a split comes first. The exceptions are a restart, and an answer from its own identifier at a new address, which replaces it at once.
 - A stored identifier's new address isn't remembered. So if somebody waits when the old address reaches the failure limit, they get the place, and not the peer that moved.
 - If a bucket has several stale contacts, the one that has gone longest since it answered, or was stored, is the one that's named for a check, or replaced by an answer.
 - An answer from a waiting identifier makes it the newest, at that address. So does a mention of one that hasn't answered. If either is refused because that address has a holder, it goes on waiting as it was.
@@ -33,4 +33,3 @@
 - Whatever happens before the table is told a time happens at 0. Checks and refreshes are handed out as at 0, and a failure from then makes another too soon until the time is a pause.
 - A due time is exact, even past the largest time that the table can be told. Such a contact never comes due.
 - A stale contact's failure that isn't too soon counts, though its failures stay at the limit. So it starts a new pause, and sets its due time.
-- A restart places the newcomer before it forgets the old holder. So it can split a bucket, replace another stale contact or push somebody off a full waiting list, even where the holder's leaving would have made room.

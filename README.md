@@ -104,7 +104,9 @@ If you report a contact whose address has a holder with another identifier, the 
 | Would be `:own_id` or a `:conflict` without the option | It has that same result, and nothing changes. |
 | Is a mention | It's a `:conflict` that names the holder, and nothing changes. |
 | Is an answer, and the holder is stored and isn't stale | The same, since a contact that keeps answering is never displaced. |
-| Is an answer, and the holder is stale or only waiting | It's a *restart*. It's handled as it would be without the option, with the same result. Then the holder, if it's still there, is forgotten, and a place that this frees goes to the next in line. |
+| Is an answer, and the holder is stale or only waiting | It's a *restart*, and the holder is forgotten. |
+
+In a restart, if the holder is stored in the newcomer's bucket and the newcomer's identifier isn't stored, the result is `:replaced(holder)`. The newcomer goes last, stops waiting if it was, and splits nothing. Otherwise the holder leaves first, as by `remove`, and then the answer is handled as usual.
 
 **A peer that has restarted gets in once its old identifier is stale or gone.** Check the holder that the conflict names. A reply from the new identifier counts as a failure of the old one. When that's stale or gone, send the new one a request and report its answer, since the table doesn't remember it for you. If you're sure of a restart, `remove` the holder and report the answer again at once.
 

@@ -230,8 +230,7 @@ internal fn Bucket.offer(
   // Anyone can make up a mention, and a stale contact may be alive, as after our own outage.
   first_stale = @stored.find_where(entry => entry.is_stale(limits))
   if has_answered and first_stale is some(at) {
-    @waiting.retain(other => other.contact.id != contact.id)
-    return :replaced(@replace(at, Entry.fresh(contact, has_answered, now, limits)))
+    return :replaced(@give_place(at, contact, now, limits))
   }
 
   // Nor does a mention change a waiting contact that has answered.
@@ -244,6 +243,21 @@ internal fn Bucket.offer(
   }
 
   :waiting(@stored[first_stale else 0].contact)
+}
+
+// Gives a stored contact's place to a newcomer that has answered, and returns the one that lost it.
+internal fn Bucket.give_place(
+  edit self,
+  at: Int,
+  newcomer: Contact<n, Address>,
+  now: Time,
+  limits: Limits,
+) -> Contact<n, Address> {
+  require 0 <= at < @stored.size
+  proved require every entry in @stored { entry.contact.id != newcomer.id }
+
+  @waiting.retain(other => other.contact.id != newcomer.id)
+  @replace(at, Entry.fresh(newcomer, has_answered: true, now, limits))
 }
 
 fn Bucket.keep_waiting(edit self, take newcomer: Candidate<n, Address>, limits: Limits) {

@@ -224,52 +224,18 @@ fn Table.take_over(
 
   // One address can answer for many identifiers, so only the holder's own failures show that it has
   // stopped answering.
-  if @buckets[@bucket_index(holder.id)].protects(holder, @limits) { return :conflict(holder) }
+  index = @bucket_index(holder.id)
+  if @buckets[index].protects(holder, @limits) { return :conflict(holder) }
 
-  placement = @take_in(contact, has_answered: true)
-
-  // A holder that's still stored is stale, so the newcomer isn't waiting behind it.
-  spec home = @buckets[@bucket_index(holder.id)]
-  prove every entry in home.stored {
-    if entry.contact.id == holder.id {
-      (old self).stores(entry) and entry.contact == holder and entry.is_stale(@limits)
-    }
+  if index == @bucket_index(contact.id)
+      and not @has(contact.id)
+      and @buckets[index].position(holder.id) is some(at) {
+    return :replaced(@buckets[index].give_place(at, contact, @now, @limits))
   }
 
-  prove if @stores_contact(holder) {
-    (old self).stores_contact(holder)
-      and not (placement is :waiting(_) and @bucket_index(contact.id) == @bucket_index(holder.id))
-      and every other in home.waiting {
-        (old @buckets)[old @bucket_index(holder.id)].waiting.has(other)
-      }
-  }
-
-  spec midway = self
-  prove every entry: Entry<n, Address> {
-    if midway.may_succeed(entry, holder) { (old self).may_succeed(entry, holder) }
-  }
-
-  prove if placement is :waiting(_) {
-    @buckets[@bucket_index(contact.id)].waiting.has(Candidate { contact, has_answered: true })
-  }
-
-  prove every other: Contact<n, Address> {
-    if @holds_contact(other) and other.id == holder.id { other == holder }
-  }
-
-  prove @holds_contact(contact)
-
-  // The newcomer may have replaced it or pushed it out already, and then this does nothing.
+  // The holder leaves first, so that nobody is pushed out for want of the room that it took up.
   @remove(holder.id)
-
-  prove @has_forgotten(midway, holder)
-  prove if placement is :waiting(_) {
-    @buckets[@bucket_index(contact.id)].waiting.has(Candidate { contact, has_answered: true })
-      and @buckets[@bucket_index(contact.id)].stored
-        == midway.buckets[@bucket_index(contact.id)].stored
-  }
-
-  placement
+  @take_in(contact, has_answered: true)
 }
 
 // Finds the holder of a newcomer's address, in any bucket, if that has another identifier.

@@ -105,22 +105,6 @@ test "a stale contact that moves to a stale holder's address frees its own" {
   expect table.seen(peer(0x02, "C")) == :added
 }
 
-test "a restart replaces its bucket's first stale contact, and then forgets the holder too" {
-  var table = usual_table()
-  make_stale(edit table, peer(0x80, "A"))
-  make_stale(edit table, peer(0xc0, "B"))
-  table.seen(peer(0xf0, "D"))
-  expect table.answered(peer(0x90, "B")) == :replaced(peer(0x80, "A"))
-  expect stored_ids(table) == [[0x90, 0xf0], [0x01]] and waiting_ids(table) == []
-}
-
-test "a restart joins a full waiting list before the holder leaves it" {
-  var table = usual_table()
-  for contact in [peer(0x90, "D"), peer(0xa0, "E"), peer(0xb0, "F")] { table.seen(contact) }
-  expect table.answered(peer(0xd0, "F")) == :waiting(peer(0x80, "A"))
-  expect waiting_ids(table) == [0xa0, 0xd0]
-}
-
 test "no answer at its address displaces a contact that keeps answering" {
   var table = usual_table()
   for _ in 0..each(0, 2) { expect table.failed(peer(0x80, "A")) == :retry }
@@ -147,12 +131,7 @@ test "a peer that restarts gets in once its old identifier has failed its checks
     fail_at(edit table, now, former)
   }
 
-  expect table.answered(peer(0x40, "D")) == :added
-  if has_answered {
-    expect stored_ids(table) == [[0x80, 0xc0], [0x40], [0x01]]
-  } else {
-    expect stored_ids(table) == [[0x80, 0xc0], [0x01, 0x40]]
-  }
-
+  expect table.answered(peer(0x40, "D")) == if has_answered { :replaced(former) } else { :added }
+  expect stored_ids(table) == [[0x80, 0xc0], [0x01, 0x40]]
   expect entry_of(table, peer(0x40, "D")).is_good(table.limits)
 }
