@@ -1,7 +1,7 @@
 // With one per address, an answer can take an address from a holder with another identifier.
 import kbuckets { Contact, Limits, Table }
 import random
-import ./helpers { make_stale, peer, stored_ids, usual_table, waiting_ids }
+import ./helpers { entry_of, make_stale, peer, stored_ids, usual_limits, usual_table, waiting_ids }
 
 test "a waiting holder leaves a full list before the newcomer joins it" {
   var table = usual_table()
@@ -37,6 +37,33 @@ test "a newcomer that's stored replaces itself, and the next in line gets the ho
   table.seen(peer(0xf0, "D"))
   expect table.answered(peer(0x80, "B")) == :replaced(peer(0x80, "A"))
   expect table.contacts() == [peer(0xf0, "D"), peer(0x80, "B"), peer(0x01, "C")]
+}
+
+test "an answer replaces hearsay at its address, and then holds it" {
+  var table = Table<1, Text>.new([0], usual_limits)
+  table.seen(peer(0x80, "A"))
+  expect table.answered(peer(0x02, "A")) == :replaced(peer(0x80, "A"))
+  expect table.answered(peer(0x03, "A")) == :conflict(peer(0x02, "A"))
+}
+
+test "hearsay from the waiting list gives up its address to an answer" {
+  var table = usual_table()
+  expect table.seen(peer(0xf0, "D")) == :waiting(peer(0x80, "A"))
+  table.remove([0x80])
+  expect table.has([0xf0])
+  expect table.answered(peer(0x02, "D")) == :added
+  expect stored_ids(table) == [[0xc0], [0x01, 0x02]]
+}
+
+test "a stored holder that only answered while it waited keeps its address until it's stale" {
+  var table = usual_table()
+  expect table.answered(peer(0xf0, "D")) == :waiting(peer(0x80, "A"))
+  table.remove([0x80])
+  expect not entry_of(table, peer(0xf0, "D")).is_good(table.limits)
+  expect table.answered(peer(0x02, "D")) == :conflict(peer(0xf0, "D"))
+  make_stale(edit table, peer(0xf0, "D"))
+  expect table.has([0xf0])
+  expect table.answered(peer(0x02, "D")) == :added
 }
 
 type Peer = Contact<1, Text>
