@@ -92,8 +92,10 @@ fn Model.report(edit self, peer: Peer<n>, has_answered: Bool) -> Placement<n, Te
   placement = trial.place(peer, has_answered)
   if placement is :own_id | :conflict(_) { return placement }
   holder = holders[0]
-  may_be_alive =
-    @stored.any(record => record.peer == holder and record.failures.size < @limits.failure_limit)
+  may_be_alive = @stored.any(record => {
+    record.peer == holder and not record.is_hearsay and record.failures.size < @limits.failure_limit
+  })
+
   if not has_answered or may_be_alive { return :conflict(holder) }
   neighbors = @stored_in(@bucket_of(peer)).map(record => record.peer.id)
   if neighbors.has(holder.id) and not neighbors.has(peer.id) {

@@ -82,18 +82,24 @@ fn holds(table: Table<1, Text>, contact: Peer) -> Bool {
   held_in(table, table.bucket_index(contact.id)).has(contact)
 }
 
-fn random_table(limits: Limits, seed: u64) -> Table<1, Text> {
-  var rng = random.new(seed), table = Table<1, Text>.new([0], limits)
+// A table after some random reports, and those in it who have answered since they entered.
+fn random_table(limits: Limits, seed: u64) -> (Table<1, Text>, List<Peer>) {
+  var rng = random.new(seed), table = Table<1, Text>.new([0], limits), answerers = List<Peer>()
   for _ in 0..rng.below(60) {
     contact = peers[rng.below(peers.size)]
     match rng.below(3) {
       0 => table.seen(contact)
       1 => table.failed(table.get(contact.id) else contact)
-      else => table.answered(contact)
+      else => {
+        table.answered(contact)
+        answerers.push(contact)
+      }
     }
+
+    answerers.retain(other => holds(table, other))
   }
 
-  table
+  (table, answerers)
 }
 
 test "in the holder's bucket, a restart forgets only the holder and whoever it replaced" (
@@ -103,7 +109,7 @@ test "in the holder's bucket, a restart forgets only the holder and whoever it r
   seed: u64,
 ) {
   limits = Limits { bucket_size, waiting_size, failure_limit, one_per_address: true }
-  before = random_table(limits, seed)
+  (before, _) = random_table(limits, seed)
   for index in 0..before.buckets.size {
     for holder in held_in(before, index) {
       for id in ids {
@@ -113,5 +119,24 @@ test "in the holder's bucket, a restart forgets only the holder and whoever it r
         expect bystanders.all(other => holds(table, other) or placement == :replaced(other))
       }
     }
+  }
+}
+
+test "an answer is refused its address just if a stored holder has answered and isn't stale" (
+  bucket_size: Few,
+  waiting_size: Few,
+  failure_limit: Few,
+  seed: u64,
+) {
+  limits = Limits { bucket_size, waiting_size, failure_limit, one_per_address: true }
+  (before, answerers) = random_table(limits, seed)
+  alive = answerers.filter(it => before.has(it.id) and not entry_of(before, it).is_stale(limits))
+  for contact in peers {
+    var table = copy before
+    placement = table.answered(contact)
+    expect alive.all(other => table.get(other.id) == other)
+    if placement is :conflict(other) and other.id == contact.id { continue }
+    is_refused = alive.any(other => other.address == contact.address and other.id != contact.id)
+    expect holds(table, contact) == not is_refused
   }
 }
