@@ -1,14 +1,14 @@
 # Notes
 
 ## Open questions about the spec
-**Should an answer under a new identifier displace its address's holder, if that's stored and isn't stale?** The ticket on *one per address* takes such an answer as a restart, and forgets the holder. But the holder may still be answering, so that breaks rule 1, which is in SPEC.md and which the ticket doesn't name. Rule 1 is kept: the answer is a conflict that names the holder, and changes nothing. As everywhere else, that protects any stored contact until it's stale, even one that has yet to answer. The price is that a peer that restarts only gets in once its old identifier is stale or removed. A yes would need an exception to rule 1.
+None.
 
 ## Rules that must always hold
-1. A contact that keeps answering is never displaced by a newcomer.
+1. A stored contact that has answered and isn't stale is never displaced by a newcomer. Nor is stored hearsay that isn't stale, except by an answer at its address with one per address.
 2. No bucket, and no waiting list, ever exceeds its size.
 3. Each identifier belongs to exactly one bucket, chosen by how many leading bits it shares with ours, and is never held twice.
 4. Only the bucket that covers our own identifier splits, and a split loses nobody.
-5. A newcomer to a full bucket is kept waiting, and the table names a contact of that bucket to check, unless a split makes room, or it has answered and replaces a stale contact. One whose identifier is already stored doesn't wait, and nor does a mention at another address of a waiting contact that has answered, or one that's refused because its address has a holder.
+5. A newcomer to a full bucket is kept waiting, and the table names a contact of that bucket to check, unless a split makes room, or it has answered and replaces a stale contact or, in a restart, its address's holder. One whose identifier is already stored doesn't wait, and nor does a mention at another address of a waiting contact that has answered, or one that's refused because its address has a holder.
 6. A nearest lookup returns the closest stored contacts, in exact order of exclusive-or distance. The second lookup does the same among good contacts alone.
 7. A program that imports the package can be released without proving the package's claims again.
 8. No run of mentions (reports by `seen`), however long, removes a stored contact or changes its address.
@@ -20,6 +20,7 @@
 14. With one per address, no two contacts in the table, stored or waiting, ever have the same address.
 15. Without it, which is the default, no call is affected by whether contacts share an address.
 16. With nobody waiting, failures never remove a stored contact that has answered, even if it only answered while it waited.
+17. In the holder's bucket, a restart forgets only the holder and any contact that its result names as replaced.
 
 ## Other rules
 - An answer only replaces a stale contact when there's no other room: a free place or a split comes first. The exceptions are a restart, and an answer from its own identifier at a new address, which replaces it at once.

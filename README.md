@@ -73,7 +73,7 @@ Each number is at least 1, and no limit or time is too large. A table has at mos
 | `seen` and `answered` return | Meaning |
 |-|-|
 | `:added` | It's now stored. |
-| `:replaced(old)` | It answered, and is now stored in place of a stale contact. |
+| `:replaced(old)` | It answered, and is now stored in place of a stale contact or, in a [restart](#one-per-address), of its address's holder. |
 | `:known` | It was stored already. |
 | `:waiting(contact)` | Its bucket is full, so it waits. **Check `contact`,** which is the bucket's first stale contact, or else its first: the one that has gone longest since it answered or was stored. |
 | `:conflict(contact)` | It was ignored, since `contact` has its identifier at another address. **Check `contact`.** That's a stored contact or, after a mention, may be a waiting one that has answered. With one per address, it may instead be the stored or waiting contact that holds its address. |
@@ -103,12 +103,12 @@ If you report a contact whose address has a holder with another identifier, the 
 |-|-|
 | Would be `:own_id` or a `:conflict` without the option | It has that same result, and nothing changes. |
 | Is a mention | It's a `:conflict` that names the holder, and nothing changes. |
-| Is an answer, and the holder is stored and isn't stale | The same, since a contact that keeps answering is never displaced. |
-| Is an answer, and the holder is stale or only waiting | It's a *restart*, and the holder is forgotten. |
+| Is an answer, and the holder is stored, has answered (even if only while it waited) and isn't stale | The same, since a contact that keeps answering is never displaced. |
+| Is an answer, and the holder is stale, hearsay or only waiting | It's a *restart*, and the holder is forgotten. |
 
 In a restart, if the holder is stored in the newcomer's bucket and the newcomer's identifier isn't stored, the result is `:replaced(holder)`. The newcomer goes last, stops waiting if it was, and splits nothing. Otherwise the holder leaves first, as by `remove`, and then the answer is handled as usual.
 
-**A peer that has restarted gets in once its old identifier is stale or gone.** Check the holder that the conflict names. A reply from the new identifier counts as a failure of the old one. When that's stale or gone, send the new one a request and report its answer, since the table doesn't remember it for you. If you're sure of a restart, `remove` the holder and report the answer again at once.
+**A peer that has restarted gets in once its old identifier is stale or gone,** or at once if that's hearsay or only waiting. Check the holder that the conflict names. A reply from the new identifier counts as a failure of the old one. When that's stale or gone, send the new one a request and report its answer, since the table doesn't remember it for you. If you're sure of a restart, `remove` the holder and report the answer again at once.
 
 **Two addresses are the same only if they're equal,** by your Address type's `==`. So two ports of one machine count as two addresses, as do two spellings of one address.
 

@@ -38,7 +38,7 @@ pub data Limits {
 pub type Placement<n, Address: Owned + Copy + Equal> =
   // It's now stored, in a free place.
   | added
-  // It answered, and is now stored in place of this stale contact.
+  // It answered, and is now stored in place of this contact, which was stale or held its address.
   | replaced(Contact<n, Address>)
   // It was stored already.
   | known
@@ -147,9 +147,12 @@ internal fn Bucket.address_rival(self, contact: Contact<n, Address>) -> Contact<
     else @waiting.first_where(other => other.contact.is_rival_of(contact))?.contact
 }
 
-// Whether a contact is stored here and isn't stale, so that no newcomer may displace it.
-internal fn Bucket.protects(self, contact: Contact<n, Address>, limits: Limits) -> Bool {
-  @stored.any(entry => entry.contact == contact and not entry.is_stale(limits))
+// Whether a contact is stored here, has answered and isn't stale, so that no newcomer may displace
+// it.
+internal fn Bucket.protects(self, id: [u8; n], limits: Limits) -> Bool {
+  @stored.any(
+    entry => entry.contact.id == id and not (entry.is_hearsay() or entry.is_stale(limits))
+  )
 }
 
 // The contact that `offer` would name in a conflict, since it keeps its identifier from moving.

@@ -132,7 +132,8 @@ pub fn Table.seen(edit self, contact: Contact<n, Address>) -> ignorable Placemen
 
 // Reports a contact that answered a request. A stored one has its failures cleared, and becomes the
 // last of its bucket to be checked. Any other is a newcomer, which can replace a stale contact.
-// With one per address, a newcomer also takes its address from a holder that's stale or waiting.
+// With one per address, a newcomer also takes its address from a holder that's stale, waiting or
+// hearsay.
 pub fn Table.answered(edit self, contact: Contact<n, Address>) -> ignorable Placement<n, Address> {
   spec renewed = bucket.new_entry(contact, has_answered: true, old @now, old @limits)
   spec rival = (old self).holder_in_the_way(contact)
@@ -225,7 +226,7 @@ fn Table.take_over(
   // One address can answer for many identifiers, so only the holder's own failures show that it has
   // stopped answering.
   index = @bucket_index(holder.id)
-  if @buckets[index].protects(holder, @limits) { return :conflict(holder) }
+  if @buckets[index].protects(holder.id, @limits) { return :conflict(holder) }
 
   if index == @bucket_index(contact.id)
       and not @has(contact.id)

@@ -124,14 +124,13 @@ test "nor can a stale contact move to its address" {
 test "a peer that restarts gets in once its old identifier has failed its checks" {
   var table = usual_table()
   former = peer(0x02, "D")
-  has_answered = each(false, true)
-  if has_answered { table.answered(former) } else { table.seen(former) }
+  table.answered(former)
   for now in [0, 10, 20] {
     expect table.answered(peer(0x40, "D")) == :conflict(former)
     fail_at(edit table, now, former)
   }
 
-  expect table.answered(peer(0x40, "D")) == if has_answered { :replaced(former) } else { :added }
+  expect table.answered(peer(0x40, "D")) == :replaced(former)
   expect stored_ids(table) == [[0x80, 0xc0], [0x01, 0x40]]
   expect entry_of(table, peer(0x40, "D")).is_good(table.limits)
 }

@@ -154,5 +154,25 @@ test "the largest table finds the holder of each address, and lets each peer res
   expect table.contacts().map(it => it.address) == before.contacts().map(it => it.address)
 }
 
+test "real peers take their addresses back from the largest table of hearsay" {
+  var rng = random.new(6), table = Table<32, Int>.new([0; 32], Limits { one_per_address: true })
+  for address in 0..256 * 30 {
+    table.seen(Contact { id: id_at<32>(address / 30, edit rng), address })
+  }
+
+  // These buckets have so many identifiers that a random one is new.
+  before = table
+  for depth, bucket in before.buckets[..200] {
+    for entry in bucket.stored {
+      real = Contact { ..entry.contact, id: id_at<32>(depth, edit rng) }
+      expect table.answered(real) == :replaced(entry.contact)
+    }
+
+    expect table.buckets[depth].waiting == bucket.waiting
+  }
+
+  expect table.nearest_good(table.own_id, 5051).size == 4000
+}
+
 test "the largest table of 20-byte identifiers" { fill_every_bucket<20>() }
 test "the largest table of 32-byte identifiers" { fill_every_bucket<32>() }
