@@ -41,6 +41,8 @@ demo/main.stet is a longer example, in which peers come and go.
 
 A `Table<n, Address>` has identifiers of n bytes, from 1 to 4,095, which are plain `[u8; n]` arrays. An Address is any type of yours that owns its data, can be copied and has `==`. An address has to equal itself, or the table won't recognize it, so keep a NaN out of it.
 
+**An address's `==` has to compare everything that's needed to reach the peer,** such as the port as well as the host. The table can't tell equal addresses apart. If `==` ignores the port, then a mention of a live peer at a false port is `:known`, and failures at that port count against the live peer. So anyone can make it stale, and have it replaced. On the other hand, if `==` compares something that changes, such as a latency, each change looks like a move to another address.
+
 | Call | What it does |
 |-|-|
 | `Table.new(own_id, limits)` | Makes an empty table. The limits can be left out. |
@@ -110,7 +112,7 @@ In a restart, if the holder is stored in the newcomer's bucket and the newcomer'
 
 **A peer that has restarted gets in once its old identifier is stale or gone,** or at once if that's hearsay or only waiting. Check the holder that the conflict names. A reply from the new identifier counts as a failure of the old one. When that's stale or gone, send the new one a request and report its answer, since the table doesn't remember it for you. If you're sure of a restart, `remove` the holder and report the answer again at once.
 
-**Two addresses are the same only if they're equal,** by your Address type's `==`. So two ports of one machine count as two addresses, as do two spellings of one address.
+**Two addresses are the same only if they're equal,** by your Address type's `==`. So two ports of one machine count as two addresses, as do two spellings of one address. Don't have `==` ignore the port to count each machine once, since [a false port then counts against a live peer](#using-it).
 
 With the option on, a report takes time in proportion to the number of contacts, unless it's of one that's already stored. See [Speed](#speed).
 

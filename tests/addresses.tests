@@ -1,4 +1,5 @@
 // With one per address, an address is held by at most one identifier.
+import kbuckets { Contact, Table }
 import ./helpers { entry_of, fail_at, make_stale, peer, stored_ids, usual_table, waiting_ids }
 
 test "a mention at a held address is a conflict, whichever bucket has the holder" {
@@ -133,4 +134,20 @@ test "a peer that restarts gets in once its old identifier has failed its checks
   expect table.answered(peer(0x40, "D")) == :replaced(former)
   expect stored_ids(table) == [[0x80, 0xc0], [0x01, 0x40]]
   expect entry_of(table, peer(0x40, "D")).is_good(table.limits)
+}
+
+type Machine { host: Text, port: u16 }
+
+Machine is Equal {
+  fn equals(self, other: Machine) -> Bool { @host == other.host }
+}
+
+// README.md warns of this.
+test "if equality ignores the port, failures at a false one count against the live peer" {
+  var table = Table<1, Machine>.new([0])
+  table.answered(Contact { id: [0x80], address: Machine { host: "A", port: 6881 } })
+  made_up = Contact<1, Machine> { id: [0x80], address: Machine { host: "A", port: 9 } }
+  expect table.seen(made_up) == :known
+  expect List.filled_by(3, _ => table.failed(made_up)) == [:retry, :retry, :stale]
+  expect table.get([0x80])?.address.port == 6881
 }
