@@ -195,6 +195,9 @@ These rules are proved for any limits, for identifiers of 20 and 32 bytes with T
 **Keeping a place**
 - A stored contact that answers again before it reaches the failure limit keeps its place and its address, unless you remove it.
 - Once the table has been told a time, a stored contact with no failures takes at least (failure limit − 1) pauses to become stale or be replaced. Until it's told one, every failure counts.
+- Those two have one exception: with one per address, hearsay gives way to an answer at its address. No newcomer displaces a stored contact that has answered and isn't stale.
+- With nobody waiting, a failure never removes a stored contact that has answered, nor any stored contact while none is good.
+- A contact only stops being hearsay by its own answer, and never becomes hearsay again while it's stored or waiting.
 - No run of mentions removes a stored contact or changes its address, even if it's stale.
 - Of the contacts that wait at a bucket and have answered, a run of mentions pushes out at most the oldest, and only if they filled the whole list. No mention changes the address of one that still waits.
 
@@ -206,15 +209,16 @@ These rules are proved for any limits, for identifiers of 20 and 32 bytes with T
 
 **Reports**
 - A contact only gets in by being seen or by answering, at that address. One that was removed or replaced doesn't come back until it's reported again.
-- A newcomer that isn't ignored takes a free place if there is one. If not, and it answered, it replaces its bucket's first stale contact. Failing that, it goes last on the waiting list. A mention of one that already waits and has answered changes nothing.
+- Apart from a restart, a newcomer that isn't ignored takes a free place if there is one. If not, and it answered, it replaces its bucket's first stale contact. Failing that, it goes last on the waiting list. A mention of one that already waits and has answered changes nothing.
 - A full waiting list makes room by forgetting its oldest that hasn't answered, or else its oldest.
 - A contact goes last in its bucket when it's stored, and each time that it answers after that.
-- Each failure of a stored contact counts once, unless it's too soon. If it counts at or past the limit the next in line takes its place, and if nobody is waiting it stays. The next in line also gets a place that `remove` frees.
+- Each failure of a stored contact counts once, unless it's too soon. If it counts at or past the limit the next in line takes its place, and if nobody is waiting it stays, unless it's hearsay and the table stores a good contact. Then it's dropped. The next in line also gets a place that `remove` frees.
 - `seen`, `answered`, `failed` and `remove` return what the tables above say, including whom to check, and change nothing else. Apart from a split or a restart, each touches only one bucket.
 
 **One per address**
 - With the option on, no two contacts, stored or waiting, ever have the same address.
-- A report at an address that another identifier holds does just what [that section's table](#one-per-address) says. So any stored holder that isn't stale keeps out a peer that answers there, even if the holder was made up and has never answered.
+- A report at an address that another identifier holds does just what [that section's table](#one-per-address) says. So a holder only keeps out a peer that answers there if it's stored, has answered and isn't stale.
+- In the holder's bucket, a restart forgets only the holder, any contact that its result names as replaced, and the newcomer's own old address.
 - The option affects no other report. With it off, sharing an address makes no difference.
 
 **Lookups**

@@ -196,7 +196,16 @@ internal fn Bucket.offer(
   claim (old self).id_conflict(contact, has_answered, limits)
     == if result is :conflict(holder) { holder } else { none }
   claim has_answered or spares_answered(old @waiting, @waiting, limits)
-  claim every other in @waiting { other.contact == contact or (old @waiting).has(other) }
+  claim every other in @waiting {
+    other == Candidate { contact, has_answered } or (old @waiting).has(other)
+  }
+
+  claim every other in old @waiting {
+    @waiting.has(other)
+      or other.contact.id == contact.id
+      or (result is :waiting(_) and old @waiting.size == limits.waiting_size)
+  }
+
   claim every entry in old @stored {
     @stored.has(entry)
       or (has_answered
@@ -258,6 +267,10 @@ internal fn Bucket.give_place(
 ) -> Contact<n, Address> {
   require 0 <= at < @stored.size
   proved require every entry in @stored { entry.contact.id != newcomer.id }
+
+  claim if (old self).keeps_to(limits) { @keeps_to(limits) }
+  claim result == (old @stored)[at].contact
+  claim is_place_given(old self, self, at, newcomer, now, limits)
 
   @waiting.retain(other => other.contact.id != newcomer.id)
   @replace(at, Entry.fresh(newcomer, has_answered: true, now, limits))
@@ -324,7 +337,16 @@ internal fn Bucket.record_failure(
   proved require @keeps_to(limits)
 
   claim @keeps_to(limits)
-  claim is_failure_counted(old self, self, contact, now, knows_time, limits, result)
+  claim is_failure_counted(
+    old self,
+    self,
+    contact,
+    now,
+    knows_time,
+    limits,
+    drops_hearsay: false,
+    result,
+  )
   claim every id: [u8; n] {
     if @holds(id) { (old self).holds(id) }
   }
@@ -338,8 +360,8 @@ internal fn Bucket.record_failure(
       result == :retry
         and @stored.any(after => after.contact == contact and after.failures == entry.failures + 1)
     } else if next_in_line(old @waiting) is some(successor) {
-      result == :replaced_by(successor)
-        and @stored.has(Entry { contact: successor, due: now })
+      result == :replaced_by(successor.contact)
+        and @stored.has(successor.promoted(now))
         and not @holds(contact.id)
     } else {
       result == :stale and @stored.any(after => after.contact == contact and after.is_stale(limits))
@@ -529,12 +551,17 @@ pub spec fn Bucket.keeps_to(self, limits: Limits) -> Bool {
 // The newest waiting contact that has answered, or the newest of all if none has.
 pub spec fn next_in_line<n, Address: Owned + Copy + Equal>(
   waiting: [Candidate<n, Address>],
-) -> Contact<n, Address>? {
+) -> Candidate<n, Address>? {
   if waiting.find_last_where(other => other.has_answered) is some(at) {
-    waiting[at].contact
+    waiting[at]
   } else {
-    waiting.last()?.contact
+    waiting.last()
   }
+}
+
+// Its entry once it gets a place. It's due at once, and is hearsay just if it was before.
+pub spec fn Candidate.promoted(self, now: Time) -> Entry<n, Address> {
+  Entry { contact: @contact, answered_while_waiting: @has_answered, due: now }
 }
 
 // Whether this is the first stale contact, or the first of all if none is stale.
@@ -612,6 +639,21 @@ pub spec fn is_offer_settled<n, Address: Owned + Copy + Equal>(
   }
 }
 
+// Whether a newcomer's answer has replaced the contact at this position, and it no longer waits.
+pub spec fn is_place_given<n, Address: Owned + Copy + Equal>(
+  before: Bucket<n, Address>,
+  after: Bucket<n, Address>,
+  at: Int,
+  newcomer: Contact<n, Address>,
+  now: Time,
+  limits: Limits,
+) -> Bool {
+  require 0 <= at < before.stored.size
+
+  after.stored == before.stored.without(at) + [new_entry(newcomer, has_answered: true, now, limits)]
+    and after.waiting == before.waiting.filter(other => other.contact.id != newcomer.id)
+}
+
 // The most that any number of mentions can do to those on a waiting list who have answered. They
 // can only push out the oldest of a list that has nobody else, and after that it does have.
 pub spec fn spares_answered<n, Address: Owned + Copy + Equal>(
@@ -652,13 +694,13 @@ pub spec fn is_promoted<n, Address: Owned + Copy + Equal>(
   before: Bucket<n, Address>,
   after: Bucket<n, Address>,
   at: Int,
-  successor: Contact<n, Address>,
+  successor: Candidate<n, Address>,
   now: Time,
 ) -> Bool {
   require 0 <= at < before.stored.size
 
-  after.stored == before.stored.without(at) + [Entry { contact: successor, due: now }]
-    and before.waiting.find_where(other => other.contact == successor) is some(place)
+  after.stored == before.stored.without(at) + [successor.promoted(now)]
+    and before.waiting.find_where(other => other.contact.id == successor.contact.id) is some(place)
     and after.waiting == before.waiting.without(place)
 }
 
@@ -680,6 +722,7 @@ pub spec fn is_failure_counted<n, Address: Owned + Copy + Equal>(
   now: Time,
   knows_time: Bool,
   limits: Limits,
+  drops_hearsay: Bool,
   setback: Setback<n, Address>,
 ) -> Bool {
   if before.stored.find_where(entry => entry.contact == contact) is some(at) {
@@ -687,7 +730,13 @@ pub spec fn is_failure_counted<n, Address: Owned + Copy + Equal>(
     if is_too_soon(before.stored[at], now, knows_time, limits) {
       setback == :too_soon and after == before
     } else if failures == limits.failure_limit and next_in_line(before.waiting) is some(successor) {
-      setback == :replaced_by(successor) and is_promoted(before, after, at, successor, now)
+      setback == :replaced_by(successor.contact) and is_promoted(before, after, at, successor, now)
+    } else if failures == limits.failure_limit
+        and drops_hearsay
+        and before.stored[at].is_hearsay() {
+      setback == :dropped
+        and after.stored == before.stored.without(at)
+        and after.waiting == before.waiting
     } else {
       delay = if failures < limits.failure_limit { limits.pause } else { limits.check_interval }
       counted = Entry { ..before.stored[at], failures, failed_at: now, due: now + delay }

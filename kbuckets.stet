@@ -40,7 +40,7 @@ pub type Table<n, Address: Owned + Copy + Equal> {
   claim every method { @own_id == old @own_id and @limits == old @limits }
   claim every method except [set_time] { @now == old @now and @knows_time == old @knows_time }
   claim every method except [next_refresh] { @has_kept_refreshes(old self) }
-  // A new table has no shared address. A restart has one midway, so only the public calls say this.
+  // A new table has no shared address. Only the public calls look for an address's holder.
   claim every pub method {
     if @limits.one_per_address and (old self).has_distinct_addresses() { @has_distinct_addresses() }
   }
@@ -96,6 +96,7 @@ pub fn Table.seen(edit self, contact: Contact<n, Address>) -> ignorable Placemen
   }
 
   claim @has_spared_answered(old self)
+  claim @has_kept_answers(old self, answerer: none)
 
   // A mention of a waiting contact that has answered changes nothing, whatever address it gives.
   claim every candidate in (old @buckets)[old @bucket_index(contact.id)].waiting {
@@ -140,8 +141,11 @@ pub fn Table.answered(edit self, contact: Contact<n, Address>) -> ignorable Plac
 
   claim every entry: Entry<n, Address> {
     if (old self).stores(entry) and not @stores(entry) and entry.contact != contact {
-      entry.failures >= @limits.failure_limit
-        and (result == :replaced(entry.contact) or rival == entry.contact)
+      if entry.failures >= @limits.failure_limit {
+        result == :replaced(entry.contact) or rival == entry.contact
+      } else {
+        entry.is_hearsay() and rival == entry.contact
+      }
     }
   }
 
@@ -159,6 +163,7 @@ pub fn Table.answered(edit self, contact: Contact<n, Address>) -> ignorable Plac
     if @holds_contact(other) { (old self).holds_contact(other) or other == contact }
   }
 
+  claim @has_kept_answers(old self, answerer: contact)
   claim if (old self).stores_contact(contact) { result == :known and @stores(renewed) }
 
   claim if (old self).stores_contact(contact) {
@@ -169,6 +174,7 @@ pub fn Table.answered(edit self, contact: Contact<n, Address>) -> ignorable Plac
 
   claim if rival is some(holder) {
     @has_settled_restart(old self, contact, holder, result)
+      and @has_spared_bystanders(old self, contact, holder, result)
   } else if not (old self).stores_contact(contact) {
     @has_taken_in(old self, contact, has_answered: true, result)
   }
@@ -176,6 +182,7 @@ pub fn Table.answered(edit self, contact: Contact<n, Address>) -> ignorable Plac
   claim @is_placed(contact, has_answered: true, result)
   claim @buckets.size == old @buckets.size or (old self).overflows_own_bucket(contact.id)
   claim @has_split_as_needed(old self, contact.id, result)
+    or (result is :replaced(holder) and rival == holder and @buckets.size == old @buckets.size)
 
   if @limits.one_per_address and @address_rival(contact) is some(holder) {
     return @take_over(contact, holder)
@@ -198,10 +205,14 @@ fn Table.take_over(
   proved require @holder_in_the_way(contact) == holder
 
   claim @has_settled_restart(old self, contact, holder, result)
+  claim @has_spared_bystanders(old self, contact, holder, result)
   claim every entry: Entry<n, Address> {
     if (old self).stores(entry) and not @stores(entry) {
-      entry.failures >= @limits.failure_limit
-        and (result == :replaced(entry.contact) or entry.contact == holder)
+      if entry.failures >= @limits.failure_limit {
+        result == :replaced(entry.contact) or entry.contact == holder
+      } else {
+        entry.is_hearsay() and entry.contact == holder
+      }
     }
   }
 
@@ -217,9 +228,11 @@ fn Table.take_over(
     if @holds_contact(other) { (old self).holds_contact(other) or other == contact }
   }
 
+  claim @has_kept_answers(old self, answerer: contact)
   claim @is_placed(contact, has_answered: true, result)
   claim @buckets.size == old @buckets.size or (old self).overflows_own_bucket(contact.id)
   claim @has_split_as_needed(old self, contact.id, result)
+    or (result == :replaced(holder) and @buckets.size == old @buckets.size)
 
   if @id_conflict(contact, has_answered: true) is some(other) { return :conflict(other) }
 
@@ -236,7 +249,22 @@ fn Table.take_over(
 
   // The holder leaves first, so that nobody is pushed out for want of the room that it took up.
   @remove(holder.id)
-  @take_in(contact, has_answered: true)
+
+  spec midway = self
+  prove @has_only_changed(old self, index)
+  prove bucket.is_removed((old @buckets)[index], @buckets[index], holder.id, @now, holder)
+  prove @has(contact.id) == (old self).has(contact.id)
+  prove @id_conflict(contact, has_answered: true) is none
+  prove if index == @bucket_index(contact.id) and not @has(contact.id) {
+    @buckets[index].waiting.size < @limits.waiting_size and index != @buckets.size - 1
+  }
+
+  placement = @take_in(contact, has_answered: true)
+  prove @holds_contact(contact) and not @holds_contact(holder)
+  prove if midway.has(contact.id) { placement is not :waiting(_) }
+  prove @has_settled_restart(old self, contact, holder, placement)
+  prove @has_spared_bystanders(old self, contact, holder, placement)
+  placement
 }
 
 // Finds the holder of a newcomer's address, in any bucket, if that has another identifier.
@@ -293,6 +321,20 @@ fn Table.take_in(
 
   claim every other: Contact<n, Address> {
     if @holds_contact(other) { (old self).holds_contact(other) or other == contact }
+  }
+
+  claim @has_kept_answers(old self, answerer: if has_answered { contact } else { none })
+
+  // Nobody else is forgotten, unless the newcomer joins their waiting list when it's full.
+  claim every other: Contact<n, Address> {
+    if (old self).holds_contact(other) and not @holds_contact(other) {
+      other.id == contact.id
+        or result == :replaced(other)
+        or (result is :waiting(_)
+          and (old self).bucket_index(other.id) == (old self).bucket_index(contact.id)
+          and (old @buckets)[(old self).bucket_index(other.id)].waiting.size
+            == @limits.waiting_size)
+    }
   }
 
   claim (old self).id_conflict(contact, has_answered)
@@ -354,18 +396,27 @@ pub fn Table.failed(edit self, contact: Contact<n, Address>) -> ignorable Setbac
 
   claim @knows_time or result != :too_soon
 
+  // With nobody waiting, our own outage costs us no contact that has answered, and while nobody is
+  // good it costs us none at all.
+  claim every entry in before.stored {
+    if before.waiting.size == 0 and not (entry.is_hearsay() and (old self).stores_good_from(0)) {
+      @stores_contact(entry.contact)
+    }
+  }
+
   // Nobody becomes stored but the next in line, in place of one that's at the limit.
   claim every other: Contact<n, Address> {
     if @stores_contact(other) and not (old self).stores_contact(other) {
       result == :replaced_by(other)
-        and bucket.next_in_line(before.waiting) == other
+        and bucket.next_in_line(before.waiting)?.contact == other
         and before.stored.any(
           entry => entry.contact == contact and entry.failures + 1 >= @limits.failure_limit
         )
     }
   }
 
-  claim every i, each in @buckets { i == home or each == (old @buckets)[i] }
+  claim @has_kept_answers(old self, answerer: none)
+  claim @has_only_changed(old self, home)
   claim bucket.is_failure_counted(
     before,
     @buckets[home],
@@ -373,6 +424,7 @@ pub fn Table.failed(edit self, contact: Contact<n, Address>) -> ignorable Setbac
     @now,
     @knows_time,
     @limits,
+    drops_hearsay: (old self).stores_good_from(0),
     result,
   )
 
@@ -410,7 +462,7 @@ pub fn Table.remove(edit self, id: Id<n>) -> ignorable Contact<n, Address>? {
   // Nobody becomes stored but the next in line, in place of a stored one.
   claim every other: Contact<n, Address> {
     if @stores_contact(other) and not (old self).stores_contact(other) {
-      bucket.next_in_line(before.waiting) == other and (old self).has(id)
+      bucket.next_in_line(before.waiting)?.contact == other and (old self).has(id)
     }
   }
 
@@ -425,7 +477,8 @@ pub fn Table.remove(edit self, id: Id<n>) -> ignorable Contact<n, Address>? {
   }
 
   claim if result is some(removed) { removed.id == id and (old self).holds_contact(removed) }
-  claim every i, each in @buckets { i == home or each == (old @buckets)[i] }
+  claim @has_kept_answers(old self, answerer: none)
+  claim @has_only_changed(old self, home)
   claim bucket.is_removed(before, @buckets[home], id, @now, result)
 
   @buckets[@bucket_index(id)].remove(id, @now, @limits)
@@ -441,7 +494,8 @@ fn Table.make_room(edit self, id: Id<n>) {
   // A split loses nobody, and leaves the farther buckets alone.
   claim every entry: Entry<n, Address> { @stores(entry) == (old self).stores(entry) }
   claim every other: Contact<n, Address> {
-    if @holds_contact(other) { (old self).holds_contact(other) }
+    @holds_contact(other) == (old self).holds_contact(other)
+      and @has_heard_from(other) == (old self).has_heard_from(other)
   }
 
   claim every i in 0..last { @buckets[i] == (old @buckets)[i] }
@@ -820,6 +874,28 @@ pub spec fn Table.holds_contact(self, contact: Contact<n, Address>) -> Bool {
     or @buckets[@bucket_index(contact.id)].waiting.any(other => other.contact == contact)
 }
 
+// Whether this contact is stored or waiting, and isn't hearsay.
+pub spec fn Table.has_heard_from(self, contact: Contact<n, Address>) -> Bool {
+  home = @buckets[@bucket_index(contact.id)]
+  home.stored.any(
+    entry => entry.contact == contact and (entry.has_answered or entry.answered_while_waiting)
+  ) or home.waiting.any(other => other.contact == contact and other.has_answered)
+}
+
+// Whether nobody who's still held has become hearsay, and only the answerer has stopped being so.
+pub spec fn Table.has_kept_answers(
+  self,
+  before: Table<n, Address>,
+  answerer: Contact<n, Address>?,
+) -> Bool {
+  (every other: Contact<n, Address> {
+    if before.has_heard_from(other) and @holds_contact(other) { @has_heard_from(other) }
+  })
+    and every other: Contact<n, Address> {
+      if @has_heard_from(other) { before.has_heard_from(other) or answerer == other }
+    }
+}
+
 // Whether no two contacts, stored or waiting, have the same address.
 pub spec fn Table.has_distinct_addresses(self) -> Bool {
   every a: Contact<n, Address> {
@@ -837,8 +913,7 @@ pub spec fn Table.holder_in_the_way(self, contact: Contact<n, Address>) -> Conta
 // Whether this is the entry that a waiting contact would have, in the place of a stored one.
 pub spec fn Table.may_succeed(self, entry: Entry<n, Address>, stored: Contact<n, Address>) -> Bool {
   @stores_contact(stored)
-    and entry == Entry { contact: entry.contact, due: @now }
-    and @buckets[@bucket_index(stored.id)].waiting.any(other => other.contact == entry.contact)
+    and @buckets[@bucket_index(stored.id)].waiting.any(other => entry == other.promoted(@now))
 }
 
 pub spec fn Table.overflows_own_bucket(self, id: Id<n>) -> Bool {
@@ -962,38 +1037,63 @@ pub spec fn Table.has_settled_restart(
   holder: Contact<n, Address>,
   placement: Placement<n, Address>,
 ) -> Bool {
-  may_be_alive = before.buckets[before.bucket_index(holder.id)].stored.any(
-    entry => entry.contact == holder and entry.failures < @limits.failure_limit
-  )
+  index = before.bucket_index(holder.id)
+  home = before.buckets[index]
+  may_be_alive = home.stored.any(entry => {
+    entry.contact.id == holder.id
+      and not entry.is_hearsay()
+      and entry.failures < @limits.failure_limit
+  })
+
   if before.id_conflict(contact, has_answered: true) is some(other) {
-    placement == :conflict(other) and identical(self, before)
-  } else if may_be_alive {
-    placement == :conflict(holder) and identical(self, before)
+    return placement == :conflict(other) and identical(self, before)
+  }
+
+  if may_be_alive {
+    return placement == :conflict(holder) and identical(self, before)
+  }
+
+  if not @holds_contact(contact) or @holds_contact(holder) { return false }
+  if index == before.bucket_index(contact.id)
+      and not before.has(contact.id)
+      and home.stored.find_where(entry => entry.contact.id == holder.id) is some(at) {
+    placement == :replaced(holder)
+      and @has_only_changed(before, index)
+      and bucket.is_place_given(home, @buckets[index], at, contact, @now, @limits)
   } else {
-    @holds_contact(contact) and not @holds_contact(holder) and any midway: Table<n, Address> {
+    any midway: Table<n, Address> {
       midway.own_id == @own_id
-        and midway.limits == @limits
-        and midway.now == @now
-        and midway.has_taken_in(before, contact, has_answered: true, placement)
-        and @has_forgotten(midway, holder)
+        and midway.has_only_changed(before, index)
+        and bucket.is_removed(home, midway.buckets[index], holder.id, @now, holder)
+        and @has_taken_in(midway, contact, has_answered: true, placement)
     }
   }
 }
 
-// Whether this is an earlier table, except that a contact has been removed if it was there.
-pub spec fn Table.has_forgotten(
+// Whether all who were in the holder's bucket are still held, apart from the holder, anyone who was
+// named as replaced, and the newcomer at its old address.
+pub spec fn Table.has_spared_bystanders(
   self,
   before: Table<n, Address>,
   contact: Contact<n, Address>,
+  holder: Contact<n, Address>,
+  placement: Placement<n, Address>,
 ) -> Bool {
-  removed: Contact<n, Address>? = if before.holds_contact(contact) { contact } else { none }
-  @buckets.size == before.buckets.size and every i, each in before.buckets {
-    if i == @bucket_index(contact.id) {
-      bucket.is_removed(each, @buckets[i], contact.id, @now, removed)
-    } else {
-      @buckets[i] == each
+  every other: Contact<n, Address> {
+    if before.holds_contact(other)
+        and before.bucket_index(other.id) == before.bucket_index(holder.id) {
+      @holds_contact(other)
+        or other == holder
+        or placement == :replaced(other)
+        or other.id == contact.id
     }
   }
+}
+
+// Whether this has an earlier table's buckets, except that one may have changed.
+pub spec fn Table.has_only_changed(self, before: Table<n, Address>, index: Int) -> Bool {
+  @buckets.size == before.buckets.size
+    and every i, each in @buckets { i == index or each == before.buckets[i] }
 }
 
 // Whether these are all the entries that are due in the first `count` buckets, with none repeated.

@@ -28,8 +28,23 @@ spec fn silence<n>(contact: Peer<n>, reports: [Report<n>]) -> Int {
 }
 
 spec fn entry_of<n>(table: Table<n, Text>, contact: Peer<n>) -> Entry<n, Text>? {
+  claim if result is some(entry) { table.stores(entry) and entry.contact == contact }
+  claim if result is some(entry) { table.has_heard_from(contact) == not entry.is_hearsay() }
+  claim every entry: Entry<n, Text> {
+    if table.stores(entry) and entry.contact == contact { result == entry }
+  }
+
   stored = table.buckets[table.bucket_index(contact.id)].stored
   stored[try stored.find_where(entry => entry.contact == contact)]
+}
+
+// Whether this report is a restart at the address of a contact that's hearsay.
+spec fn disproves<n>(table: Table<n, Text>, report: Report<n>, contact: Peer<n>) -> Bool {
+  table.limits.one_per_address
+    and not table.has_heard_from(contact)
+    and report is :answered(peer)
+    and peer.address == contact.address
+    and peer.id != contact.id
 }
 
 fn apply_report<n>(edit table: Table<n, Text>, report: Report<n>, contact: Peer<n>) {
@@ -50,11 +65,22 @@ fn apply_report<n>(edit table: Table<n, Text>, report: Report<n>, contact: Peer<
     table.has_distinct_addresses()
   }
 
+  // A contact only stops being hearsay by its own answer, and never becomes hearsay again while
+  // it's in the table.
+  claim if table.has_heard_from(contact) {
+    (old table).has_heard_from(contact) or report == :answered(contact)
+  }
+
+  claim if (old table).has_heard_from(contact) and table.holds_contact(contact) {
+    table.has_heard_from(contact)
+  }
+
   // The rest say what a call can do to any one contact, for the proofs about runs of calls.
   claim table.limits == (old table).limits
   claim if before is some(entry) and entry_of(table, contact) is none {
     report == :remove(contact.id)
       or entry.failures + Int(report == :failed(contact)) >= table.limits.failure_limit
+      or disproves(old table, report, contact)
   }
 
   claim if before is some(entry) and entry_of(table, contact) is some(after) {
@@ -98,8 +124,10 @@ fn apply_report<n>(edit table: Table<n, Text>, report: Report<n>, contact: Peer<
 
 fn apply_reports<n>(edit table: Table<n, Text>, contact: Peer<n>, reports: [Report<n>]) {
   // Whatever is reported, of however many newcomers, a stored contact that answers again before it
-  // reaches the failure limit keeps its place and its address. Only the user can remove it.
+  // reaches the failure limit keeps its place and its address. Only the user can remove it or, if
+  // it's hearsay, a restart at its address.
   spec keeps_answering = entry_of(old table, contact)?.failures == 0
+    and not reports.any(report => disproves(old table, report, contact))
     and not reports.has(:remove(contact.id))
     and every done in 0..=reports.size {
       silence(contact, reports[..done]) < old table.limits.failure_limit
@@ -129,6 +157,7 @@ fn apply_reports<n>(edit table: Table<n, Text>, contact: Peer<n>, reports: [Repo
     invariant if keeps_answering {
       entry_of(table, contact) is some(entry)
         and entry.failures <= silence(contact, reports[..done])
+        and (table.has_heard_from(contact) or not (old table).has_heard_from(contact))
     }
 
     invariant if stays_away { not table.holds_contact(contact) }
@@ -141,11 +170,13 @@ fn apply_reports<n>(edit table: Table<n, Text>, contact: Peer<n>, reports: [Repo
 fn apply_burst<n>(edit table: Table<n, Text>, contact: Peer<n>, reports: [Report<n>]) {
   spec start = (old table).now
   spec limits = (old table).limits
-  spec starts_clean = (old table).knows_time and entry_of(old table, contact)?.failures == 0
+  spec starts_clean = (old table).knows_time
+    and entry_of(old table, contact)?.failures == 0
+    and not reports.any(report => disproves(old table, report, contact))
   spec safe_until = start + (limits.failure_limit - 1) * limits.pause
 
   // Whatever is reported, a contact with no failures takes that long to become stale. Until then
-  // only the user can remove it.
+  // only the user can remove it or, if it's hearsay, a restart at its address.
   claim if starts_clean and table.now < safe_until {
     if entry_of(table, contact) is some(entry) {
       entry.failures < limits.failure_limit
@@ -161,8 +192,9 @@ fn apply_burst<n>(edit table: Table<n, Text>, contact: Peer<n>, reports: [Report
       start + (entry.failures - 1) * limits.pause <= entry.failed_at <= table.now
     }
 
-    invariant if starts_clean and table.now < safe_until and entry_of(table, contact) is none {
-      reports.has(:remove(contact.id))
+    invariant if starts_clean and table.now < safe_until and not reports.has(:remove(contact.id)) {
+      entry_of(table, contact) is not none
+        and (table.has_heard_from(contact) or not (old table).has_heard_from(contact))
     }
 
     apply_report(edit table, report, contact)
