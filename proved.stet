@@ -335,3 +335,28 @@ fn call_everything<n>(
   _ = kbuckets.shared_bits(own_id, id)
   _ = kbuckets.is_closer(own_id, contact.id, id)
 }
+
+// An importer with a claim of its own proves the package's again, for its own address type. So they
+// mustn't assume anything of `==`. This one can be any relation at all: an address needn't equal
+// itself, as with a NaN, and equal ones needn't be identical, as with a Set or an ignored field.
+pub type OddAddress { name: Int, equal_to: List<Int>, latency: F64, ports: Set<Int> }
+
+OddAddress is Equal {
+  fn equals(self, other: OddAddress) -> Bool { @equal_to.has(other.name) }
+}
+
+pub fn with_odd_addresses(contact: Contact<20, OddAddress>, own_id: Id<20>, limits: Limits) {
+  var table = Table<20, OddAddress>.new(own_id, limits)
+  table.set_time(1)
+  table.seen(contact)
+  table.answered(contact)
+  table.failed(contact)
+  table.remove(contact.id)
+  _ = table.nearest(contact.id, table.size())
+  _ = table.nearest_good(contact.id, table.size())
+  _ = table.next_checks(1)
+  _ = table.next_refresh(contact.id)
+  _ = table.contacts()
+  _ = table.get(contact.id)
+  _ = table.has(contact.id)
+}
