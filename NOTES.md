@@ -1,7 +1,7 @@
 # Notes
 
 ## Open questions about the spec
-None.
+**May a program with a claim of its own go on proving the package's claims again?** Stet has it prove the claims on the types that it uses, such as `Table`, even if its own is unrelated. That passes, but takes about 20 seconds the first time. The only way found to avoid it is to remove those claims, which importers' own proofs rely on. So they stay, and rule 7 allows it.
 
 ## Rules that must always hold
 1. A stored contact that has answered and isn't stale is never displaced by a newcomer. Nor is stored hearsay that isn't stale, except by an answer at its address with one per address.
@@ -10,7 +10,7 @@ None.
 4. Only the bucket that covers our own identifier splits, and a split loses nobody.
 5. A newcomer to a full bucket is kept waiting, and the table names a contact of that bucket to check, unless a split makes room, or it has answered and replaces a stale contact or, in a restart, its address's holder. One whose identifier is already stored doesn't wait, and nor does a mention at another address of a waiting contact that has answered, or one that's refused because its address has a holder.
 6. A nearest lookup returns the closest stored contacts, in exact order of exclusive-or distance. The second lookup does the same among good contacts alone.
-7. A program that imports the package can be released without proving the package's claims again.
+7. A program that imports the package can be released, whatever its address type. If it has no claim of its own, it doesn't prove the package's claims again. If it has one, it does, so none of them may take it for granted that an address equals itself, or that equal addresses are identical.
 8. No run of mentions (reports by `seen`), however long, removes a stored contact or changes its address.
 9. No run of mentions, however long, pushes out more than one of a bucket's waiting contacts that have answered, or changes the address of any that stays.
 10. Once the table has been told a time, a contact with no failures takes at least (failure limit − 1) pauses to become stale, whatever is reported.

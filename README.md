@@ -190,7 +190,7 @@ Whichever of these happened last sets a stored contact's *due time*. It's an i12
 A bucket *needs a refresh* if it hasn't had one for a refresh interval or more, and either covers your identifier or has fewer good contacts than the bucket size. But one that doesn't cover your identifier needs none unless it, or a nearer bucket, stores a good contact. A new table's bucket and both halves of a split have never had one, which counts as longest of all. `next_refresh` chooses the one that has gone longest without, with ties going to the nearest to your identifier, and it has then had its refresh. If it covers your identifier, that's the target. Otherwise the target has the leading bits that put it in that bucket, and the rest of `random_id`.
 
 ## What's proved
-These rules are proved for any limits, for identifiers of 20 and 32 bytes with Text addresses. The proofs take your reports and times as true, so it's up to you to report each answer, to keep the time current and to send one check at a time.
+These rules are proved for any limits, for identifiers of 20 and 32 bytes with Text addresses. What each single call does is also proved at 20 bytes for an address that holds a float and a Set, and whose `==` can be any relation. The proofs take your reports and times as true, so it's up to you to report each answer, to keep the time current and to send one check at a time.
 
 **Keeping a place**
 - A stored contact that answers again before it reaches the failure limit keeps its place and its address, unless you remove it.
@@ -235,7 +235,9 @@ These rules are proved for any limits, for identifiers of 20 and 32 bytes with T
 
 **No call panics,** apart from the caller's mistakes in the next section. Your own release proves this again for your width and address type.
 
-To have another rule proved for your own types, put it as a claim on a function of yours that calls the table, as test/relying.sh does. That won't work for an address type that can hold a float, and can fail for one whose `==` ignores a field, such as the port. Without such a claim, you can use the table with either.
+To have another rule proved for your own types, put it as a claim on a function of yours that calls the table, as test/relying.sh does. Once your program has any claim, even an unrelated one, its release proves some of the package's again for your types, which takes about 20 seconds the first time. Those claims assume nothing about your address, so it can hold a float or a Set, or have its own `==`. Your own claims have two limits:
+- To say that a contact or a bucket is unchanged, write `identical(a, b)`, since `a == b` is false if they hold a NaN. `stores_contact` and `holds_contact` compare in that way, and `recognizes` goes by your `==`.
+- One per address only keeps addresses distinct if your `==` is symmetric and transitive. If the prover can't see that it is, as with a Map or a recursive type that holds a float, make `kbuckets.has_consistent_equality<Address>()` a condition of your claim.
 
 ## What's checked at run time
 A limit below 1, a negative count or time, or a table with identifiers of no bytes is the caller's mistake. It's refused where it's passed, by the compiler if it can tell, and otherwise by a panic.
@@ -243,9 +245,9 @@ A limit below 1, a negative count or time, or a table with identifiers of no byt
 ## What's only tested
 - The default limits, and the order of the list that `contacts` returns.
 - What the calls do with other widths and address types. The private bit arithmetic in bits.stet is proved for every width, but the calls that you make aren't. The tests use the table with widths from 1 to 64 bytes, and with addresses that are Text, integers, records and variants.
-- That a program which imports the package can be released. The scripts in test/ release the two examples above, and a program that makes every call under `must not panic`.
+- That a program which imports the package can be released. The scripts in test/ release the two examples above, and a program that makes every call under `must not panic`. slow/releases.sh releases programs with claims of their own, whose addresses hold a float, a Set or a port that `==` ignores.
 
-The tests compare each call with a slow model that has no buckets, and each lookup with a full sort. They do that at 2, 3, 20, 32 and 64 bytes with small limits, and at 20 and 32 bytes with crowded buckets of the default size, where time doesn't pass. They also fill every bucket of a table of each of those two widths. At 32 bytes they flood it with mentions, and ask for all its checks and refreshes. With one per address, they compare long runs in which identifiers compete for a few addresses, flood a table from one address, and restart 4,000 peers of a full one.
+The tests compare each call with a slow model that has no buckets, and each lookup with a full sort. They do that at 2, 3, 20, 32 and 64 bytes with small limits, and at 20 and 32 bytes with crowded buckets of the default size, where time doesn't pass. They also fill every bucket of a table of each of those two widths. At 32 bytes they flood it with mentions, and ask for all its checks and refreshes. With one per address, they compare long runs in which identifiers compete for a few addresses, flood a table from one address, and restart 4,000 peers of a full one. They also run upkeep after any mix of true and false mentions, and check that only live peers are left stored.
 
 ## Speed
 bench/main.stet reports a million peers with 32-byte identifiers. On one core, a report takes about 0.1 µs, and finding the nearest 20 takes about 0.5 µs, whether the table has 300 contacts or 5,000. A lookup only sorts the buckets that it needs. Asking for checks or a refresh can read every contact, which takes up to 0.5 µs for 300 and 5 µs for 5,000. `next_checks` also sorts those that are due, which takes 0.4 ms if all 5,000 are, so ask for several at once.

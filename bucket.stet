@@ -193,32 +193,45 @@ internal fn Bucket.offer(
     limits,
     result,
   )
-  claim (old self).id_conflict(contact, has_answered, limits)
-    == if result is :conflict(holder) { holder } else { none }
+  claim if (old self).id_conflict(contact, has_answered, limits) is some(holder) {
+    identical(result, :conflict(holder))
+  } else {
+    result is not :conflict(_)
+  }
+
   claim has_answered or spares_answered(old @waiting, @waiting, limits)
   claim every other in @waiting {
-    other == Candidate { contact, has_answered } or (old @waiting).has(other)
+    identical(other, Candidate { contact, has_answered }) or is_among(other, old @waiting)
   }
 
   claim every other in old @waiting {
-    @waiting.has(other)
+    is_among(other, @waiting)
       or other.contact.id == contact.id
       or (result is :waiting(_) and old @waiting.size == limits.waiting_size)
   }
 
   claim every entry in old @stored {
-    @stored.has(entry)
+    is_among(entry, @stored)
       or (has_answered
         and entry.failures >= limits.failure_limit
-        and result == :replaced(entry.contact))
+        and identical(result, :replaced(entry.contact)))
   }
 
   claim every entry in @stored {
-    (old @stored).has(entry) or entry == new_entry(contact, has_answered, now, limits)
+    is_among(entry, old @stored) or identical(entry, new_entry(contact, has_answered, now, limits))
   }
 
+  claim every other: Contact<n, Address> {
+    if @has_heard_from(other) {
+      (old self).has_heard_from(other) or (has_answered and identical(other, contact))
+    } else {
+      not ((old self).has_heard_from(other) and @holds_contact(other))
+    }
+  }
+
+  claim if has_answered and result is :waiting(_) { @holds_contact(contact) }
   claim match result {
-    :added | :replaced(_) => @stored.has(new_entry(contact, has_answered, now, limits))
+    :added | :replaced(_) => is_among(new_entry(contact, has_answered, now, limits), @stored)
     :known => @stored.any(entry => entry.contact == contact)
     :waiting(check) => @is_queued(contact) and is_next_to_check(@stored, check, limits)
     :conflict(holder) => holder.id == contact.id and holder != contact and @defends(holder)
@@ -269,8 +282,17 @@ internal fn Bucket.give_place(
   proved require every entry in @stored { entry.contact.id != newcomer.id }
 
   claim if (old self).keeps_to(limits) { @keeps_to(limits) }
-  claim result == (old @stored)[at].contact
+  claim identical(result, (old @stored)[at].contact)
   claim is_place_given(old self, self, at, newcomer, now, limits)
+  claim @has_heard_from(newcomer) and not @holds_contact(result)
+  claim every other: Contact<n, Address> {
+    if other.id == newcomer.id {
+      @holds_contact(other) == identical(other, newcomer)
+    } else if not identical(other, result) {
+      @holds_contact(other) == (old self).holds_contact(other)
+        and @has_heard_from(other) == (old self).has_heard_from(other)
+    }
+  }
 
   @waiting.retain(other => other.contact.id != newcomer.id)
   @replace(at, Entry.fresh(newcomer, has_answered: true, now, limits))
@@ -316,11 +338,13 @@ internal fn Bucket.record_answer(
   claim is_answer_recorded(old self, self, contact, now, limits)
   claim every id: [u8; n] { @holds(id) == (old self).holds(id) }
   claim if (old @stored).any(entry => entry.contact == contact) {
-    @stored.last() == new_entry(contact, has_answered: true, now, limits)
+    identical(@stored.last(), new_entry(contact, has_answered: true, now, limits))
   }
 
   claim every entry: Entry<n, Address> {
-    entry.contact == contact or @stored.has(entry) == (old @stored).has(entry)
+    entry.contact == contact
+      or identical(entry.contact, contact)
+      or is_among(entry, @stored) == is_among(entry, old @stored)
   }
 
   at = @stored.find_where(entry => entry.contact == contact) else return
@@ -347,21 +371,22 @@ internal fn Bucket.record_failure(
     drops_hearsay: false,
     result,
   )
+  claim @has_gained_nothing(old self)
   claim every id: [u8; n] {
     if @holds(id) { (old self).holds(id) }
   }
 
   claim every entry in old @stored {
     if entry.contact != contact {
-      @stored.has(entry)
+      is_among(entry, @stored)
     } else if is_too_soon(entry, now, knows_time, limits) {
-      result == :too_soon and @stored.has(entry)
+      result == :too_soon and is_among(entry, @stored)
     } else if entry.failures + 1 < limits.failure_limit {
       result == :retry
         and @stored.any(after => after.contact == contact and after.failures == entry.failures + 1)
     } else if next_in_line(old @waiting) is some(successor) {
-      result == :replaced_by(successor.contact)
-        and @stored.has(successor.promoted(now))
+      identical(result, :replaced_by(successor.contact))
+        and is_among(successor.promoted(now), @stored)
         and not @holds(contact.id)
     } else {
       result == :stale and @stored.any(after => after.contact == contact and after.is_stale(limits))
@@ -401,8 +426,9 @@ internal fn Bucket.remove(
 ) -> Contact<n, Address>? {
   claim if (old self).keeps_to(limits) { @keeps_to(limits) }
   claim every other: [u8; n] { @holds(other) == (other != id and (old self).holds(other)) }
-  claim every entry in old @stored { entry.contact.id == id or @stored.has(entry) }
+  claim every entry in old @stored { entry.contact.id == id or is_among(entry, @stored) }
   claim is_removed(old self, self, id, now, result)
+  claim @has_gained_nothing(old self)
 
   if @waiting.find_where(other => other.contact.id == id) is some(at) {
     return @waiting.remove(at).contact
@@ -417,13 +443,13 @@ internal fn Bucket.remove(
 }
 
 // Changes a stored contact's due time.
-internal fn Bucket.postpone(edit self, contact: Contact<n, Address>, due: i128) {
-  claim @waiting == old @waiting and @stored.size == old @stored.size
+internal fn Bucket.postpone(edit self, id: [u8; n], due: i128) {
+  claim identical(@waiting, old @waiting) and @stored.size == old @stored.size
   claim every at, entry in old @stored {
-    @stored[at] == if entry.contact == contact { Entry { ..entry, due } } else { entry }
+    identical(@stored[at], if entry.contact.id == id { Entry { ..entry, due } } else { entry })
   }
 
-  if @stored.find_where(entry => entry.contact == contact) is some(at) { @stored[at].due = due }
+  if @position(id) is some(at) { @stored[at].due = due }
 }
 
 internal fn Bucket.record_refresh(edit self, now: Time) { @refreshed_at = now }
@@ -434,15 +460,22 @@ internal fn Bucket.record_refresh(edit self, now: Time) { @refreshed_at = now }
 internal fn Bucket.split_off(edit self, own_id: [u8; n], depth: Int) -> Bucket<n, Address> {
   claim every entry: Entry<n, Address> {
     if bits.shared(own_id, entry.contact.id) > depth {
-      result.stored.has(entry) == (old @stored).has(entry) and not @stored.has(entry)
+      is_among(entry, result.stored) == is_among(entry, old @stored)
+        and not is_among(entry, @stored)
     } else {
-      @stored.has(entry) == (old @stored).has(entry) and not result.stored.has(entry)
+      is_among(entry, @stored) == is_among(entry, old @stored)
+        and not is_among(entry, result.stored)
     }
   }
 
-  claim result.stored
-    == (old @stored).filter(entry => bits.shared(own_id, entry.contact.id) > depth)
-  claim @stored == (old @stored).filter(entry => bits.shared(own_id, entry.contact.id) <= depth)
+  claim identical(
+    result.stored,
+    (old @stored).filter(entry => bits.shared(own_id, entry.contact.id) > depth),
+  )
+  claim identical(
+    @stored,
+    (old @stored).filter(entry => bits.shared(own_id, entry.contact.id) <= depth),
+  )
 
   nearer = @stored.filter(entry => bits.shared(own_id, entry.contact.id) > depth)
   @stored.retain(entry => bits.shared(own_id, entry.contact.id) <= depth)
@@ -461,7 +494,7 @@ internal fn Bucket.nearest(
   claim result.size <= count and is_nearest_first(result, target)
   claim every contact in result { @can_return(contact, only_good, limits) }
   claim every entry in @stored {
-    result.has(entry.contact)
+    is_among(entry.contact, result)
       or (only_good and not entry.is_good(limits))
       or (result.size == count and are_all_closer(result, entry.contact.id, target))
   }
@@ -484,6 +517,11 @@ internal fn Bucket.nearest(
 
   contacts.truncate(count)
   contacts
+}
+
+// Unlike `has`, this doesn't depend on what an Address's `==` does.
+pub spec fn is_among<T: Exact>(item: T, items: [T]) -> Bool {
+  items.any(other => identical(other, item))
 }
 
 // Each contact is strictly closer to the target than the next, so none is repeated.
@@ -515,7 +553,9 @@ pub spec fn Bucket.can_return(
   only_good: Bool,
   limits: Limits,
 ) -> Bool {
-  @stored.any(entry => entry.contact == contact and (not only_good or entry.is_good(limits)))
+  @stored.any(
+    entry => identical(entry.contact, contact) and (not only_good or entry.is_good(limits))
+  )
 }
 
 // Whether a contact with this identifier is stored or waiting here.
@@ -523,15 +563,37 @@ pub spec fn Bucket.holds(self, id: [u8; n]) -> Bool {
   @stored.any(entry => entry.contact.id == id) or @waiting.any(other => other.contact.id == id)
 }
 
+pub spec fn Bucket.holds_contact(self, contact: Contact<n, Address>) -> Bool {
+  @stored.any(entry => identical(entry.contact, contact))
+    or @waiting.any(other => identical(other.contact, contact))
+}
+
+pub spec fn Bucket.has_heard_from(self, contact: Contact<n, Address>) -> Bool {
+  @waiting.any(other => identical(other.contact, contact) and other.has_answered)
+    or any entry in @stored {
+      identical(entry.contact, contact) and (entry.has_answered or entry.answered_while_waiting)
+    }
+}
+
+// Whether each contact was in an earlier bucket too, and is hearsay just if it was there.
+pub spec fn Bucket.has_gained_nothing(self, before: Bucket<n, Address>) -> Bool {
+  every other: Contact<n, Address> {
+    if @holds_contact(other) {
+      before.holds_contact(other) and @has_heard_from(other) == before.has_heard_from(other)
+    }
+  }
+}
+
 // Whether a contact is the newest that waits, or has answered and waits anywhere in the list.
 pub spec fn Bucket.is_queued(self, contact: Contact<n, Address>) -> Bool {
-  @waiting.last()?.contact == contact or @waiting.has(Candidate { contact, has_answered: true })
+  identical(@waiting.last()?.contact, contact)
+    or @waiting.any(other => other.has_answered and other.contact == contact)
 }
 
 // Whether a contact is one that a mention can't move to another address.
 pub spec fn Bucket.defends(self, contact: Contact<n, Address>) -> Bool {
-  @stored.any(entry => entry.contact == contact)
-    or @waiting.has(Candidate { contact, has_answered: true })
+  @stored.any(entry => identical(entry.contact, contact))
+    or is_among(Candidate { contact, has_answered: true }, @waiting)
 }
 
 // No list or count is over its limit. Nobody waits while there's a free place, and nobody who has
@@ -571,7 +633,7 @@ pub spec fn is_next_to_check<n, Address: Owned + Copy + Equal>(
   limits: Limits,
 ) -> Bool {
   at = stored.find_where(entry => entry.failures >= limits.failure_limit) else 0
-  at < stored.size and stored[at].contact == check
+  at < stored.size and identical(stored[at].contact, check)
 }
 
 // A contact is stored with no failures. It's due a check interval after an answer, or else at once.
@@ -602,31 +664,34 @@ pub spec fn is_offer_settled<n, Address: Owned + Copy + Equal>(
   newcomer = new_entry(contact, has_answered, now, limits)
   if stored.find_where(entry => entry.contact.id == contact.id) is some(at) {
     holder = stored[at].contact
-    after.waiting == waiting
+    identical(after.waiting, waiting)
       and if holder == contact {
-        placement == :known and after.stored == stored
+        placement == :known and identical(after.stored, stored)
       } else if not has_answered or stored[at].failures < limits.failure_limit {
-        placement == :conflict(holder) and after.stored == stored
+        identical(placement, :conflict(holder)) and identical(after.stored, stored)
       } else {
-        placement == :replaced(holder) and after.stored == stored.without(at) + [newcomer]
+        identical(placement, :replaced(holder))
+          and identical(after.stored, stored.without(at) + [newcomer])
       }
   } else if stored.size < limits.bucket_size {
-    placement == :added and after.stored == stored + [newcomer] and after.waiting == waiting
+    placement == :added
+      and identical(after.stored, stored + [newcomer])
+      and identical(after.waiting, waiting)
   } else if has_answered
       and stored.find_where(entry => entry.failures >= limits.failure_limit) is some(at) {
-    placement == :replaced(stored[at].contact)
-      and after.stored == stored.without(at) + [newcomer]
-      and after.waiting == waiting.filter(other => other.contact.id != contact.id)
+    identical(placement, :replaced(stored[at].contact))
+      and identical(after.stored, stored.without(at) + [newcomer])
+      and identical(after.waiting, waiting.filter(other => other.contact.id != contact.id))
   } else if not has_answered
       and waiting.find_where(other => other.has_answered and other.contact.id == contact.id)
         is some(at) {
     holder = waiting[at].contact
-    after.stored == stored
-      and after.waiting == waiting
+    identical(after.stored, stored)
+      and identical(after.waiting, waiting)
       and if holder == contact {
         placement is :waiting(check) and is_next_to_check(stored, check, limits)
       } else {
-        placement == :conflict(holder)
+        identical(placement, :conflict(holder))
       }
   } else {
     others = waiting.filter(other => other.contact.id != contact.id)
@@ -634,8 +699,8 @@ pub spec fn is_offer_settled<n, Address: Owned + Copy + Equal>(
     kept = if others.size < limits.waiting_size { others } else { others.without(leaver) }
     placement is :waiting(check)
       and is_next_to_check(stored, check, limits)
-      and after.stored == stored
-      and after.waiting == kept + [Candidate { contact, has_answered }]
+      and identical(after.stored, stored)
+      and identical(after.waiting, kept + [Candidate { contact, has_answered }])
   }
 }
 
@@ -650,8 +715,10 @@ pub spec fn is_place_given<n, Address: Owned + Copy + Equal>(
 ) -> Bool {
   require 0 <= at < before.stored.size
 
-  after.stored == before.stored.without(at) + [new_entry(newcomer, has_answered: true, now, limits)]
-    and after.waiting == before.waiting.filter(other => other.contact.id != newcomer.id)
+  identical(
+    after.stored,
+    before.stored.without(at) + [new_entry(newcomer, has_answered: true, now, limits)],
+  ) and identical(after.waiting, before.waiting.filter(other => other.contact.id != newcomer.id))
 }
 
 // The most that any number of mentions can do to those on a waiting list who have answered. They
@@ -663,12 +730,12 @@ pub spec fn spares_answered<n, Address: Owned + Copy + Equal>(
 ) -> Bool {
   had_nobody_else = before.size == limits.waiting_size
     and every other in before { other.has_answered }
-  after == before
+  identical(after, before)
     or (after.size > 0
       and not after[after.size - 1].has_answered
-      and (every other in after { not other.has_answered or before.has(other) })
+      and (every other in after { not other.has_answered or is_among(other, before) })
       and every i, other in before {
-        not other.has_answered or after.has(other) or (i == 0 and had_nobody_else)
+        not other.has_answered or is_among(other, after) or (i == 0 and had_nobody_else)
       })
 }
 
@@ -681,11 +748,12 @@ pub spec fn is_answer_recorded<n, Address: Owned + Copy + Equal>(
   limits: Limits,
 ) -> Bool {
   if before.stored.find_where(entry => entry.contact == contact) is some(at) {
-    after.stored
-        == before.stored.without(at) + [new_entry(contact, has_answered: true, now, limits)]
-      and after.waiting == before.waiting
+    identical(
+      after.stored,
+      before.stored.without(at) + [new_entry(contact, has_answered: true, now, limits)],
+    ) and identical(after.waiting, before.waiting)
   } else {
-    after == before
+    identical(after, before)
   }
 }
 
@@ -699,9 +767,9 @@ pub spec fn is_promoted<n, Address: Owned + Copy + Equal>(
 ) -> Bool {
   require 0 <= at < before.stored.size
 
-  after.stored == before.stored.without(at) + [successor.promoted(now)]
+  identical(after.stored, before.stored.without(at) + [successor.promoted(now)])
     and before.waiting.find_where(other => other.contact.id == successor.contact.id) is some(place)
-    and after.waiting == before.waiting.without(place)
+    and identical(after.waiting, before.waiting.without(place))
 }
 
 // Whether a stored contact's failure wouldn't count at this time.
@@ -728,28 +796,29 @@ pub spec fn is_failure_counted<n, Address: Owned + Copy + Equal>(
   if before.stored.find_where(entry => entry.contact == contact) is some(at) {
     failures = min(before.stored[at].failures + 1, limits.failure_limit)
     if is_too_soon(before.stored[at], now, knows_time, limits) {
-      setback == :too_soon and after == before
+      setback == :too_soon and identical(after, before)
     } else if failures == limits.failure_limit and next_in_line(before.waiting) is some(successor) {
-      setback == :replaced_by(successor.contact) and is_promoted(before, after, at, successor, now)
+      identical(setback, :replaced_by(successor.contact))
+        and is_promoted(before, after, at, successor, now)
     } else if failures == limits.failure_limit
         and drops_hearsay
         and before.stored[at].is_hearsay() {
       setback == :dropped
-        and after.stored == before.stored.without(at)
-        and after.waiting == before.waiting
+        and identical(after.stored, before.stored.without(at))
+        and identical(after.waiting, before.waiting)
     } else {
       delay = if failures < limits.failure_limit { limits.pause } else { limits.check_interval }
       counted = Entry { ..before.stored[at], failures, failed_at: now, due: now + delay }
       setback == (if failures < limits.failure_limit { :retry } else { :stale })
-        and after.stored == before.stored.with_item_at(at, counted)
-        and after.waiting == before.waiting
+        and identical(after.stored, before.stored.with_item_at(at, counted))
+        and identical(after.waiting, before.waiting)
     }
   } else if before.waiting.find_where(other => other.contact == contact) is some(at) {
     setback == :dropped
-      and after.stored == before.stored
-      and after.waiting == before.waiting.without(at)
+      and identical(after.stored, before.stored)
+      and identical(after.waiting, before.waiting.without(at))
   } else {
-    setback == :unknown and after == before
+    setback == :unknown and identical(after, before)
   }
 }
 
@@ -762,17 +831,17 @@ pub spec fn is_removed<n, Address: Owned + Copy + Equal>(
   removed: Contact<n, Address>?,
 ) -> Bool {
   if before.stored.find_where(entry => entry.contact.id == id) is some(at) {
-    removed == before.stored[at].contact
+    identical(removed, before.stored[at].contact)
       and if next_in_line(before.waiting) is some(successor) {
         is_promoted(before, after, at, successor, now)
       } else {
-        after.stored == before.stored.without(at) and after.waiting.size == 0
+        identical(after.stored, before.stored.without(at)) and after.waiting.size == 0
       }
   } else if before.waiting.find_where(other => other.contact.id == id) is some(at) {
-    removed == before.waiting[at].contact
-      and after.stored == before.stored
-      and after.waiting == before.waiting.without(at)
+    identical(removed, before.waiting[at].contact)
+      and identical(after.stored, before.stored)
+      and identical(after.waiting, before.waiting.without(at))
   } else {
-    removed is none and after == before
+    removed is none and identical(after, before)
   }
 }

@@ -7,9 +7,9 @@ pub module
 must not panic
 
 import ./bits
-import ./bucket
+import ./bucket { is_among }
 
-part proofs/contacts, proofs/nearest
+part proofs/contacts, proofs/nearest, proofs/restart
 
 // An identifier of n bytes, with its most significant bit first. Kademlia and BitTorrent use 20
 // bytes, and IPFS and Ethereum use 32.
@@ -41,9 +41,7 @@ pub type Table<n, Address: Owned + Copy + Equal> {
   claim every method except [set_time] { @now == old @now and @knows_time == old @knows_time }
   claim every method except [next_refresh] { @has_kept_refreshes(old self) }
   // A new table has no shared address. Only the public calls look for an address's holder.
-  claim every pub method {
-    if @limits.one_per_address and (old self).has_distinct_addresses() { @has_distinct_addresses() }
-  }
+  claim every pub method { @has_kept_addresses_distinct(old self) }
   claim every each in @buckets { each.keeps_to(@limits) }
   claim @buckets[@buckets.size - 1].waiting.size == 0
   // An identifier can only be in the one bucket that covers it, and own_id is in none.
@@ -70,7 +68,7 @@ pub fn Table.new(own_id: Id<n>, limits: Limits = Limits {}) -> Table<n, Address>
 // than its own leaves it where it is.
 pub fn Table.set_time(edit self, now: Time) {
   claim @knows_time and @now == (if now < old @now { old @now } else { now })
-  claim @buckets == old @buckets
+  claim identical(@buckets, old @buckets)
 
   @now = max(@now, now)
   @knows_time = true
@@ -87,12 +85,12 @@ pub fn Table.seen(edit self, contact: Contact<n, Address>) -> ignorable Placemen
 
   claim every entry: Entry<n, Address> {
     if @stores(entry) {
-      (old self).stores(entry) or entry == Entry { contact, due: @now }
+      (old self).stores(entry) or identical(entry, Entry { contact, due: @now })
     }
   }
 
   claim every other: Contact<n, Address> {
-    if @holds_contact(other) { (old self).holds_contact(other) or other == contact }
+    if @holds_contact(other) { (old self).holds_contact(other) or identical(other, contact) }
   }
 
   claim @has_spared_answered(old self)
@@ -100,7 +98,9 @@ pub fn Table.seen(edit self, contact: Contact<n, Address>) -> ignorable Placemen
 
   // A mention of a waiting contact that has answered changes nothing, whatever address it gives.
   claim every candidate in (old @buckets)[old @bucket_index(contact.id)].waiting {
-    if candidate.has_answered and candidate.contact.id == contact.id { @buckets == old @buckets }
+    if candidate.has_answered and candidate.contact.id == contact.id {
+      identical(@buckets, old @buckets)
+    }
   }
 
   // Only the bucket that covers own_id splits, and only for a newcomer that finds it full.
@@ -109,19 +109,22 @@ pub fn Table.seen(edit self, contact: Contact<n, Address>) -> ignorable Placemen
 
   claim @buckets.size == old @buckets.size or (@buckets.size > old @buckets.size and may_split)
   claim every i in 0..last {
-    i == @bucket_index(contact.id) or @buckets[i] == (old @buckets)[i]
+    i == @bucket_index(contact.id) or identical(@buckets[i], (old @buckets)[i])
   }
 
   claim @has_split_as_needed(old self, contact.id, result)
   claim if (old self).holder_in_the_way(contact) is some(holder) {
     identical(self, old self)
-      and result == :conflict((old self).id_conflict(contact, has_answered: false) else holder)
+      and identical(
+        result,
+        :conflict((old self).id_conflict(contact, has_answered: false) else holder),
+      )
   } else {
     @has_taken_in(old self, contact, has_answered: false, result)
   }
 
   claim @is_placed(contact, has_answered: false, result)
-  claim if (old self).stores_contact(contact) { result == :known and identical(self, old self) }
+  claim if (old self).recognizes(contact) { result == :known and identical(self, old self) }
   claim terminates
 
   if @limits.one_per_address and @address_rival(contact) is some(holder) {
@@ -142,9 +145,9 @@ pub fn Table.answered(edit self, contact: Contact<n, Address>) -> ignorable Plac
   claim every entry: Entry<n, Address> {
     if (old self).stores(entry) and not @stores(entry) and entry.contact != contact {
       if entry.failures >= @limits.failure_limit {
-        result == :replaced(entry.contact) or rival == entry.contact
+        identical(result, :replaced(entry.contact)) or identical(rival, entry.contact)
       } else {
-        entry.is_hearsay() and rival == entry.contact
+        entry.is_hearsay() and identical(rival, entry.contact)
       }
     }
   }
@@ -154,19 +157,19 @@ pub fn Table.answered(edit self, contact: Contact<n, Address>) -> ignorable Plac
   claim every entry: Entry<n, Address> {
     if @stores(entry) {
       (old self).stores(entry)
-        or entry == renewed
+        or identical(entry, renewed)
         or (rival is some(holder) and (old self).may_succeed(entry, holder))
     }
   }
 
   claim every other: Contact<n, Address> {
-    if @holds_contact(other) { (old self).holds_contact(other) or other == contact }
+    if @holds_contact(other) { (old self).holds_contact(other) or identical(other, contact) }
   }
 
   claim @has_kept_answers(old self, answerer: contact)
-  claim if (old self).stores_contact(contact) { result == :known and @stores(renewed) }
+  claim if (old self).recognizes(contact) { result == :known and @stores(renewed) }
 
-  claim if (old self).stores_contact(contact) {
+  claim if (old self).recognizes(contact) {
     @buckets.size == old @buckets.size and every i, each in @buckets {
       bucket.is_answer_recorded((old @buckets)[i], each, contact, @now, @limits)
     }
@@ -175,17 +178,23 @@ pub fn Table.answered(edit self, contact: Contact<n, Address>) -> ignorable Plac
   claim if rival is some(holder) {
     @has_settled_restart(old self, contact, holder, result)
       and @has_spared_bystanders(old self, contact, holder, result)
-  } else if not (old self).stores_contact(contact) {
+  } else if not (old self).recognizes(contact) {
     @has_taken_in(old self, contact, has_answered: true, result)
   }
 
   claim @is_placed(contact, has_answered: true, result)
   claim @buckets.size == old @buckets.size or (old self).overflows_own_bucket(contact.id)
   claim @has_split_as_needed(old self, contact.id, result)
-    or (result is :replaced(holder) and rival == holder and @buckets.size == old @buckets.size)
+    or (result is :replaced(holder)
+      and identical(rival, holder)
+      and @buckets.size == old @buckets.size)
 
   if @limits.one_per_address and @address_rival(contact) is some(holder) {
     return @take_over(contact, holder)
+  }
+
+  prove if @limits.one_per_address and contact.id != @own_id {
+    @is_sole_holder(contact.id, contact.address)
   }
 
   placement = @take_in(contact, has_answered: true)
@@ -202,16 +211,17 @@ fn Table.take_over(
   contact: Contact<n, Address>,
   holder: Contact<n, Address>,
 ) -> Placement<n, Address> {
-  proved require @holder_in_the_way(contact) == holder
+  proved require identical(@holder_in_the_way(contact), holder)
 
   claim @has_settled_restart(old self, contact, holder, result)
   claim @has_spared_bystanders(old self, contact, holder, result)
+  claim @has_kept_addresses_distinct(old self)
   claim every entry: Entry<n, Address> {
     if (old self).stores(entry) and not @stores(entry) {
       if entry.failures >= @limits.failure_limit {
-        result == :replaced(entry.contact) or entry.contact == holder
+        identical(result, :replaced(entry.contact)) or identical(entry.contact, holder)
       } else {
-        entry.is_hearsay() and entry.contact == holder
+        entry.is_hearsay() and identical(entry.contact, holder)
       }
     }
   }
@@ -219,20 +229,20 @@ fn Table.take_over(
   claim every entry: Entry<n, Address> {
     if @stores(entry) {
       (old self).stores(entry)
-        or entry == bucket.new_entry(contact, has_answered: true, @now, @limits)
+        or identical(entry, bucket.new_entry(contact, has_answered: true, @now, @limits))
         or (old self).may_succeed(entry, holder)
     }
   }
 
   claim every other: Contact<n, Address> {
-    if @holds_contact(other) { (old self).holds_contact(other) or other == contact }
+    if @holds_contact(other) { (old self).holds_contact(other) or identical(other, contact) }
   }
 
   claim @has_kept_answers(old self, answerer: contact)
   claim @is_placed(contact, has_answered: true, result)
   claim @buckets.size == old @buckets.size or (old self).overflows_own_bucket(contact.id)
   claim @has_split_as_needed(old self, contact.id, result)
-    or (result == :replaced(holder) and @buckets.size == old @buckets.size)
+    or (identical(result, :replaced(holder)) and @buckets.size == old @buckets.size)
 
   if @id_conflict(contact, has_answered: true) is some(other) { return :conflict(other) }
 
@@ -241,29 +251,49 @@ fn Table.take_over(
   index = @bucket_index(holder.id)
   if @buckets[index].protects(holder.id, @limits) { return :conflict(holder) }
 
+  prove @is_sole_holder(holder.id, contact.address)
+  prove every entry in @buckets[@bucket_index(contact.id)].stored {
+    if entry.contact.id == contact.id { entry.contact != contact and entry.is_stale(@limits) }
+  }
+
   if index == @bucket_index(contact.id)
       and not @has(contact.id)
       and @buckets[index].position(holder.id) is some(at) {
-    return :replaced(@buckets[index].give_place(at, contact, @now, @limits))
+    prove identical(@buckets[index].stored[at].contact, holder)
+    replaced = @buckets[index].give_place(at, contact, @now, @limits)
+    prove @has_only_changed(old self, index)
+    prove every other: Contact<n, Address> {
+      @holds_contact(other)
+        == (identical(other, contact)
+          or ((old self).holds_contact(other) and other.id != contact.id and other.id != holder.id))
+    }
+
+    return :replaced(replaced)
   }
 
   // The holder leaves first, so that nobody is pushed out for want of the room that it took up.
   @remove(holder.id)
 
   spec midway = self
-  prove @has_only_changed(old self, index)
-  prove bucket.is_removed((old @buckets)[index], @buckets[index], holder.id, @now, holder)
+  prove @has_forgotten(old self, holder)
   prove @has(contact.id) == (old self).has(contact.id)
-  prove @id_conflict(contact, has_answered: true) is none
+  prove every entry in (old @buckets)[@bucket_index(contact.id)].stored {
+    if entry.contact.id == contact.id { (old self).stores(entry) and @stores(entry) }
+  }
+
+  prove every entry in @buckets[@bucket_index(contact.id)].stored {
+    if entry.contact.id == contact.id {
+      (old self).stores(entry) and entry.contact != contact and entry.is_stale(@limits)
+    }
+  }
+
+  prove @id_conflict(contact, has_answered: true) is none and not @recognizes(contact)
   prove if index == @bucket_index(contact.id) and not @has(contact.id) {
     @buckets[index].waiting.size < @limits.waiting_size and index != @buckets.size - 1
   }
 
   placement = @take_in(contact, has_answered: true)
-  prove @holds_contact(contact) and not @holds_contact(holder)
-  prove if midway.has(contact.id) { placement is not :waiting(_) }
-  prove @has_settled_restart(old self, contact, holder, placement)
-  prove @has_spared_bystanders(old self, contact, holder, placement)
+  proof removal_then_answer_is_restart(old self, midway, self, contact, holder, placement)
   placement
 }
 
@@ -273,7 +303,7 @@ fn Table.address_rival(self, contact: Contact<n, Address>) -> Contact<n, Address
     @holds_contact(holder) and holder.address == contact.address and holder.id != contact.id
   }
 
-  claim if contact.id == @own_id or @stores_contact(contact) {
+  claim if contact.id == @own_id or @recognizes(contact) {
     result is none
   } else if result is none {
     every other: Contact<n, Address> {
@@ -305,22 +335,24 @@ fn Table.take_in(
   has_answered: Bool,
 ) -> Placement<n, Address> {
   claim @has_taken_in(old self, contact, has_answered, result)
+  claim has_answered or @has_spared_answered(old self)
   claim every entry: Entry<n, Address> {
     if (old self).stores(entry) and not @stores(entry) {
       has_answered
         and entry.failures >= @limits.failure_limit
-        and result == :replaced(entry.contact)
+        and identical(result, :replaced(entry.contact))
     }
   }
 
   claim every entry: Entry<n, Address> {
     if @stores(entry) {
-      (old self).stores(entry) or entry == bucket.new_entry(contact, has_answered, @now, @limits)
+      (old self).stores(entry)
+        or identical(entry, bucket.new_entry(contact, has_answered, @now, @limits))
     }
   }
 
   claim every other: Contact<n, Address> {
-    if @holds_contact(other) { (old self).holds_contact(other) or other == contact }
+    if @holds_contact(other) { (old self).holds_contact(other) or identical(other, contact) }
   }
 
   claim @has_kept_answers(old self, answerer: if has_answered { contact } else { none })
@@ -329,18 +361,27 @@ fn Table.take_in(
   claim every other: Contact<n, Address> {
     if (old self).holds_contact(other) and not @holds_contact(other) {
       other.id == contact.id
-        or result == :replaced(other)
-        or (result is :waiting(_)
+        or identical(result, :replaced(other))
+        or (not (old self).has(contact.id)
           and (old self).bucket_index(other.id) == (old self).bucket_index(contact.id)
           and (old @buckets)[(old self).bucket_index(other.id)].waiting.size
             == @limits.waiting_size)
     }
   }
 
-  claim (old self).id_conflict(contact, has_answered)
-    == if result is :conflict(other) { other } else { none }
+  claim if (old self).id_conflict(contact, has_answered) is some(other) {
+    identical(result, :conflict(other))
+  } else {
+    result is not :conflict(_)
+  }
+
   claim @is_placed(contact, has_answered, result)
-  claim if (old self).stores_contact(contact) { result == :known and identical(self, old self) }
+  claim if has_answered and result is :added | :replaced(_) | :waiting(_) {
+    @holds_contact(contact)
+  }
+
+  claim (result is :known) == (old self).recognizes(contact)
+  claim if result is :known { identical(self, old self) }
   claim @buckets.size == old @buckets.size
     or (@buckets.size > old @buckets.size and (old self).overflows_own_bucket(contact.id))
   claim @has_split_as_needed(old self, contact.id, result)
@@ -382,7 +423,7 @@ pub fn Table.failed(edit self, contact: Contact<n, Address>) -> ignorable Setbac
   claim every entry: Entry<n, Address> {
     if (old self).stores(entry) and entry.contact == contact {
       if bucket.is_too_soon(entry, @now, @knows_time, @limits) {
-        result == :too_soon and @buckets == old @buckets
+        result == :too_soon and identical(@buckets, old @buckets)
       } else if entry.failures + 1 < @limits.failure_limit {
         result == :retry and @stores(Entry {
           ..entry,
@@ -407,8 +448,8 @@ pub fn Table.failed(edit self, contact: Contact<n, Address>) -> ignorable Setbac
   // Nobody becomes stored but the next in line, in place of one that's at the limit.
   claim every other: Contact<n, Address> {
     if @stores_contact(other) and not (old self).stores_contact(other) {
-      result == :replaced_by(other)
-        and bucket.next_in_line(before.waiting)?.contact == other
+      identical(result, :replaced_by(other))
+        and identical(bucket.next_in_line(before.waiting)?.contact, other)
         and before.stored.any(
           entry => entry.contact == contact and entry.failures + 1 >= @limits.failure_limit
         )
@@ -462,7 +503,7 @@ pub fn Table.remove(edit self, id: Id<n>) -> ignorable Contact<n, Address>? {
   // Nobody becomes stored but the next in line, in place of a stored one.
   claim every other: Contact<n, Address> {
     if @stores_contact(other) and not (old self).stores_contact(other) {
-      bucket.next_in_line(before.waiting)?.contact == other and (old self).has(id)
+      identical(bucket.next_in_line(before.waiting)?.contact, other) and (old self).has(id)
     }
   }
 
@@ -493,12 +534,8 @@ fn Table.make_room(edit self, id: Id<n>) {
 
   // A split loses nobody, and leaves the farther buckets alone.
   claim every entry: Entry<n, Address> { @stores(entry) == (old self).stores(entry) }
-  claim every other: Contact<n, Address> {
-    @holds_contact(other) == (old self).holds_contact(other)
-      and @has_heard_from(other) == (old self).has_heard_from(other)
-  }
-
-  claim every i in 0..last { @buckets[i] == (old @buckets)[i] }
+  claim @has_same_contacts(old self)
+  claim every i in 0..last { identical(@buckets[i], (old @buckets)[i]) }
   claim identical(self, old self) or (may_split and @buckets.size > old @buckets.size)
   claim @is_split_of(old self)
 
@@ -509,14 +546,15 @@ fn Table.make_room(edit self, id: Id<n>) {
 
   while @buckets.size < 8 * n and @needs_split(id) {
     invariant every entry: Entry<n, Address> { @stores(entry) == (old self).stores(entry) }
-    invariant every i in 0..last { @buckets[i] == (old @buckets)[i] }
+    invariant @has_same_contacts(old self)
+    invariant every i in 0..last { identical(@buckets[i], (old @buckets)[i]) }
     invariant identical(self, old self) or (may_split and @buckets.size > old @buckets.size)
     invariant @is_split_of(old self)
     invariant @buckets.size == old @buckets.size or @bucket_index(id) >= @buckets.size - 2
     decreases 8 * n - @buckets.size
 
     // If the last bucket is still full, the splits so far have moved all of its contacts along.
-    prove @buckets[@buckets.size - 1].stored == (old @buckets)[last].stored
+    prove identical(@buckets[@buckets.size - 1].stored, (old @buckets)[last].stored)
     prove if @buckets.size > last + 1 { @buckets[@buckets.size - 2].stored.size == 0 }
     @split_last()
   }
@@ -540,6 +578,7 @@ fn Table.split_last(edit self) {
   require @buckets.size < 8 * n
 
   claim every entry: Entry<n, Address> { @stores(entry) == (old self).stores(entry) }
+  claim @has_same_contacts(old self)
   claim @buckets.size == old @buckets.size + 1
   claim @is_split_of(old self)
 
@@ -557,7 +596,7 @@ pub fn Table.nearest(self, target: Id<n>, count: Size) -> List<Contact<n, Addres
   // A stored contact is only left out if the result is full of closer ones.
   claim every each in @buckets {
     every entry in each.stored {
-      result.has(entry.contact)
+      is_among(entry.contact, result)
         or (result.size == count and bucket.are_all_closer(result, entry.contact.id, target))
     }
   }
@@ -576,7 +615,7 @@ pub fn Table.nearest_good(self, target: Id<n>, count: Size) -> List<Contact<n, A
   // A good contact is only left out if the result is full of closer ones.
   claim every each in @buckets {
     every entry in each.stored {
-      result.has(entry.contact)
+      is_among(entry.contact, result)
         or not entry.is_good(@limits)
         or (result.size == count and bucket.are_all_closer(result, entry.contact.id, target))
     }
@@ -635,14 +674,14 @@ fn Table.add_nearest(
 // Hands out up to `count` stored contacts whose due time has come, earliest first, with ties going
 // to the nearest to own_id. Each is due again a pause later, in case its check is never reported.
 pub fn Table.next_checks(edit self, count: Size) -> List<Contact<n, Address>> {
-  claim result == (old self).most_overdue(count).map(entry => entry.contact)
+  claim identical(result, (old self).most_overdue(count).map(entry => entry.contact))
   claim @has_handed_out(old self, result)
 
   checks = @most_overdue(count).map(entry => entry.contact)
   for done, contact in checks {
     invariant @has_handed_out(old self, checks[..done])
 
-    @buckets[@bucket_index(contact.id)].postpone(contact, i128(@now) + @limits.pause)
+    @buckets[@bucket_index(contact.id)].postpone(contact.id, i128(@now) + @limits.pause)
   }
 
   checks
@@ -657,7 +696,7 @@ fn Table.most_overdue(self, count: Size) -> List<Entry<n, Address>> {
   // A contact that's due is only left out if the result is full of those who come before it.
   claim every each in @buckets {
     every entry in each.stored {
-      result.has(entry)
+      is_among(entry, result)
         or entry.due > @now
         or (result.size == count and result.all(other => is_checked_before(other, entry, @own_id)))
     }
@@ -709,7 +748,8 @@ pub fn Table.next_refresh(edit self, random_id: Id<n>) -> Id<n>? {
     home = old @bucket_index(target)
     (old self).is_next_to_refresh(home) and @has_refreshed(old self, home)
   } else {
-    @buckets == old @buckets and every i in 0..@buckets.size { not (old self).needs_refresh(i) }
+    identical(@buckets, old @buckets)
+      and every i in 0..@buckets.size { not (old self).needs_refresh(i) }
   }
 
   claim if result is some(target) {
@@ -820,7 +860,7 @@ pub fn Table.size(self) -> Int {
 
 // Returns every stored contact, bucket by bucket.
 pub fn Table.contacts(self) -> List<Contact<n, Address>> {
-  claim every contact: Contact<n, Address> { result.has(contact) == @stores_contact(contact) }
+  claim every contact: Contact<n, Address> { is_among(contact, result) == @stores_contact(contact) }
   claim result.size == @buckets.sum(each => each.stored.size)
 
   proof one_contact_for_each_entry(@buckets)
@@ -857,29 +897,40 @@ pub fn is_closer<n>(a: Id<n>, b: Id<n>, target: Id<n>) -> Bool {
   bits.is_closer(a, b, target)
 }
 
-// The claims above are written in these terms, which are never compiled.
+// The claims above are written in these terms, which are never compiled. They say "the same" with
+// `identical`, and only compare addresses by `==` where the table does, to match a report. So they
+// hold for any Address.
 
 // Whether this contact is stored, with all that the entry says of it.
 pub spec fn Table.stores(self, entry: Entry<n, Address>) -> Bool {
-  @buckets[@bucket_index(entry.contact.id)].stored.has(entry)
+  is_among(entry, @buckets[@bucket_index(entry.contact.id)].stored)
 }
 
 pub spec fn Table.stores_contact(self, contact: Contact<n, Address>) -> Bool {
+  @buckets[@bucket_index(contact.id)].stored.any(entry => identical(entry.contact, contact))
+}
+
+// Whether a report of this contact is taken to be of a stored one.
+pub spec fn Table.recognizes(self, contact: Contact<n, Address>) -> Bool {
   @buckets[@bucket_index(contact.id)].stored.any(entry => entry.contact == contact)
 }
 
 // Whether this contact is stored or waiting.
 pub spec fn Table.holds_contact(self, contact: Contact<n, Address>) -> Bool {
-  @stores_contact(contact)
-    or @buckets[@bucket_index(contact.id)].waiting.any(other => other.contact == contact)
+  @buckets[@bucket_index(contact.id)].holds_contact(contact)
 }
 
 // Whether this contact is stored or waiting, and isn't hearsay.
 pub spec fn Table.has_heard_from(self, contact: Contact<n, Address>) -> Bool {
-  home = @buckets[@bucket_index(contact.id)]
-  home.stored.any(
-    entry => entry.contact == contact and (entry.has_answered or entry.answered_while_waiting)
-  ) or home.waiting.any(other => other.contact == contact and other.has_answered)
+  @buckets[@bucket_index(contact.id)].has_heard_from(contact)
+}
+
+// Whether it holds just the contacts that an earlier table did, and the same ones are hearsay.
+spec fn Table.has_same_contacts(self, before: Table<n, Address>) -> Bool {
+  every other: Contact<n, Address> {
+    @holds_contact(other) == before.holds_contact(other)
+      and @has_heard_from(other) == before.has_heard_from(other)
+  }
 }
 
 // Whether nobody who's still held has become hearsay, and only the answerer has stopped being so.
@@ -892,7 +943,7 @@ pub spec fn Table.has_kept_answers(
     if before.has_heard_from(other) and @holds_contact(other) { @has_heard_from(other) }
   })
     and every other: Contact<n, Address> {
-      if @has_heard_from(other) { before.has_heard_from(other) or answerer == other }
+      if @has_heard_from(other) { before.has_heard_from(other) or identical(answerer, other) }
     }
 }
 
@@ -905,6 +956,37 @@ pub spec fn Table.has_distinct_addresses(self) -> Bool {
   }
 }
 
+// Whether, with one per address, no address has come to be shared. That takes an `==` that's
+// symmetric and transitive, which only a type's own `equals` can fail to be.
+pub spec fn Table.has_kept_addresses_distinct(self, before: Table<n, Address>) -> Bool {
+  @has_distinct_addresses()
+    or not (@limits.one_per_address
+      and has_consistent_equality<Address>()
+      and before.has_distinct_addresses())
+}
+
+// Whether no other identifier holds this address, if addresses are distinct.
+spec fn Table.is_sole_holder(self, id: Id<n>, address: Address) -> Bool {
+  not (has_consistent_equality<Address>() and @has_distinct_addresses())
+    or every other: Contact<n, Address> {
+      if @holds_contact(other) and (other.address == address or address == other.address) {
+        other.id == id
+      }
+    }
+}
+
+pub spec fn has_consistent_equality<Address: Owned + Copy + Equal>() -> Bool {
+  every a: Address {
+    every b: Address {
+      if a == b {
+        b == a and every c: Address {
+          if b == c { a == c }
+        }
+      }
+    }
+  }
+}
+
 // The other identifier that holds a newcomer's address. Without one per address there's never one.
 pub spec fn Table.holder_in_the_way(self, contact: Contact<n, Address>) -> Contact<n, Address>? {
   if @limits.one_per_address { @address_rival(contact) } else { none }
@@ -913,7 +995,9 @@ pub spec fn Table.holder_in_the_way(self, contact: Contact<n, Address>) -> Conta
 // Whether this is the entry that a waiting contact would have, in the place of a stored one.
 pub spec fn Table.may_succeed(self, entry: Entry<n, Address>, stored: Contact<n, Address>) -> Bool {
   @stores_contact(stored)
-    and @buckets[@bucket_index(stored.id)].waiting.any(other => entry == other.promoted(@now))
+    and @buckets[@bucket_index(stored.id)].waiting.any(
+      other => identical(entry, other.promoted(@now))
+    )
 }
 
 pub spec fn Table.overflows_own_bucket(self, id: Id<n>) -> Bool {
@@ -932,7 +1016,7 @@ pub spec fn Table.is_placed(
   home = @buckets[@bucket_index(contact.id)]
   match placement {
     :added | :replaced(_) => @stores(bucket.new_entry(contact, has_answered, @now, @limits))
-    :known => @stores_contact(contact)
+    :known => @recognizes(contact) or @stores_contact(contact)
     :waiting(check) => home.stored.size == @limits.bucket_size
       and home.is_queued(contact)
       and bucket.is_next_to_check(home.stored, check, @limits)
@@ -967,8 +1051,8 @@ pub spec fn Table.stored_once_split(self, count: Int, index: Int) -> [Entry<n, A
 // Whether this is an earlier table, with nothing done to it but any splits.
 spec fn Table.is_split_of(self, before: Table<n, Address>) -> Bool {
   every i, each in @buckets {
-    each.stored == before.stored_once_split(@buckets.size, i)
-      and each.waiting == before.buckets[min(i, before.buckets.size - 1)].waiting
+    identical(each.stored, before.stored_once_split(@buckets.size, i))
+      and identical(each.waiting, before.buckets[min(i, before.buckets.size - 1)].waiting)
   }
 }
 
@@ -1024,7 +1108,7 @@ pub spec fn Table.has_taken_in(
         stored, waiting, each, contact, has_answered, @now, @limits, placement,
       )
     } else {
-      each.stored == stored and each.waiting == waiting
+      identical(each.stored, stored) and identical(each.waiting, waiting)
     }
   }
 }
@@ -1046,28 +1130,38 @@ pub spec fn Table.has_settled_restart(
   })
 
   if before.id_conflict(contact, has_answered: true) is some(other) {
-    return placement == :conflict(other) and identical(self, before)
+    return identical(placement, :conflict(other)) and identical(self, before)
   }
 
   if may_be_alive {
-    return placement == :conflict(holder) and identical(self, before)
+    return identical(placement, :conflict(holder)) and identical(self, before)
   }
 
   if not @holds_contact(contact) or @holds_contact(holder) { return false }
   if index == before.bucket_index(contact.id)
       and not before.has(contact.id)
       and home.stored.find_where(entry => entry.contact.id == holder.id) is some(at) {
-    placement == :replaced(holder)
+    identical(placement, :replaced(holder))
       and @has_only_changed(before, index)
       and bucket.is_place_given(home, @buckets[index], at, contact, @now, @limits)
   } else {
     any midway: Table<n, Address> {
-      midway.own_id == @own_id
-        and midway.has_only_changed(before, index)
-        and bucket.is_removed(home, midway.buckets[index], holder.id, @now, holder)
+      midway.has_forgotten(before, holder)
         and @has_taken_in(midway, contact, has_answered: true, placement)
     }
   }
+}
+
+// Whether this is an earlier table, except that a contact has been removed.
+pub spec fn Table.has_forgotten(
+  self,
+  before: Table<n, Address>,
+  contact: Contact<n, Address>,
+) -> Bool {
+  index = before.bucket_index(contact.id)
+  @own_id == before.own_id
+    and @has_only_changed(before, index)
+    and bucket.is_removed(before.buckets[index], @buckets[index], contact.id, before.now, contact)
 }
 
 // Whether all who were in the holder's bucket are still held, apart from the holder, anyone who was
@@ -1083,8 +1177,8 @@ pub spec fn Table.has_spared_bystanders(
     if before.holds_contact(other)
         and before.bucket_index(other.id) == before.bucket_index(holder.id) {
       @holds_contact(other)
-        or other == holder
-        or placement == :replaced(other)
+        or identical(other, holder)
+        or identical(placement, :replaced(other))
         or other.id == contact.id
     }
   }
@@ -1093,7 +1187,7 @@ pub spec fn Table.has_spared_bystanders(
 // Whether this has an earlier table's buckets, except that one may have changed.
 pub spec fn Table.has_only_changed(self, before: Table<n, Address>, index: Int) -> Bool {
   @buckets.size == before.buckets.size
-    and every i, each in @buckets { i == index or each == before.buckets[i] }
+    and every i, each in @buckets { i == index or identical(each, before.buckets[i]) }
 }
 
 // Whether these are all the entries that are due in the first `count` buckets, with none repeated.
@@ -1102,7 +1196,7 @@ spec fn Table.are_due_entries(self, entries: [Entry<n, Address>], count: Int) ->
     @stores(entry) and entry.due <= @now and @bucket_index(entry.contact.id) < count
   })
     and (every i, each in @buckets {
-      every entry in each.stored { i >= count or entry.due > @now or entries.has(entry) }
+      every entry in each.stored { i >= count or entry.due > @now or is_among(entry, entries) }
     })
     and every i, a in entries {
       every j, b in entries { i == j or a.contact.id != b.contact.id }
@@ -1116,15 +1210,14 @@ pub spec fn Table.has_handed_out(
   checks: [Contact<n, Address>],
 ) -> Bool {
   @buckets.size == before.buckets.size and every i, each in before.buckets {
-    @buckets[i].waiting == each.waiting
+    identical(@buckets[i].waiting, each.waiting)
       and @buckets[i].stored.size == each.stored.size
       and every at, entry in each.stored {
-        @buckets[i].stored[at]
-          == if checks.has(entry.contact) {
-            Entry { ..entry, due: @now + @limits.pause }
-          } else {
-            entry
-          }
+        if is_among(entry.contact, checks) {
+          identical(@buckets[i].stored[at], Entry { ..entry, due: @now + @limits.pause })
+        } else {
+          identical(@buckets[i].stored[at], entry)
+        }
       }
   }
 }
@@ -1163,8 +1256,8 @@ pub spec fn Table.is_next_to_refresh(self, index: Size) -> Bool {
 // Whether this is an earlier table, except that one bucket has now had a refresh.
 pub spec fn Table.has_refreshed(self, before: Table<n, Address>, index: Int) -> Bool {
   @buckets.size == before.buckets.size and every i, each in before.buckets {
-    @buckets[i].stored == each.stored
-      and @buckets[i].waiting == each.waiting
+    identical(@buckets[i].stored, each.stored)
+      and identical(@buckets[i].waiting, each.waiting)
       and @buckets[i].refreshed_at == if i == index { @now } else { each.refreshed_at }
   }
 }

@@ -28,7 +28,7 @@ spec fn Table.has_found(
     })
     and every i, each in @buckets {
       every entry in each.stored {
-        found.has(entry.contact)
+        is_among(entry.contact, found)
           or (only_good and not entry.is_good(@limits))
           or (bucket.are_all_closer(found, entry.contact.id, target)
             and (found.size == count or @turn(i, target) >= turn))
@@ -72,7 +72,7 @@ proof fn joining_keeps_order<n, Address: Owned + Copy + Equal>(
   }
 
   require every entry in table.buckets[index].stored {
-    more.has(entry.contact)
+    is_among(entry.contact, more)
       or (only_good and not entry.is_good(table.limits))
       or (more.size == count - found.size and bucket.are_all_closer(more, entry.contact.id, target))
   }

@@ -1,8 +1,7 @@
 #!/bin/sh
 # A program can make every call, with any width and address type, and still be released under
 # `must not panic`. Its release checks the package's guards again for those types, and if one of them
-# needs a long claim, it has to prove that too. Those claims are false of an address that can hold a
-# NaN, so `Measured` shows whether any guard does.
+# needs a long claim, it has to prove that too, though it has no claim of its own.
 set -eu
 
 package=$PWD

@@ -1,4 +1,4 @@
-import kbuckets { Limits }
+import kbuckets { Contact, Limits, Table }
 import ./helpers {
   ann, bob, cy, dee, entry_of, eve, fail_at, peer, stored_ids, table_of, timed_limits, timed_table,
 }
@@ -94,4 +94,10 @@ test "a due time past the largest time never comes" {
   expect fail_at(edit table, largest, bob) == :too_soon
   expect table.next_checks(1 << 56) == [cy]
   expect table.next_checks(5) == [] and entry_of(table, cy).due == 2 * i128(largest)
+}
+
+test "a check is put off even if the contact's address doesn't equal itself" {
+  var table = Table<1, F64>.new([0])
+  table.seen(Contact { id: [0x80], address: 0.0 / 0.0 })
+  expect List.filled_by(2, _ => table.next_checks(5).size) == [1, 0]
 }
