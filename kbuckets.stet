@@ -193,6 +193,8 @@ pub fn Table.answered(edit self, contact: Contact<n, Address>) -> ignorable Plac
     return @take_over(contact, holder)
   }
 
+  // This is why addresses stay distinct. Without it, an Address's own `==` makes that a long
+  // search.
   prove if @limits.one_per_address and contact.id != @own_id {
     @is_sole_holder(contact.id, contact.address)
   }
@@ -274,6 +276,7 @@ fn Table.take_over(
   // The holder leaves first, so that nobody is pushed out for want of the room that it took up.
   @remove(holder.id)
 
+  // The newcomer's identifier is as it was, and if it waits here, the list now has room.
   spec midway = self
   prove @has_forgotten(old self, holder)
   prove @has(contact.id) == (old self).has(contact.id)
