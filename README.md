@@ -245,7 +245,7 @@ A limit below 1, a negative count or time, or a table with identifiers of no byt
 ## What's only tested
 - The default limits, and the order of the list that `contacts` returns.
 - What the calls do with other widths and address types. The private bit arithmetic in bits.stet is proved for every width, but the calls that you make aren't. The tests use the table with widths from 1 to 64 bytes, and with addresses that are Text, integers, records and variants.
-- That a program which imports the package can be released. The scripts in test/ release the two examples above, and a program that makes every call under `must not panic`. slow/releases.sh releases programs with claims of their own, whose addresses hold a float, a Set or a port that `==` ignores.
+- That a program which imports the package can be released. The scripts in test/ release the two examples above, and a program that makes every call under `must not panic`. They also release programs with claims of their own, whose addresses hold a float, a Set or a port that `==` ignores.
 
 The tests compare each call with a slow model that has no buckets, and each lookup with a full sort. They do that at 2, 3, 20, 32 and 64 bytes with small limits, and at 20 and 32 bytes with crowded buckets of the default size, where time doesn't pass. They also fill every bucket of a table of each of those two widths. At 32 bytes they flood it with mentions, and ask for all its checks and refreshes. With one per address, they compare long runs in which identifiers compete for a few addresses, flood a table from one address, and restart 4,000 peers of a full one. They also run upkeep after any mix of true and false mentions, and check that only live peers are left stored.
 
