@@ -86,7 +86,7 @@ Each number is at least 1, and no limit or time is too large. A table has at mos
 | `:retry` | It's still under the failure limit. **Check it again.** `next_checks` hands it out after a pause. |
 | `:too_soon` | Nothing changed, even if it's stale. Less than a pause has passed since its last counted failure, with no answer between. A table that has never been told a time doesn't return this. |
 | `:replaced_by(new)` | It's gone, and the *next in line* is now stored. That's the newest waiting contact that has answered, or the newest of all if none has. |
-| `:stale` | Nobody is waiting, so it stays until a newcomer that answers needs its place, or it fails again while somebody waits. Lookups still return it, unless you `remove` it. |
+| `:stale` | Nobody is waiting, so it stays until a newcomer that answers needs its place, or it fails again and is replaced or dropped. Lookups still return it, unless you `remove` it. |
 | `:dropped` | It's now forgotten. Either it was only waiting, even if it had answered, or it would have been `:stale`, but it's hearsay and the table stores a good contact. While nobody is good hearsay stays, so your first contacts survive starting offline. |
 | `:unknown` | The table doesn't hold that identifier at that address. |
 
@@ -247,9 +247,9 @@ A limit below 1, a negative count or time, or a table with identifiers of no byt
 - What the calls do with other widths and address types. The private bit arithmetic in bits.stet is proved for every width, but the calls that you make aren't. The tests use the table with widths from 1 to 64 bytes, and with addresses that are Text, integers, records and variants.
 - That a program which imports the package can be released. The scripts in test/ release the two examples above, and a program that makes every call under `must not panic`. They also release programs with claims of their own, whose addresses hold a float, a Set or a port that `==` ignores.
 
-The tests compare each call with a slow model that has no buckets, and each lookup with a full sort. They do that at 2, 3, 20, 32 and 64 bytes with small limits, and at 20 and 32 bytes with crowded buckets of the default size, where time doesn't pass. They also fill every bucket of a table of each of those two widths. At 32 bytes they flood it with mentions, and ask for all its checks and refreshes. With one per address, they compare long runs in which identifiers compete for a few addresses, flood a table from one address, and restart 4,000 peers of a full one. They also run upkeep after any mix of true and false mentions, and check that only live peers are left stored.
+The tests compare each call with a slow model that has no buckets, and each lookup with a full sort. They do that at 2, 3, 20, 32 and 64 bytes with small limits, and at 20 and 32 bytes with crowded buckets of the default size, where time doesn't pass. They also fill every bucket of a table of each of those two widths. At 32 bytes they flood it with mentions, ask for all its checks and refreshes, and have it forget all its hearsay. With one per address, they compare long runs in which identifiers compete for a few addresses, flood a table from one address, and restart 4,000 peers of a full one. They also run upkeep after any mix of true and false mentions, and check that only live peers are left stored.
 
 ## Speed
-bench/main.stet reports a million peers with 32-byte identifiers. On one core, a report takes about 0.1 µs, and finding the nearest 20 takes about 0.5 µs, whether the table has 300 contacts or 5,000. A lookup only sorts the buckets that it needs. Asking for checks or a refresh can read every contact, which takes up to 0.5 µs for 300 and 5 µs for 5,000. `next_checks` also sorts those that are due, which takes 0.4 ms if all 5,000 are, so ask for several at once.
+bench/main.stet reports a million peers with 32-byte identifiers. On one core, a report takes about 0.1 µs, and finding the nearest 20 takes about 0.5 µs, whether the table has 300 contacts or 5,000. A lookup only sorts the buckets that it needs. Asking for checks or a refresh can read every contact, which takes up to 0.5 µs for 300 and 5 µs for 5,000. `next_checks` also sorts those that are due, which takes 0.4 ms if all 5,000 are, so ask for several at once. A failure that leaves hearsay stale looks for a good contact, so it can read every contact too.
 
 With one per address, a report of a contact that isn't stored compares its address with that of every contact, stored or waiting, until it finds the holder. With integer addresses that takes about 0.3 µs for 300 contacts and 3 µs for 5,000, and with short Texts about 0.7 µs and 12 µs. Reports of stored contacts and all other calls cost what they do without it. With the option off, there's no such search.

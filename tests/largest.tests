@@ -103,6 +103,24 @@ test "the largest table hands out every check and every refresh, in order" {
   }
 }
 
+test "the largest table keeps all its hearsay while nobody is good, and then forgets it" {
+  var rng = random.new(7), table = Table<32, Int>.new([0; 32], Limits { failure_limit: 1 })
+  for address in 0..256 * 100 {
+    table.seen(Contact { id: id_at<32>(address / 100, edit rng), address })
+  }
+
+  // The first round gives each waiting contact a place.
+  for contact in table.contacts() { table.failed(contact) }
+  contacts = table.contacts()
+  expect contacts.size == 5051
+  for contact in contacts { expect table.failed(contact) == :stale }
+
+  table.answered(contacts[0])
+  for contact in contacts[1..] { expect table.failed(contact) == :dropped }
+  expect table.contacts() == contacts[..1]
+  expect List.filled_by(3, _ => table.next_refresh([0xff; 32])) == [[0; 32], [0xff; 32], none]
+}
+
 test "one address with made-up identifiers gets one place" {
   var rng = random.new(4), table = Table<32, Int>.new([0; 32], Limits { one_per_address: true })
   for address in 1..=100 {
