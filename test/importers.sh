@@ -63,7 +63,7 @@ fn can_restart<n, Address: Owned + Copy + Equal>(
     and table.answered(restarted) == :conflict(former)
     and table.failed(former) == :stale
     and table.seen(restarted) == :conflict(former)
-    and table.answered(restarted) == :added
+    and table.answered(restarted) == :replaced(former)
     and table.contacts() == [restarted]
 }
 
