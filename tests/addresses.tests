@@ -1,6 +1,8 @@
 // With one per address, an address is held by at most one identifier.
 import kbuckets { Contact, Table }
-import ./helpers { entry_of, fail_at, make_stale, peer, stored_ids, usual_table, waiting_ids }
+import ./helpers {
+  entry_of, fail_at, make_stale, peer, stored_ids, usual_table, waiting_contacts, waiting_ids,
+}
 
 test "a mention at a held address is a conflict, whichever bucket has the holder" {
   var table = usual_table()
@@ -46,6 +48,18 @@ test "a mention doesn't move a waiting contact to a held address" {
   expect table.seen(peer(0xf0, "C")) == :conflict(peer(0xf0, "D"))
   expect table.seen(peer(0xe0, "C")) == :conflict(peer(0x01, "C"))
   expect table.buckets == before.buckets
+}
+
+test "a waiting contact whose answer is refused at a held address keeps its turn" {
+  var table = usual_table()
+  for contact in [peer(0xf0, "D"), peer(0xe0, "E")] {
+    expect table.answered(contact) == :waiting(peer(0x80, "A"))
+  }
+
+  expect table.answered(peer(0xf0, "A")) == :conflict(peer(0x80, "A"))
+  expect waiting_contacts(table) == [peer(0xf0, "D"), peer(0xe0, "E")]
+  table.remove([0x80])
+  expect stored_ids(table) == [[0xc0, 0xe0], [0x01]]
 }
 
 test "an address is free once its holder is pushed off the waiting list" {

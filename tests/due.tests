@@ -1,6 +1,7 @@
 import kbuckets { Contact, Limits, Table }
 import ./helpers {
   ann, bob, cy, dee, entry_of, eve, fail_at, peer, stored_ids, table_of, timed_limits, timed_table,
+  usual_table,
 }
 
 test "a contact that's stored by a mention is due at once, and later mentions change nothing" {
@@ -41,6 +42,17 @@ test "a stale contact is due a check interval after each failure that counts" {
   expect table.failed(ann) == :too_soon and entry_of(table, ann).due == 120
   table.remove(dee.id)
   expect fail_at(edit table, 30, ann) == :stale and entry_of(table, ann).due == 130
+}
+
+test "after a restart, the contact that gets the holder's place is due at once" {
+  var table = usual_table()
+  for now in [0, 10, 20] { fail_at(edit table, now, peer(0x80, "A")) }
+  table.seen(peer(0xf0, "D"))
+  table.set_time(50)
+  expect table.answered(peer(0x02, "A")) == :added
+  expect table.next_checks(5) == [peer(0xf0, "D")]
+  table.set_time(950)
+  expect table.next_checks(5).map(contact => contact.id[0]) == [0xf0, 0x01, 0xc0, 0x02]
 }
 
 test "a due time counts from the table's time, and not from an earlier one that it was told" {

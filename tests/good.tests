@@ -1,6 +1,6 @@
 // Only a contact that's known to answer should be passed on to other peers.
 import kbuckets { Contact, Table }
-import ./helpers { ann, bob, cy, dee, entry_of, eve, fail_at, peer, timed_table }
+import ./helpers { ann, bob, cy, dee, entry_of, eve, fail_at, peer, timed_table, usual_table }
 
 fn is_good(table: Table<1, Text>, contact: Contact<1, Text>) -> Bool {
   entry_of(table, contact).is_good(table.limits)
@@ -49,4 +49,17 @@ test "a contact whose answer replaces a stale one is good" {
   newcomer = each(dee, peer(0x90), peer(0x80, "moved"))
   expect table.answered(newcomer) == :replaced(ann)
   expect is_good(table, newcomer)
+}
+
+test "a peer that has moved can lose its place to a mention, and isn't good when it gets it back" {
+  var table = usual_table()
+  moved = peer(0x80, "N")
+  expect table.answered(moved) == :conflict(peer(0x80, "A"))
+  table.seen(peer(0xf0, "D"))
+  expect List.filled_by(3, _ => table.failed(peer(0x80, "A")))
+    == [:retry, :retry, :replaced_by(peer(0xf0, "D"))]
+  expect table.answered(moved) == :waiting(peer(0xc0, "B"))
+  expect List.filled_by(3, _ => table.failed(peer(0xf0, "D")))
+    == [:retry, :retry, :replaced_by(moved)]
+  expect table.nearest_good([0x80], 5) == [peer(0xc0, "B"), peer(0x01, "C")]
 }

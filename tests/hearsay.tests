@@ -24,6 +24,17 @@ test "first contacts survive starting offline, until somebody is good" {
   expect table.contacts() == [peer(0x01, "C")]
 }
 
+test "stale hearsay is only dropped by a failure that counts" {
+  var table = Table<1, Text>.new([0], usual_limits)
+  table.seen(peer(0x80, "A"))
+  expect [0, 10, 20].map(now => fail_at(edit table, now, peer(0x80, "A")))
+    == [:retry, :retry, :stale]
+  table.set_time(25)
+  table.answered(peer(0x01, "C"))
+  expect fail_at(edit table, 29, peer(0x80, "A")) == :too_soon and table.has([0x80])
+  expect fail_at(edit table, 30, peer(0x80, "A")) == :dropped and not table.has([0x80])
+}
+
 test "hearsay survives an outage that has left nobody good" {
   var table = usual_table()
   table.seen(peer(0x02, "D"))

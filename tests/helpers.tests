@@ -19,6 +19,10 @@ pub fn waiting_ids(table: Table<1, Text>) -> List<u8> {
   table.buckets[0].waiting.map(candidate => candidate.contact.id[0])
 }
 
+pub fn waiting_contacts(table: Table<1, Text>) -> List<Contact<1, Text>> {
+  table.buckets[0].waiting.map(candidate => candidate.contact)
+}
+
 pub const ann = peer(0x80, "ann")
 pub const bob = peer(0xc0, "bob")
 pub const cy = peer(0x01, "cy")

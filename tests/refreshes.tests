@@ -1,5 +1,8 @@
 import kbuckets { Limits, Table }
-import ./helpers { ann, bob, fail_at, peer, stored_ids, table_of, timed_limits, timed_table }
+import ./helpers {
+  ann, bob, fail_at, peer, stored_ids, table_of, timed_limits, timed_table, usual_limits,
+  usual_table,
+}
 
 // Asks until there's none.
 fn refreshes(edit table: Table<1, Text>, random_id: u8) -> List<u8> {
@@ -44,6 +47,27 @@ test "a table that hasn't been told a time refreshes each bucket once" {
   var table = table_of([0x04, 0x08, 0x05])
   table.answered(peer(0x04))
   expect refreshes(edit table, 0xaa) == [0x00, 0x0a, 0x1a, 0x2a, 0x6a, 0xaa]
+}
+
+test "emptied buckets don't merge, and a far one needs no refresh until somebody is good" {
+  var table = usual_table()
+  for contact in [peer(0x02, "D"), peer(0x40, "E")] { table.answered(contact) }
+  for contact in table.contacts() { table.remove(contact.id) }
+  expect stored_ids(table) == [[], [], []]
+  expect refreshes(edit table, 0xff) == [0x00]
+  expect table.answered(peer(0x80, "A")) == :added
+  expect refreshes(edit table, 0xff) == [0xff]
+}
+
+test "checks and refreshes go by distance from the own identifier, when that isn't 0" {
+  var table = Table<1, Text>.new([0xa5], usual_limits)
+  for contact in [peer(0x25, "A"), peer(0x00, "B"), peer(0xa4, "C"), peer(0xff, "D")] {
+    expect table.seen(contact) == :added
+  }
+
+  expect table.next_checks(5).map(contact => contact.id[0]) == [0xa4, 0xff, 0x25, 0x00]
+  table.answered(peer(0xa4, "C"))
+  expect refreshes(edit table, 0xff) == [0xa5, 0x7f]
 }
 
 test "the largest limits never run out" {

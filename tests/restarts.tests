@@ -10,6 +10,15 @@ test "a waiting holder leaves a full list before the newcomer joins it" {
   expect waiting_ids(table) == [0x90, 0xa0, 0xb1]
 }
 
+test "a restart from a waiting holder's address can split our own bucket" {
+  var table = usual_table()
+  expect table.answered(peer(0x02, "D")) == :added
+  expect table.answered(peer(0xf0, "E")) == :waiting(peer(0x80, "A"))
+  expect table.answered(peer(0x40, "E")) == :added
+  expect stored_ids(table) == [[0x80, 0xc0], [0x40], [0x01, 0x02]]
+  expect table.buckets.all(bucket => bucket.waiting.is_empty())
+}
+
 test "a restart replaces the holder, and not its bucket's first stale contact" {
   var table = usual_table()
   make_stale(edit table, peer(0x80, "A"))

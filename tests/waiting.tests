@@ -1,5 +1,5 @@
 import kbuckets { Candidate, Limits }
-import ./helpers { peer, stored_ids, table_of, waiting_ids }
+import ./helpers { peer, stored_ids, table_of, usual_table, waiting_contacts, waiting_ids }
 
 const limits = Limits { bucket_size: 2, waiting_size: 3 }
 
@@ -34,6 +34,18 @@ test "a waiting list shows who began to wait by an answer, or has given one sinc
     Candidate { contact: peer(0x92), has_answered: true },
     Candidate { contact: peer(0x90), has_answered: true },
   ]
+}
+
+test "a contact that's pushed out keeps neither its identifier nor its address, though it answered" {
+  var table = usual_table()
+  for contact in [peer(0x90, "D"), peer(0xa0, "E"), peer(0xb0, "F"), peer(0xd0, "G")] {
+    table.answered(contact)
+  }
+
+  expect waiting_ids(table) == [0xa0, 0xb0, 0xd0]
+  expect table.seen(peer(0x90, "H")) == :waiting(peer(0x80, "A"))
+  expect waiting_contacts(table) == [peer(0xb0, "F"), peer(0xd0, "G"), peer(0x90, "H")]
+  expect table.seen(peer(0x02, "E")) == :added
 }
 
 test "a split nearer to the own identifier leaves a waiting list alone" {
