@@ -78,23 +78,14 @@ pub fn Table.set_time(edit self, now: Time) {
 // answers, so it never takes a stored contact's place. Nothing changes if it's stored already, or
 // is waiting and has answered, or if with one per address another identifier holds its address.
 pub fn Table.seen(edit self, contact: Contact<n, Address>) -> ignorable Placement<n, Address> {
+  claim @has_kept_report_rules(old self, contact, has_answered: false, holder: none, result)
+
   // Nobody loses their place, not even a stale contact.
   claim every entry: Entry<n, Address> {
     if (old self).stores(entry) { @stores(entry) }
   }
 
-  claim every entry: Entry<n, Address> {
-    if @stores(entry) {
-      (old self).stores(entry) or identical(entry, Entry { contact, due: @now })
-    }
-  }
-
-  claim every other: Contact<n, Address> {
-    if @holds_contact(other) { (old self).holds_contact(other) or identical(other, contact) }
-  }
-
   claim @has_spared_answered(old self)
-  claim @has_kept_answers(old self, answerer: none)
 
   // A mention of a waiting contact that has answered changes nothing, whatever address it gives.
   claim every candidate in (old @buckets)[old @bucket_index(contact.id)].waiting {
@@ -103,16 +94,11 @@ pub fn Table.seen(edit self, contact: Contact<n, Address>) -> ignorable Placemen
     }
   }
 
-  // Only the bucket that covers own_id splits, and only for a newcomer that finds it full.
-  spec last = old @buckets.size - 1
-  spec may_split = (old self).overflows_own_bucket(contact.id)
-
-  claim @buckets.size == old @buckets.size or (@buckets.size > old @buckets.size and may_split)
-  claim every i in 0..last {
+  // Of the buckets that can't split, only the contact's own changes.
+  claim every i in 0..old @buckets.size - 1 {
     i == @bucket_index(contact.id) or identical(@buckets[i], (old @buckets)[i])
   }
 
-  claim @has_split_as_needed(old self, contact.id, result)
   claim if (old self).holder_in_the_way(contact) is some(holder) {
     identical(self, old self)
       and identical(
@@ -123,7 +109,6 @@ pub fn Table.seen(edit self, contact: Contact<n, Address>) -> ignorable Placemen
     @has_taken_in(old self, contact, has_answered: false, result)
   }
 
-  claim @is_placed(contact, has_answered: false, result)
   claim if (old self).recognizes(contact) { result == :known and identical(self, old self) }
   claim terminates
 
@@ -142,31 +127,7 @@ pub fn Table.answered(edit self, contact: Contact<n, Address>) -> ignorable Plac
   spec renewed = bucket.new_entry(contact, has_answered: true, old @now, old @limits)
   spec rival = (old self).holder_in_the_way(contact)
 
-  claim every entry: Entry<n, Address> {
-    if (old self).stores(entry) and not @stores(entry) and entry.contact != contact {
-      if entry.failures >= @limits.failure_limit {
-        identical(result, :replaced(entry.contact)) or identical(rival, entry.contact)
-      } else {
-        entry.is_hearsay() and identical(rival, entry.contact)
-      }
-    }
-  }
-
-  // Nobody else becomes stored, starts waiting or has their failures cleared, except that a waiting
-  // contact gets the place of a holder that's forgotten.
-  claim every entry: Entry<n, Address> {
-    if @stores(entry) {
-      (old self).stores(entry)
-        or identical(entry, renewed)
-        or (rival is some(holder) and (old self).may_succeed(entry, holder))
-    }
-  }
-
-  claim every other: Contact<n, Address> {
-    if @holds_contact(other) { (old self).holds_contact(other) or identical(other, contact) }
-  }
-
-  claim @has_kept_answers(old self, answerer: contact)
+  claim @has_kept_report_rules(old self, contact, has_answered: true, rival, result)
   claim if (old self).recognizes(contact) { result == :known and @stores(renewed) }
 
   claim if (old self).recognizes(contact) {
@@ -181,13 +142,6 @@ pub fn Table.answered(edit self, contact: Contact<n, Address>) -> ignorable Plac
   } else if not (old self).recognizes(contact) {
     @has_taken_in(old self, contact, has_answered: true, result)
   }
-
-  claim @is_placed(contact, has_answered: true, result)
-  claim @buckets.size == old @buckets.size or (old self).overflows_own_bucket(contact.id)
-  claim @has_split_as_needed(old self, contact.id, result)
-    or (result is :replaced(holder)
-      and identical(rival, holder)
-      and @buckets.size == old @buckets.size)
 
   if @limits.one_per_address and @address_rival(contact) is some(holder) {
     return @take_over(contact, holder)
@@ -215,36 +169,10 @@ fn Table.take_over(
 ) -> Placement<n, Address> {
   proved require identical(@holder_in_the_way(contact), holder)
 
+  claim @has_kept_report_rules(old self, contact, has_answered: true, holder, result)
   claim @has_settled_restart(old self, contact, holder, result)
   claim @has_spared_bystanders(old self, contact, holder, result)
   claim @has_kept_addresses_distinct(old self)
-  claim every entry: Entry<n, Address> {
-    if (old self).stores(entry) and not @stores(entry) {
-      if entry.failures >= @limits.failure_limit {
-        identical(result, :replaced(entry.contact)) or identical(entry.contact, holder)
-      } else {
-        entry.is_hearsay() and identical(entry.contact, holder)
-      }
-    }
-  }
-
-  claim every entry: Entry<n, Address> {
-    if @stores(entry) {
-      (old self).stores(entry)
-        or identical(entry, bucket.new_entry(contact, has_answered: true, @now, @limits))
-        or (old self).may_succeed(entry, holder)
-    }
-  }
-
-  claim every other: Contact<n, Address> {
-    if @holds_contact(other) { (old self).holds_contact(other) or identical(other, contact) }
-  }
-
-  claim @has_kept_answers(old self, answerer: contact)
-  claim @is_placed(contact, has_answered: true, result)
-  claim @buckets.size == old @buckets.size or (old self).overflows_own_bucket(contact.id)
-  claim @has_split_as_needed(old self, contact.id, result)
-    or (identical(result, :replaced(holder)) and @buckets.size == old @buckets.size)
 
   if @id_conflict(contact, has_answered: true) is some(other) { return :conflict(other) }
 
@@ -253,48 +181,19 @@ fn Table.take_over(
   index = @bucket_index(holder.id)
   if @buckets[index].protects(holder.id, @limits) { return :conflict(holder) }
 
-  prove @is_sole_holder(holder.id, contact.address)
-  prove every entry in @buckets[@bucket_index(contact.id)].stored {
-    if entry.contact.id == contact.id { entry.contact != contact and entry.is_stale(@limits) }
-  }
-
+  proof only_the_holder_is_at_its_address(self, contact, holder)
   if index == @bucket_index(contact.id)
       and not @has(contact.id)
       and @buckets[index].position(holder.id) is some(at) {
-    prove identical(@buckets[index].stored[at].contact, holder)
     replaced = @buckets[index].give_place(at, contact, @now, @limits)
-    prove @has_only_changed(old self, index)
-    prove every other: Contact<n, Address> {
-      @holds_contact(other)
-        == (identical(other, contact)
-          or ((old self).holds_contact(other) and other.id != contact.id and other.id != holder.id))
-    }
-
+    proof giving_a_place_swaps_two_contacts(old self, self, contact, holder, at)
     return :replaced(replaced)
   }
 
   // The holder leaves first, so that nobody is pushed out for want of the room that it took up.
   @remove(holder.id)
-
-  // The newcomer's identifier is as it was, and if it waits here, the list now has room.
   spec midway = self
-  prove @has_forgotten(old self, holder)
-  prove @has(contact.id) == (old self).has(contact.id)
-  prove every entry in (old @buckets)[@bucket_index(contact.id)].stored {
-    if entry.contact.id == contact.id { (old self).stores(entry) and @stores(entry) }
-  }
-
-  prove every entry in @buckets[@bucket_index(contact.id)].stored {
-    if entry.contact.id == contact.id {
-      (old self).stores(entry) and entry.contact != contact and entry.is_stale(@limits)
-    }
-  }
-
-  prove @id_conflict(contact, has_answered: true) is none and not @recognizes(contact)
-  prove if index == @bucket_index(contact.id) and not @has(contact.id) {
-    @buckets[index].waiting.size < @limits.waiting_size and index != @buckets.size - 1
-  }
-
+  proof removal_clears_the_way(old self, midway, contact, holder)
   placement = @take_in(contact, has_answered: true)
   proof removal_then_answer_is_restart(old self, midway, self, contact, holder, placement)
   placement
@@ -337,28 +236,9 @@ fn Table.take_in(
   contact: Contact<n, Address>,
   has_answered: Bool,
 ) -> Placement<n, Address> {
+  claim @has_kept_report_rules(old self, contact, has_answered, holder: none, result)
   claim @has_taken_in(old self, contact, has_answered, result)
   claim has_answered or @has_spared_answered(old self)
-  claim every entry: Entry<n, Address> {
-    if (old self).stores(entry) and not @stores(entry) {
-      has_answered
-        and entry.failures >= @limits.failure_limit
-        and identical(result, :replaced(entry.contact))
-    }
-  }
-
-  claim every entry: Entry<n, Address> {
-    if @stores(entry) {
-      (old self).stores(entry)
-        or identical(entry, bucket.new_entry(contact, has_answered, @now, @limits))
-    }
-  }
-
-  claim every other: Contact<n, Address> {
-    if @holds_contact(other) { (old self).holds_contact(other) or identical(other, contact) }
-  }
-
-  claim @has_kept_answers(old self, answerer: if has_answered { contact } else { none })
 
   // Nobody else is forgotten, unless the newcomer joins their waiting list when it's full.
   claim every other: Contact<n, Address> {
@@ -378,16 +258,12 @@ fn Table.take_in(
     result is not :conflict(_)
   }
 
-  claim @is_placed(contact, has_answered, result)
   claim if has_answered and result is :added | :replaced(_) | :waiting(_) {
     @holds_contact(contact)
   }
 
   claim (result is :known) == (old self).recognizes(contact)
   claim if result is :known { identical(self, old self) }
-  claim @buckets.size == old @buckets.size
-    or (@buckets.size > old @buckets.size and (old self).overflows_own_bucket(contact.id))
-  claim @has_split_as_needed(old self, contact.id, result)
 
   if contact.id == @own_id { return :own_id }
   @make_room(contact.id)
@@ -1009,6 +885,70 @@ pub spec fn Table.overflows_own_bucket(self, id: Id<n>) -> Bool {
     and @get(id) is none
 }
 
+// The rules that every mention and every answer keeps. `holder` is the contact whose address an
+// answer may take in a restart, and is none for any other report.
+pub spec fn Table.has_kept_report_rules(
+  self,
+  before: Table<n, Address>,
+  contact: Contact<n, Address>,
+  has_answered: Bool,
+  holder: Contact<n, Address>?,
+  placement: Placement<n, Address>,
+) -> Bool {
+  // A newcomer that takes the holder's place needs no room, even in a bucket that could split.
+  took_holders_place = placement is :replaced(other)
+    and identical(holder, other)
+    and @buckets.size == before.buckets.size
+
+  @is_placed(contact, has_answered, placement)
+    and @has_only_admitted(before, contact, has_answered, holder)
+    and @has_only_displaced(before, contact, has_answered, holder, placement)
+    and @has_kept_answers(before, answerer: if has_answered { contact } else { none })
+    and (@has_split_as_needed(before, contact.id, placement) or took_holders_place)
+}
+
+// Whether nobody has entered the table but the contact, and no entry is new or changed but its own,
+// or that of a waiting contact in the holder's place.
+pub spec fn Table.has_only_admitted(
+  self,
+  before: Table<n, Address>,
+  contact: Contact<n, Address>,
+  has_answered: Bool,
+  holder: Contact<n, Address>?,
+) -> Bool {
+  (every other: Contact<n, Address> {
+    if @holds_contact(other) { before.holds_contact(other) or identical(other, contact) }
+  })
+    and every entry: Entry<n, Address> {
+      if @stores(entry) {
+        before.stores(entry)
+          or identical(entry, bucket.new_entry(contact, has_answered, @now, @limits))
+          or (holder is some(leaver) and before.may_succeed(entry, leaver))
+      }
+    }
+}
+
+// Whether every entry is still stored as it was, unless an answer has renewed it, replaced it when
+// it was stale, or taken its address when it was stale or hearsay.
+pub spec fn Table.has_only_displaced(
+  self,
+  before: Table<n, Address>,
+  contact: Contact<n, Address>,
+  has_answered: Bool,
+  holder: Contact<n, Address>?,
+  placement: Placement<n, Address>,
+) -> Bool {
+  every entry: Entry<n, Address> {
+    if before.stores(entry) and not @stores(entry) {
+      was_stale = entry.failures >= @limits.failure_limit
+      has_answered
+        and ((placement is :known and entry.contact == contact)
+          or (identical(placement, :replaced(entry.contact)) and was_stale)
+          or (identical(holder, entry.contact) and (was_stale or entry.is_hearsay())))
+    }
+  }
+}
+
 // Whether a contact is where a Placement says that it is.
 pub spec fn Table.is_placed(
   self,
@@ -1088,7 +1028,9 @@ pub spec fn Table.has_split_as_needed(
   final_split = @buckets.size - 2
   (not found_no_room or @bucket_index(id) != @bucket_index(@own_id))
     and (@buckets.size == before.buckets.size
-      or (bits.shared(@own_id, id) >= final_split
+      or (@buckets.size > before.buckets.size
+        and before.overflows_own_bucket(id)
+        and bits.shared(@own_id, id) >= final_split
         and every entry in before.buckets[before.buckets.size - 1].stored {
           bits.shared(@own_id, entry.contact.id) >= final_split
         }))
