@@ -155,24 +155,49 @@ internal fn Bucket.protects(self, id: [u8; n], limits: Limits) -> Bool {
   )
 }
 
-// The contact that `offer` would name in a conflict, since it keeps its identifier from moving.
-internal fn Bucket.id_conflict(
+// What a report means for the contact that already has its identifier, if there is one.
+internal type IdMatch<n, Address: Owned + Copy + Equal> =
+  // It's stored at the reported address.
+  | known
+  // It's at another address, and stays there.
+  | conflict(Contact<n, Address>)
+  // It's stored at this position with another address, and moves to the reported one.
+  | moves(Int)
+  // It waits at the reported address, and stays as it is.
+  | keeps_its_turn
+  // There's none, or it's a waiting one that the report supersedes.
+  | newcomer
+
+// Decides whether a report may change a contact. A stored one only moves by an answer, once it's
+// stale. A waiting one that has answered is only changed by another answer.
+internal fn Bucket.match_id(
   self,
   contact: Contact<n, Address>,
   has_answered: Bool,
   limits: Limits,
-) -> Contact<n, Address>? {
+) -> IdMatch<n, Address> {
+  claim if result is :moves(at) { 0 <= at < @stored.size }
+
   if @position(contact.id) is some(at) {
     entry = @stored[at]
-    gives_way = has_answered and entry.is_stale(limits)
-    return if entry.contact == contact or gives_way { none } else { entry.contact }
+    if entry.contact == contact { return :known }
+    return if has_answered and entry.is_stale(limits) {
+      :moves(at)
+    } else {
+      :conflict(entry.contact)
+    }
   }
 
-  candidate = try @waiting.first_where(other => other.contact.id == contact.id)
-  gives_way = has_answered or not candidate.has_answered
-  if candidate.contact == contact or gives_way { none } else { candidate.contact }
+  if not has_answered
+      and @waiting.first_where(other => other.has_answered and other.contact.id == contact.id)
+        is some(candidate) {
+    return if candidate.contact == contact { :keeps_its_turn } else { :conflict(candidate.contact) }
+  }
+
+  :newcomer
 }
 
+// Handles a mention or an answer, except that a known contact's answer is left to `record_answer`.
 internal fn Bucket.offer(
   edit self,
   contact: Contact<n, Address>,
@@ -193,32 +218,21 @@ internal fn Bucket.offer(
     limits,
     result,
   )
-  claim if (old self).id_conflict(contact, has_answered, limits) is some(holder) {
-    identical(result, :conflict(holder))
+
+  // `is_offer_settled` implies the rest, but the table's proofs need them spelled out. This one
+  // lets it foresee a conflict.
+  claim if (old self).match_id(contact, has_answered, limits) is :conflict(other) {
+    identical(result, :conflict(other))
   } else {
     result is not :conflict(_)
   }
 
+  // These turn positions in lists into facts about contacts, which is too long a search to make for
+  // a whole table.
+  claim (result is :known) == (old @stored).any(entry => entry.contact == contact)
   claim has_answered or spares_answered(old @waiting, @waiting, limits)
-  claim every other in @waiting {
-    identical(other, Candidate { contact, has_answered }) or is_among(other, old @waiting)
-  }
-
-  claim every other in old @waiting {
-    is_among(other, @waiting)
-      or other.contact.id == contact.id
-      or (result is :waiting(_) and old @waiting.size == limits.waiting_size)
-  }
-
-  claim every entry in old @stored {
-    is_among(entry, @stored)
-      or (has_answered
-        and entry.failures >= limits.failure_limit
-        and identical(result, :replaced(entry.contact)))
-  }
-
-  claim every entry in @stored {
-    is_among(entry, old @stored) or identical(entry, new_entry(contact, has_answered, now, limits))
+  claim every id: [u8; n] {
+    if @holds(id) { (old self).holds(id) or id == contact.id }
   }
 
   claim every other: Contact<n, Address> {
@@ -229,23 +243,33 @@ internal fn Bucket.offer(
     }
   }
 
-  claim if has_answered and result is :waiting(_) { @holds_contact(contact) }
-  claim match result {
-    :added | :replaced(_) => is_among(new_entry(contact, has_answered, now, limits), @stored)
-    :known => @stored.any(entry => entry.contact == contact)
-    :waiting(check) => @is_queued(contact) and is_next_to_check(@stored, check, limits)
-    :conflict(holder) => holder.id == contact.id and holder != contact and @defends(holder)
-    :own_id => false
-  }
-
-  if @position(contact.id) is some(at) {
-    holder = @stored[at].contact
-    if has_answered and holder != contact and @stored[at].is_stale(limits) {
-      return :replaced(@replace(at, Entry.fresh(contact, has_answered, now, limits)))
+  claim every other: Contact<n, Address> {
+    if (old self).holds_contact(other) and not @holds_contact(other) {
+      other.id == contact.id
+        or identical(result, :replaced(other))
+        or (result is :waiting(_) and old @waiting.size == limits.waiting_size)
     }
-
-    return if holder == contact { :known } else { :conflict(holder) }
   }
+
+  match @match_id(contact, has_answered, limits) {
+    :known => :known
+    :conflict(other) => :conflict(other)
+    :moves(at) => :replaced(@replace(at, Entry.fresh(contact, has_answered, now, limits)))
+    :keeps_its_turn => @place(contact, has_answered, keeps_its_turn: true, now, limits)
+    :newcomer => @place(contact, has_answered, keeps_its_turn: false, now, limits)
+  }
+}
+
+// Gives a newcomer a free place, or a stale contact's if it has answered, or else has it wait.
+fn Bucket.place(
+  edit self,
+  contact: Contact<n, Address>,
+  has_answered: Bool,
+  keeps_its_turn: Bool,
+  now: Time,
+  limits: Limits,
+) -> Placement<n, Address> {
+  proved require @keeps_to(limits), every entry in @stored { entry.contact.id != contact.id }
 
   if @stored.size < limits.bucket_size {
     @stored.push(Entry.fresh(contact, has_answered, now, limits))
@@ -253,21 +277,22 @@ internal fn Bucket.offer(
   }
 
   // Anyone can make up a mention, and a stale contact may be alive, as after our own outage.
-  first_stale = @stored.find_where(entry => entry.is_stale(limits))
-  if has_answered and first_stale is some(at) {
+  at = @position_to_check(limits)
+  if has_answered and @stored[at].is_stale(limits) {
     return :replaced(@give_place(at, contact, now, limits))
   }
 
-  // Nor does a mention change a waiting contact that has answered.
-  if not has_answered
-      and @waiting.find_where(other => other.has_answered and other.contact.id == contact.id)
-        is some(at) {
-    if @waiting[at].contact != contact { return :conflict(@waiting[at].contact) }
-  } else {
-    @keep_waiting(Candidate { contact, has_answered }, limits)
-  }
+  if not keeps_its_turn { @keep_waiting(Candidate { contact, has_answered }, limits) }
+  :waiting(@stored[at].contact)
+}
 
-  :waiting(@stored[first_stale else 0].contact)
+// The position of the first stale contact, or of the first of all if none is stale.
+fn Bucket.position_to_check(self, limits: Limits) -> Int {
+  require @stored.size > 0
+
+  claim 0 <= result < @stored.size
+
+  @stored.find_where(entry => entry.is_stale(limits)) else 0
 }
 
 // Gives a stored contact's place to a newcomer that has answered, and returns the one that lost it.

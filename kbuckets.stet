@@ -222,12 +222,14 @@ fn Table.address_rival(self, contact: Contact<n, Address>) -> Contact<n, Address
   none
 }
 
+// The contact that has this one's identifier at another address, if a report can't move it.
 fn Table.id_conflict(
   self,
   contact: Contact<n, Address>,
   has_answered: Bool,
 ) -> Contact<n, Address>? {
-  @buckets[@bucket_index(contact.id)].id_conflict(contact, has_answered, @limits)
+  home = @buckets[@bucket_index(contact.id)]
+  if home.match_id(contact, has_answered, @limits) is :conflict(other) { other } else { none }
 }
 
 // Offers a contact to its bucket, after any splits that it needs.
