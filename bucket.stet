@@ -137,10 +137,6 @@ internal fn Bucket.position(self, id: [u8; n]) -> Int? {
   @stored.find_where(entry => entry.contact.id == id)
 }
 
-internal fn Bucket.stores_hearsay(self, id: [u8; n]) -> Bool {
-  @stored.any(entry => entry.is_hearsay() and entry.contact.id == id)
-}
-
 // Finds a contact that's stored or waiting here at this one's address, under another identifier.
 internal fn Bucket.address_rival(self, contact: Contact<n, Address>) -> Contact<n, Address>? {
   @stored.first_where(entry => entry.contact.is_rival_of(contact))?.contact
@@ -335,8 +331,9 @@ fn Bucket.keep_waiting(edit self, take newcomer: Candidate<n, Address>, limits: 
 }
 
 // Takes the contact that gets a freed place off the waiting list, and returns its entry.
-fn Bucket.pop_successor(edit self, now: Time) -> Entry<n, Address>? {
-  if @waiting.is_empty() { return none }
+fn Bucket.pop_next_in_line(edit self, now: Time) -> Entry<n, Address> {
+  require @waiting.size > 0
+
   at = @waiting.find_last_where(other => other.has_answered) else (@waiting.size - 1)
   Candidate { contact, has_answered } = @waiting.remove(at)
   Entry { contact, answered_while_waiting: has_answered, due: now }
@@ -376,71 +373,64 @@ internal fn Bucket.record_answer(
   _ = @replace(at, Entry.fresh(contact, has_answered: true, now, limits))
 }
 
-internal fn Bucket.record_failure(
-  edit self,
-  contact: Contact<n, Address>,
-  now: Time,
-  knows_time: Bool,
-  limits: Limits,
-) -> Setback<n, Address> {
+// Counts a failure against a stored contact that keeps its place.
+internal fn Bucket.count_failure(edit self, at: Int, now: Time, limits: Limits) {
+  require 0 <= at < @stored.size
   proved require @keeps_to(limits)
 
-  claim @keeps_to(limits)
-  claim is_failure_counted(
-    old self,
-    self,
-    contact,
-    now,
-    knows_time,
-    limits,
-    drops_hearsay: false,
-    result,
-  )
+  claim is_failure_counted(old self, self, at, now, limits) and @has_gained_nothing(old self)
+
+  edit entry = @stored[at]
+  if not entry.is_stale(limits) { entry.failures += 1 }
+  entry.failed_at = now
+  entry.due = i128(now) + if entry.is_stale(limits) { limits.check_interval } else { limits.pause }
+}
+
+// Whether the contact at this position has had a failure counted, and nothing else changed.
+pub spec fn is_failure_counted<n, Address: Owned + Copy + Equal>(
+  before: Bucket<n, Address>,
+  after: Bucket<n, Address>,
+  at: Int,
+  now: Time,
+  limits: Limits,
+) -> Bool {
+  require 0 <= at < before.stored.size
+
+  failures = min(before.stored[at].failures + 1, limits.failure_limit)
+  delay = if failures < limits.failure_limit { limits.pause } else { limits.check_interval }
+  counted = Entry { ..before.stored[at], failures, failed_at: now, due: now + delay }
+  identical(after.stored, before.stored.with_item_at(at, counted))
+    and identical(after.waiting, before.waiting)
+}
+
+// Gives a stored contact's place to the next in line, and returns the one that got it.
+internal fn Bucket.promote_next(edit self, at: Int, now: Time) -> Contact<n, Address> {
+  require 0 <= at < @stored.size, @waiting.size > 0
+
+  claim next_in_line(old @waiting) is some(successor)
+    and identical(result, successor.contact)
+    and is_promoted(old self, self, at, successor, now)
   claim @has_gained_nothing(old self)
-  claim every id: [u8; n] {
-    if @holds(id) { (old self).holds(id) }
-  }
 
-  claim every entry in old @stored {
-    if entry.contact != contact {
-      is_among(entry, @stored)
-    } else if is_too_soon(entry, now, knows_time, limits) {
-      result == :too_soon and is_among(entry, @stored)
-    } else if entry.failures + 1 < limits.failure_limit {
-      result == :retry
-        and @stored.any(after => after.contact == contact and after.failures == entry.failures + 1)
-    } else if next_in_line(old @waiting) is some(successor) {
-      identical(result, :replaced_by(successor.contact))
-        and is_among(successor.promoted(now), @stored)
-        and not @holds(contact.id)
-    } else {
-      result == :stale and @stored.any(after => after.contact == contact and after.is_stale(limits))
-    }
-  }
-
-  if @waiting.find_where(other => other.contact == contact) is some(at) {
-    @waiting.remove(at)
-    return :dropped
-  }
-
-  at = @stored.find_where(entry => entry.contact == contact) else return :unknown
-  if knows_time and @stored[at].failures > 0 and now - @stored[at].failed_at < limits.pause {
-    return :too_soon
-  }
-
-  @stored[at].failed_at = now
-  if not @stored[at].is_stale(limits) { @stored[at].failures += 1 }
-  if not @stored[at].is_stale(limits) {
-    @stored[at].due = i128(now) + limits.pause
-    return :retry
-  }
-
-  @stored[at].due = i128(now) + limits.check_interval
-
-  // With nobody to take its place it stays, or losing our own connection would empty the table.
-  successor = @pop_successor(now) else return :stale
+  successor = @pop_next_in_line(now)
   _ = @replace(at, successor)
-  :replaced_by(successor.contact)
+  successor.contact
+}
+
+internal fn Bucket.drop_stored(edit self, at: Int) {
+  require 0 <= at < @stored.size
+
+  claim @has_gained_nothing(old self)
+
+  @stored.remove(at)
+}
+
+internal fn Bucket.drop_waiting(edit self, at: Int) {
+  require 0 <= at < @waiting.size
+
+  claim @has_gained_nothing(old self)
+
+  @waiting.remove(at)
 }
 
 internal fn Bucket.remove(
@@ -460,11 +450,9 @@ internal fn Bucket.remove(
   }
 
   at = try @position(id)
-  if @pop_successor(now) is some(successor) {
-    @replace(at, successor)
-  } else {
-    @stored.remove(at).contact
-  }
+  if @waiting.is_empty() { return @stored.remove(at).contact }
+  successor = @pop_next_in_line(now)
+  @replace(at, successor)
 }
 
 // Changes a stored contact's due time.
@@ -805,46 +793,6 @@ pub spec fn is_too_soon<n, Address: Owned + Copy + Equal>(
   limits: Limits,
 ) -> Bool {
   knows_time and entry.failures != 0 and now < entry.failed_at + limits.pause
-}
-
-// All that a failure does to a bucket, and what the caller is told.
-pub spec fn is_failure_counted<n, Address: Owned + Copy + Equal>(
-  before: Bucket<n, Address>,
-  after: Bucket<n, Address>,
-  contact: Contact<n, Address>,
-  now: Time,
-  knows_time: Bool,
-  limits: Limits,
-  drops_hearsay: Bool,
-  setback: Setback<n, Address>,
-) -> Bool {
-  if before.stored.find_where(entry => entry.contact == contact) is some(at) {
-    failures = min(before.stored[at].failures + 1, limits.failure_limit)
-    if is_too_soon(before.stored[at], now, knows_time, limits) {
-      setback == :too_soon and identical(after, before)
-    } else if failures == limits.failure_limit and next_in_line(before.waiting) is some(successor) {
-      identical(setback, :replaced_by(successor.contact))
-        and is_promoted(before, after, at, successor, now)
-    } else if failures == limits.failure_limit
-        and drops_hearsay
-        and before.stored[at].is_hearsay() {
-      setback == :dropped
-        and identical(after.stored, before.stored.without(at))
-        and identical(after.waiting, before.waiting)
-    } else {
-      delay = if failures < limits.failure_limit { limits.pause } else { limits.check_interval }
-      counted = Entry { ..before.stored[at], failures, failed_at: now, due: now + delay }
-      setback == (if failures < limits.failure_limit { :retry } else { :stale })
-        and identical(after.stored, before.stored.with_item_at(at, counted))
-        and identical(after.waiting, before.waiting)
-    }
-  } else if before.waiting.find_where(other => other.contact == contact) is some(at) {
-    setback == :dropped
-      and identical(after.stored, before.stored)
-      and identical(after.waiting, before.waiting.without(at))
-  } else {
-    setback == :unknown and identical(after, before)
-  }
 }
 
 // All that a removal does to a bucket, and what the caller gets back.

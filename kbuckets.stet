@@ -339,29 +339,68 @@ pub fn Table.failed(edit self, contact: Contact<n, Address>) -> ignorable Setbac
 
   claim @has_kept_answers(old self, answerer: none)
   claim @has_only_changed(old self, home)
-  claim bucket.is_failure_counted(
-    before,
-    @buckets[home],
-    contact,
-    @now,
-    @knows_time,
-    @limits,
-    drops_hearsay: (old self).stores_good_from(0),
-    result,
-  )
+  claim @has_settled_failure(old self, contact, result)
 
   index = @bucket_index(contact.id)
-  setback = @buckets[index].record_failure(contact, @now, @knows_time, @limits)
-
-  // If nobody is good we may be offline, and hearsay may be our only way into the network.
-  if setback is :stale
-      and @buckets[index].stores_hearsay(contact.id)
-      and @nearest_good_bucket() is not none {
-    _ = @buckets[index].remove(contact.id, @now, @limits)
+  if @buckets[index].waiting.find_where(other => other.contact == contact) is some(at) {
+    @buckets[index].drop_waiting(at)
     return :dropped
   }
 
-  setback
+  at = @buckets[index].stored.find_where(entry => entry.contact == contact) else return :unknown
+  entry = @buckets[index].stored[at]
+  if @knows_time and entry.failures > 0 and @now - entry.failed_at < @limits.pause {
+    return :too_soon
+  }
+
+  reaches_limit = entry.failures >= @limits.failure_limit - 1
+  if reaches_limit and not @buckets[index].waiting.is_empty() {
+    return :replaced_by(@buckets[index].promote_next(at, @now))
+  }
+
+  // If nobody is good we may be offline, and hearsay may be our only way into the network.
+  if reaches_limit and entry.is_hearsay() and @nearest_good_bucket() is not none {
+    @buckets[index].drop_stored(at)
+    return :dropped
+  }
+
+  // Anyone else stays even at the limit, or losing our own connection would empty the table.
+  @buckets[index].count_failure(at, @now, @limits)
+  if reaches_limit { :stale } else { :retry }
+}
+
+// All that a failure does to the contact's bucket, and what the caller is told.
+pub spec fn Table.has_settled_failure(
+  self,
+  earlier: Table<n, Address>,
+  contact: Contact<n, Address>,
+  setback: Setback<n, Address>,
+) -> Bool {
+  before = earlier.buckets[earlier.bucket_index(contact.id)]
+  after = @buckets[@bucket_index(contact.id)]
+  if before.stored.find_where(entry => entry.contact == contact) is some(at) {
+    entry = before.stored[at]
+    is_stale = entry.failures + 1 >= @limits.failure_limit
+    if bucket.is_too_soon(entry, @now, @knows_time, @limits) {
+      setback == :too_soon and identical(after, before)
+    } else if is_stale and bucket.next_in_line(before.waiting) is some(successor) {
+      identical(setback, :replaced_by(successor.contact))
+        and bucket.is_promoted(before, after, at, successor, @now)
+    } else if is_stale and entry.is_hearsay() and earlier.stores_good_from(0) {
+      setback == :dropped
+        and identical(after.stored, before.stored.without(at))
+        and identical(after.waiting, before.waiting)
+    } else {
+      setback == (if is_stale { :stale } else { :retry })
+        and bucket.is_failure_counted(before, after, at, @now, @limits)
+    }
+  } else if before.waiting.find_where(other => other.contact == contact) is some(at) {
+    setback == :dropped
+      and identical(after.stored, before.stored)
+      and identical(after.waiting, before.waiting.without(at))
+  } else {
+    setback == :unknown and identical(after, before)
+  }
 }
 
 // The position of the nearest bucket to own_id that stores a good contact.
