@@ -465,6 +465,15 @@ internal fn Bucket.postpone(edit self, id: [u8; n], due: i128) {
   if @position(id) is some(at) { @stored[at].due = due }
 }
 
+internal fn Bucket.has_recent_refresh(self, now: Time, limits: Limits) -> Bool {
+  @refreshed_at is some(then) and now - then < limits.refresh_interval
+}
+
+// Whether it has fewer good contacts than it could store.
+internal fn Bucket.is_short(self, limits: Limits) -> Bool {
+  @stored.count(entry => entry.is_good(limits)) < limits.bucket_size
+}
+
 internal fn Bucket.record_refresh(edit self, now: Time) { @refreshed_at = now }
 
 // Moves the contacts that share more than `depth` bits with own_id to a new bucket, in order.

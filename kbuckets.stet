@@ -698,7 +698,9 @@ fn Table.bucket_to_refresh(self) -> Size? {
     every i in 0..@buckets.size { not @needs_refresh(i) }
   }
 
-  nearest_good = @nearest_good_bucket()
+  // Made-up mentions can split off many buckets that are nearer than any real peer, so none past
+  // this one is worth filling.
+  nearest_good = @nearest_good_bucket() else -1
 
   // The nearest bucket is tried first, so that it wins a tie.
   var chosen: Size? = none, earliest = 0
@@ -716,8 +718,14 @@ fn Table.bucket_to_refresh(self) -> Size? {
       }
     }
 
-    if not @should_refresh(i, nearest_good) { continue }
-    refreshed_at = @buckets[i].refreshed_at else return i
+    each = @buckets[i]
+    needs_refresh = not each.has_recent_refresh(@now, @limits)
+      and (i == @buckets.size - 1 or (i <= nearest_good and each.is_short(@limits)))
+
+    // This ties the code to the spec, once for all the invariants.
+    prove needs_refresh == @needs_refresh(i)
+    if not needs_refresh { continue }
+    refreshed_at = each.refreshed_at else return i
     if chosen is none or refreshed_at < earliest {
       chosen = i
       earliest = refreshed_at
@@ -725,21 +733,6 @@ fn Table.bucket_to_refresh(self) -> Size? {
   }
 
   chosen
-}
-
-fn Table.should_refresh(self, index: Size, nearest_good: Int?) -> Bool {
-  require index < @buckets.size
-
-  claim if nearest_good == @nearest_good_bucket() { result == @needs_refresh(index) }
-
-  each = @buckets[index]
-  if each.refreshed_at is some(then) and @now - then < @limits.refresh_interval { return false }
-  if index == @buckets.size - 1 { return true }
-
-  // Made-up mentions can split off many buckets that are nearer than any real peer.
-  nearest_good is some(nearest)
-    and index <= nearest
-    and each.stored.count(entry => entry.is_good(@limits)) < @limits.bucket_size
 }
 
 // The position in `buckets` of the one bucket that covers an identifier.
