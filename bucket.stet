@@ -2,70 +2,7 @@
 // belongs to.
 
 import ./bits
-
-pub data Contact<n, Address: Owned + Copy + Equal> { id: [u8; n], address: Address }
-
-fn Contact.is_rival_of(self, other: Contact<n, Address>) -> Bool {
-  @address == other.address and @id != other.id
-}
-
-pub type Positive = Int where it >= 1
-
-// A time, in whole seconds since a start that the user chooses.
-pub type Time = Int where it >= 0
-
-pub data Limits {
-  // The most contacts that a bucket stores. This is Kademlia's k.
-  bucket_size: Positive = 20,
-  // The most newcomers that wait for a place in a bucket.
-  waiting_size: Positive = 5,
-  // How many failures, with no answer between them, make a contact stale. Only then can it be
-  // replaced.
-  failure_limit: Positive = 3,
-  // The seconds until a contact is due for a check, once it has answered or gone stale.
-  check_interval: Positive = 900,
-  // The seconds after a contact's failure in which another doesn't count. It's also how long until
-  // a contact is due again, once it has failed or been handed out for a check.
-  pause: Positive = 10,
-  // The seconds after a bucket's refresh until it can need another.
-  refresh_interval: Positive = 3600,
-  // Whether an address is held by at most one identifier, stored or waiting. A report may then read
-  // every contact.
-  one_per_address: Bool = false,
-}
-
-// What became of a contact that was seen, or that answered.
-pub type Placement<n, Address: Owned + Copy + Equal> =
-  // It's now stored, in a free place.
-  | added
-  // It answered, and is now stored in place of this contact, which was stale or held its address.
-  | replaced(Contact<n, Address>)
-  // It was stored already.
-  | known
-  // Its bucket is full, so it's on the waiting list. Check the stored contact that this names.
-  | waiting(Contact<n, Address>)
-  // It was ignored, since this contact has its identifier at another address or, with one per
-  // address, holds its address. Check that contact, which is stored or waiting.
-  | conflict(Contact<n, Address>)
-  // It has the table's own identifier, so it was ignored.
-  | own_id
-
-// What became of a contact that failed to answer.
-pub type Setback<n, Address: Owned + Copy + Equal> =
-  // It keeps its place, as it's still under the failure limit. Check it again, after a pause if the
-  // table has been told a time.
-  | retry
-  // Its last counted failure was less than a pause ago, with no answer since, so nothing changed.
-  | too_soon
-  // It's stale, but stays until a newcomer answers, or it fails again while somebody waits.
-  | stale
-  // It's gone, and this waiting contact is now stored.
-  | replaced_by(Contact<n, Address>)
-  // It's now forgotten. It was only waiting, or it was hearsay that would have stayed as stale, and
-  // the table stores a good contact.
-  | dropped
-  // The table doesn't hold that identifier at that address, so nothing changed.
-  | unknown
+import ./kbuckets { Contact, Id, Limits, Placement, Time }
 
 pub data Entry<n, Address: Owned + Copy + Equal> {
   contact: Contact<n, Address>,
@@ -131,7 +68,7 @@ pub type Bucket<n, Address: Owned + Copy + Equal> {
 
 pub fn Bucket.new() -> Bucket<n, Address> { Bucket { stored: [], waiting: [] } }
 
-internal fn Bucket.position(self, id: [u8; n]) -> Int? {
+internal fn Bucket.position(self, id: Id<n>) -> Int? {
   claim if result is some(at) { 0 <= at < @stored.size }
 
   @stored.find_where(entry => entry.contact.id == id)
@@ -139,13 +76,20 @@ internal fn Bucket.position(self, id: [u8; n]) -> Int? {
 
 // Finds a contact that's stored or waiting here at this one's address, under another identifier.
 internal fn Bucket.address_rival(self, contact: Contact<n, Address>) -> Contact<n, Address>? {
-  @stored.first_where(entry => entry.contact.is_rival_of(contact))?.contact
-    else @waiting.first_where(other => other.contact.is_rival_of(contact))?.contact
+  @stored.first_where(entry => is_holder(entry.contact, contact))?.contact
+    else @waiting.first_where(other => is_holder(other.contact, contact))?.contact
+}
+
+fn is_holder<n, Address: Owned + Copy + Equal>(
+  held: Contact<n, Address>,
+  reported: Contact<n, Address>,
+) -> Bool {
+  held.address == reported.address and held.id != reported.id
 }
 
 // Whether a contact is stored here, has answered and isn't stale, so that no newcomer may displace
 // it.
-internal fn Bucket.protects(self, id: [u8; n], limits: Limits) -> Bool {
+internal fn Bucket.protects(self, id: Id<n>, limits: Limits) -> Bool {
   @stored.any(
     entry => entry.contact.id == id and not (entry.is_hearsay() or entry.is_stale(limits))
   )
@@ -227,7 +171,7 @@ internal fn Bucket.offer(
   // a whole table.
   claim (result is :known) == (old @stored).any(entry => entry.contact == contact)
   claim has_answered or spares_answered(old @waiting, @waiting, limits)
-  claim every id: [u8; n] {
+  claim every id: Id<n> {
     if @holds(id) { (old self).holds(id) or id == contact.id }
   }
 
@@ -358,7 +302,7 @@ internal fn Bucket.record_answer(
 ) {
   claim if (old self).keeps_to(limits) { @keeps_to(limits) }
   claim is_answer_recorded(old self, self, contact, now, limits)
-  claim every id: [u8; n] { @holds(id) == (old self).holds(id) }
+  claim every id: Id<n> { @holds(id) == (old self).holds(id) }
   claim if (old @stored).any(entry => entry.contact == contact) {
     identical(@stored.last(), new_entry(contact, has_answered: true, now, limits))
   }
@@ -433,14 +377,9 @@ internal fn Bucket.drop_waiting(edit self, at: Int) {
   @waiting.remove(at)
 }
 
-internal fn Bucket.remove(
-  edit self,
-  id: [u8; n],
-  now: Time,
-  limits: Limits,
-) -> Contact<n, Address>? {
+internal fn Bucket.remove(edit self, id: Id<n>, now: Time, limits: Limits) -> Contact<n, Address>? {
   claim if (old self).keeps_to(limits) { @keeps_to(limits) }
-  claim every other: [u8; n] { @holds(other) == (other != id and (old self).holds(other)) }
+  claim every other: Id<n> { @holds(other) == (other != id and (old self).holds(other)) }
   claim every entry in old @stored { entry.contact.id == id or is_among(entry, @stored) }
   claim is_removed(old self, self, id, now, result)
   claim @has_gained_nothing(old self)
@@ -456,7 +395,7 @@ internal fn Bucket.remove(
 }
 
 // Changes a stored contact's due time.
-internal fn Bucket.postpone(edit self, id: [u8; n], due: i128) {
+internal fn Bucket.postpone(edit self, id: Id<n>, due: i128) {
   claim identical(@waiting, old @waiting) and @stored.size == old @stored.size
   claim every at, entry in old @stored {
     identical(@stored[at], if entry.contact.id == id { Entry { ..entry, due } } else { entry })
@@ -479,7 +418,7 @@ internal fn Bucket.record_refresh(edit self, now: Time) { @refreshed_at = now }
 // Moves the contacts that share more than `depth` bits with own_id to a new bucket, in order.
 // Nobody waits at a bucket that can split, so there's no waiting list to divide. Neither half
 // counts as having had a refresh.
-internal fn Bucket.split_off(edit self, own_id: [u8; n], depth: Int) -> Bucket<n, Address> {
+internal fn Bucket.split_off(edit self, own_id: Id<n>, depth: Int) -> Bucket<n, Address> {
   claim every entry: Entry<n, Address> {
     if bits.shared(own_id, entry.contact.id) > depth {
       is_among(entry, result.stored) == is_among(entry, old @stored)
@@ -508,7 +447,7 @@ internal fn Bucket.split_off(edit self, own_id: [u8; n], depth: Int) -> Bucket<n
 // Returns up to `count` of this bucket's contacts, or of its good ones, nearest first.
 internal fn Bucket.nearest(
   self,
-  target: [u8; n],
+  target: Id<n>,
   count: Size,
   only_good: Bool,
   limits: Limits,
@@ -549,7 +488,7 @@ pub spec fn is_among<T: Exact>(item: T, items: [T]) -> Bool {
 // Each contact is strictly closer to the target than the next, so none is repeated.
 pub spec fn is_nearest_first<n, Address: Owned + Copy + Equal>(
   contacts: [Contact<n, Address>],
-  target: [u8; n],
+  target: Id<n>,
 ) -> Bool {
   every j in 0..contacts.size {
     every i in 0..j {
@@ -560,8 +499,8 @@ pub spec fn is_nearest_first<n, Address: Owned + Copy + Equal>(
 
 pub spec fn are_all_closer<n, Address: Owned + Copy + Equal>(
   contacts: [Contact<n, Address>],
-  than: [u8; n],
-  target: [u8; n],
+  than: Id<n>,
+  target: Id<n>,
 ) -> Bool {
   every contact in contacts {
     bits.distance(contact.id, target) < bits.distance(than, target)
@@ -581,7 +520,7 @@ pub spec fn Bucket.can_return(
 }
 
 // Whether a contact with this identifier is stored or waiting here.
-pub spec fn Bucket.holds(self, id: [u8; n]) -> Bool {
+pub spec fn Bucket.holds(self, id: Id<n>) -> Bool {
   @stored.any(entry => entry.contact.id == id) or @waiting.any(other => other.contact.id == id)
 }
 
@@ -808,7 +747,7 @@ pub spec fn is_too_soon<n, Address: Owned + Copy + Equal>(
 pub spec fn is_removed<n, Address: Owned + Copy + Equal>(
   before: Bucket<n, Address>,
   after: Bucket<n, Address>,
-  id: [u8; n],
+  id: Id<n>,
   now: Time,
   removed: Contact<n, Address>?,
 ) -> Bool {

@@ -16,16 +16,70 @@ part proofs/contacts, proofs/nearest, proofs/restart
 pub type Id<n> = [u8; n]
 
 // An identifier and the way to reach it. The Address can be any type of yours that has `==`.
-pub type Contact<n, Address: Owned + Copy + Equal> = bucket.Contact<n, Address>
+pub data Contact<n, Address: Owned + Copy + Equal> { id: [u8; n], address: Address }
 
-pub type Limits = bucket.Limits
-pub type Positive = bucket.Positive
-pub type Time = bucket.Time
+pub type Positive = Int where it >= 1
+
+// A time, in whole seconds since a start that the user chooses.
+pub type Time = Int where it >= 0
+
+pub data Limits {
+  // The most contacts that a bucket stores. This is Kademlia's k.
+  bucket_size: Positive = 20,
+  // The most newcomers that wait for a place in a bucket.
+  waiting_size: Positive = 5,
+  // How many failures, with no answer between them, make a contact stale. Only then can it be
+  // replaced.
+  failure_limit: Positive = 3,
+  // The seconds until a contact is due for a check, once it has answered or gone stale.
+  check_interval: Positive = 900,
+  // The seconds after a contact's failure in which another doesn't count. It's also how long until
+  // a contact is due again, once it has failed or been handed out for a check.
+  pause: Positive = 10,
+  // The seconds after a bucket's refresh until it can need another.
+  refresh_interval: Positive = 3600,
+  // Whether an address is held by at most one identifier, stored or waiting. A report may then read
+  // every contact.
+  one_per_address: Bool = false,
+}
+
+// What became of a contact that was seen, or that answered.
+pub type Placement<n, Address: Owned + Copy + Equal> =
+  // It's now stored, in a free place.
+  | added
+  // It answered, and is now stored in place of this contact, which was stale or held its address.
+  | replaced(Contact<n, Address>)
+  // It was stored already.
+  | known
+  // Its bucket is full, so it's on the waiting list. Check the stored contact that this names.
+  | waiting(Contact<n, Address>)
+  // It was ignored, since this contact has its identifier at another address or, with one per
+  // address, holds its address. Check that contact, which is stored or waiting.
+  | conflict(Contact<n, Address>)
+  // It has the table's own identifier, so it was ignored.
+  | own_id
+
+// What became of a contact that failed to answer.
+pub type Setback<n, Address: Owned + Copy + Equal> =
+  // It keeps its place, as it's still under the failure limit. Check it again, after a pause if the
+  // table has been told a time.
+  | retry
+  // Its last counted failure was less than a pause ago, with no answer since, so nothing changed.
+  | too_soon
+  // It's stale, but stays until a newcomer answers, or it fails again while somebody waits.
+  | stale
+  // It's gone, and this waiting contact is now stored.
+  | replaced_by(Contact<n, Address>)
+  // It's now forgotten. It was only waiting, or it was hearsay that would have stayed as stale, and
+  // the table stores a good contact.
+  | dropped
+  // The table doesn't hold that identifier at that address, so nothing changed.
+  | unknown
+
+// What a table's `buckets` show. A bucket stores entries, and has candidates waiting.
 pub type Bucket<n, Address: Owned + Copy + Equal> = bucket.Bucket<n, Address>
 pub type Entry<n, Address: Owned + Copy + Equal> = bucket.Entry<n, Address>
 pub type Candidate<n, Address: Owned + Copy + Equal> = bucket.Candidate<n, Address>
-pub type Placement<n, Address: Owned + Copy + Equal> = bucket.Placement<n, Address>
-pub type Setback<n, Address: Owned + Copy + Equal> = bucket.Setback<n, Address>
 
 // Bucket i has the contacts that share exactly i leading bits with own_id. The last bucket also has
 // those that share more, so it's the one that covers own_id.
