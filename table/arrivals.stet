@@ -1,0 +1,275 @@
+// Mentions and answers, which are how contacts get into the table.
+part of kbuckets
+
+// Reports a contact that sent a request, or that another peer mentioned. That doesn't show that it
+// answers, so it never takes a stored contact's place. Nothing changes if it's stored already, or
+// is waiting and has answered, or if with one per address another identifier holds its address.
+pub fn Table.seen(edit self, contact: Contact<n, Address>) -> ignorable Placement<n, Address> {
+  claim @has_kept_report_rules(old self, contact, has_answered: false, holder: none, result)
+
+  // Nobody loses their place, not even a stale contact.
+  claim every entry: Entry<n, Address> {
+    if (old self).stores(entry) { @stores(entry) }
+  }
+
+  claim @has_spared_answered(old self)
+
+  // A mention of a waiting contact that has answered changes nothing, whatever address it gives.
+  claim every candidate in (old @buckets)[old @bucket_index(contact.id)].waiting {
+    if candidate.has_answered and candidate.contact.id == contact.id {
+      identical(@buckets, old @buckets)
+    }
+  }
+
+  // Of the buckets that can't split, only the contact's own changes.
+  claim every i in 0..old @buckets.size - 1 {
+    i == @bucket_index(contact.id) or identical(@buckets[i], (old @buckets)[i])
+  }
+
+  claim if (old self).holder_in_the_way(contact) is some(holder) {
+    identical(self, old self)
+      and identical(
+        result,
+        :conflict((old self).id_conflict(contact, has_answered: false) else holder),
+      )
+  } else {
+    @has_taken_in(old self, contact, has_answered: false, result)
+  }
+
+  claim if (old self).recognizes(contact) { result == :known and identical(self, old self) }
+  claim terminates
+
+  if @limits.one_per_address and @address_rival(contact) is some(holder) {
+    return :conflict(@id_conflict(contact, has_answered: false) else holder)
+  }
+
+  @take_in(contact, has_answered: false)
+}
+
+// Whether each waiting list has only changed as mentions may change it. A split's new bucket starts
+// with the last one's list, which is empty.
+pub spec fn Table.has_spared_answered(self, before: Table<n, Address>) -> Bool {
+  @buckets.size >= before.buckets.size and every i, each in @buckets {
+    bucket.spares_answered(
+      before.buckets[min(i, before.buckets.size - 1)].waiting,
+      each.waiting,
+      @limits,
+    )
+  }
+}
+
+// Reports a contact that answered a request. A stored one has its failures cleared, and becomes the
+// last of its bucket to be checked. Any other is a newcomer, which can replace a stale contact.
+// With one per address, a newcomer also takes its address from a holder that's stale, waiting or
+// hearsay.
+pub fn Table.answered(edit self, contact: Contact<n, Address>) -> ignorable Placement<n, Address> {
+  spec renewed = bucket.new_entry(contact, has_answered: true, old @now, old @limits)
+  spec rival = (old self).holder_in_the_way(contact)
+
+  claim @has_kept_report_rules(old self, contact, has_answered: true, rival, result)
+  claim if (old self).recognizes(contact) { result == :known and @stores(renewed) }
+
+  claim if (old self).recognizes(contact) {
+    @buckets.size == old @buckets.size and every i, each in @buckets {
+      bucket.is_answer_recorded((old @buckets)[i], each, contact, @now, @limits)
+    }
+  }
+
+  claim if rival is some(holder) {
+    @has_settled_restart(old self, contact, holder, result)
+      and @has_spared_bystanders(old self, contact, holder, result)
+  } else if not (old self).recognizes(contact) {
+    @has_taken_in(old self, contact, has_answered: true, result)
+  }
+
+  if @limits.one_per_address and @address_rival(contact) is some(holder) {
+    return @take_over(contact, holder)
+  }
+
+  // This is why addresses stay distinct. Without it, an Address's own `==` makes that a long
+  // search.
+  prove if @limits.one_per_address and contact.id != @own_id {
+    @is_sole_holder(contact.id, contact.address)
+  }
+
+  placement = @take_in(contact, has_answered: true)
+  if placement is :known {
+    @buckets[@bucket_index(contact.id)].record_answer(contact, @now, @limits)
+  }
+
+  placement
+}
+
+// Offers a contact to its bucket, after any splits that it needs.
+fn Table.take_in(
+  edit self,
+  contact: Contact<n, Address>,
+  has_answered: Bool,
+) -> Placement<n, Address> {
+  claim @has_kept_report_rules(old self, contact, has_answered, holder: none, result)
+  claim @has_taken_in(old self, contact, has_answered, result)
+  claim has_answered or @has_spared_answered(old self)
+
+  // Nobody else is forgotten, unless the newcomer joins their waiting list when it's full.
+  claim every other: Contact<n, Address> {
+    if (old self).holds_contact(other) and not @holds_contact(other) {
+      other.id == contact.id
+        or identical(result, :replaced(other))
+        or (not (old self).has(contact.id)
+          and (old self).bucket_index(other.id) == (old self).bucket_index(contact.id)
+          and (old @buckets)[(old self).bucket_index(other.id)].waiting.size
+            == @limits.waiting_size)
+    }
+  }
+
+  claim if (old self).id_conflict(contact, has_answered) is some(other) {
+    identical(result, :conflict(other))
+  } else {
+    result is not :conflict(_)
+  }
+
+  claim if has_answered and result is :added | :replaced(_) | :waiting(_) {
+    @holds_contact(contact)
+  }
+
+  claim (result is :known) == (old self).recognizes(contact)
+  claim if result is :known { identical(self, old self) }
+
+  if contact.id == @own_id { return :own_id }
+  @make_room(contact.id)
+
+  // Only the final split divided the contacts. Without this, `has_split_as_needed` is a long
+  // search.
+  prove if @buckets.size != old @buckets.size {
+    every entry in (old @buckets)[old @buckets.size - 1].stored {
+      @stores(entry) and bits.shared(@own_id, entry.contact.id) >= @buckets.size - 2
+    }
+  }
+
+  // Nobody is turned away from the bucket that covers own_id, since it now has room.
+  prove if @bucket_index(contact.id) == @buckets.size - 1 {
+    @buckets[@buckets.size - 1].stored.size < @limits.bucket_size
+      or @buckets[@buckets.size - 1].stored.any(entry => entry.contact.id == contact.id)
+  }
+
+  @buckets[@bucket_index(contact.id)].offer(contact, has_answered, @now, @limits)
+}
+
+// All that a report does to the table. After any split, only the contact's own bucket changes.
+pub spec fn Table.has_taken_in(
+  self,
+  before: Table<n, Address>,
+  contact: Contact<n, Address>,
+  has_answered: Bool,
+  placement: Placement<n, Address>,
+) -> Bool {
+  if contact.id == @own_id { return placement == :own_id and identical(self, before) }
+  every i, each in @buckets {
+    stored = before.stored_once_split(@buckets.size, i)
+    waiting = before.buckets[min(i, before.buckets.size - 1)].waiting
+    if i == @bucket_index(contact.id) {
+      bucket.is_offer_settled(
+        stored, waiting, each, contact, has_answered, @now, @limits, placement,
+      )
+    } else {
+      identical(each.stored, stored) and identical(each.waiting, waiting)
+    }
+  }
+}
+
+// The contact that has this one's identifier at another address, if a report can't move it.
+fn Table.id_conflict(
+  self,
+  contact: Contact<n, Address>,
+  has_answered: Bool,
+) -> Contact<n, Address>? {
+  home = @buckets[@bucket_index(contact.id)]
+  if home.match_id(contact, has_answered, @limits) is :conflict(other) { other } else { none }
+}
+
+// The rules that every mention and every answer keeps. `holder` is the contact whose address an
+// answer may take in a restart, and is none for any other report.
+pub spec fn Table.has_kept_report_rules(
+  self,
+  before: Table<n, Address>,
+  contact: Contact<n, Address>,
+  has_answered: Bool,
+  holder: Contact<n, Address>?,
+  placement: Placement<n, Address>,
+) -> Bool {
+  // A newcomer that takes the holder's place needs no room, even in a bucket that could split.
+  took_holders_place = placement is :replaced(other)
+    and identical(holder, other)
+    and @buckets.size == before.buckets.size
+
+  @is_placed(contact, has_answered, placement)
+    and @has_only_admitted(before, contact, has_answered, holder)
+    and @has_only_displaced(before, contact, has_answered, holder, placement)
+    and @has_kept_answers(before, answerer: if has_answered { contact } else { none })
+    and (@has_split_as_needed(before, contact.id, placement) or took_holders_place)
+}
+
+// Whether a contact is where a Placement says that it is.
+pub spec fn Table.is_placed(
+  self,
+  contact: Contact<n, Address>,
+  has_answered: Bool,
+  placement: Placement<n, Address>,
+) -> Bool {
+  home = @buckets[@bucket_index(contact.id)]
+  match placement {
+    :added | :replaced(_) => @stores(bucket.new_entry(contact, has_answered, @now, @limits))
+    :known => @recognizes(contact) or @stores_contact(contact)
+    :waiting(check) => home.stored.size == @limits.bucket_size
+      and home.is_queued(contact)
+      and bucket.is_next_to_check(home.stored, check, @limits)
+    :conflict(holder) => if holder.id == contact.id {
+      holder != contact and home.defends(holder)
+    } else {
+      @limits.one_per_address and holder.address == contact.address and @holds_contact(holder)
+    }
+    :own_id => contact.id == @own_id
+  }
+}
+
+// Whether nobody has entered the table but the contact, and no entry is new or changed but its own,
+// or that of a waiting contact in the holder's place.
+pub spec fn Table.has_only_admitted(
+  self,
+  before: Table<n, Address>,
+  contact: Contact<n, Address>,
+  has_answered: Bool,
+  holder: Contact<n, Address>?,
+) -> Bool {
+  (every other: Contact<n, Address> {
+    if @holds_contact(other) { before.holds_contact(other) or identical(other, contact) }
+  })
+    and every entry: Entry<n, Address> {
+      if @stores(entry) {
+        before.stores(entry)
+          or identical(entry, bucket.new_entry(contact, has_answered, @now, @limits))
+          or (holder is some(leaver) and before.may_succeed(entry, leaver))
+      }
+    }
+}
+
+// Whether every entry is still stored as it was, unless an answer has renewed it, replaced it when
+// it was stale, or taken its address when it was stale or hearsay.
+pub spec fn Table.has_only_displaced(
+  self,
+  before: Table<n, Address>,
+  contact: Contact<n, Address>,
+  has_answered: Bool,
+  holder: Contact<n, Address>?,
+  placement: Placement<n, Address>,
+) -> Bool {
+  every entry: Entry<n, Address> {
+    if before.stores(entry) and not @stores(entry) {
+      was_stale = entry.failures >= @limits.failure_limit
+      has_answered
+        and ((placement is :known and entry.contact == contact)
+          or (identical(placement, :replaced(entry.contact)) and was_stale)
+          or (identical(holder, entry.contact) and (was_stale or entry.is_hearsay())))
+    }
+  }
+}
