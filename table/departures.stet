@@ -17,7 +17,7 @@ pub fn Table.failed(edit self, contact: Contact<n, Address>) -> ignorable Setbac
 
   claim every entry: Entry<n, Address> {
     if (old self).stores(entry) and entry.contact == contact {
-      if bucket.is_too_soon(entry, @now, @knows_time, @limits) {
+      if @is_too_soon(entry) {
         result == :too_soon and identical(@buckets, old @buckets)
       } else if entry.failures + 1 < @limits.failure_limit {
         result == :retry and @stores(Entry {
@@ -95,7 +95,7 @@ pub spec fn Table.has_settled_failure(
   if before.stored.find_where(entry => entry.contact == contact) is some(at) {
     entry = before.stored[at]
     is_stale = entry.failures + 1 >= @limits.failure_limit
-    if bucket.is_too_soon(entry, @now, @knows_time, @limits) {
+    if @is_too_soon(entry) {
       setback == :too_soon and identical(after, before)
     } else if is_stale and bucket.next_in_line(before.waiting) is some(successor) {
       identical(setback, :replaced_by(successor.contact))
@@ -115,6 +115,11 @@ pub spec fn Table.has_settled_failure(
   } else {
     setback == :unknown and identical(after, before)
   }
+}
+
+// Whether a stored contact's failure wouldn't count now.
+pub spec fn Table.is_too_soon(self, entry: Entry<n, Address>) -> Bool {
+  @knows_time and entry.failures != 0 and @now < entry.failed_at + @limits.pause
 }
 
 // Forgets a stored or waiting contact at once and returns it, as for a peer that has left or is
