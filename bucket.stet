@@ -6,15 +6,18 @@ import ./kbuckets { Contact, Id, Limits, Placement, Time }
 
 part bucket/arrivals, bucket/departures, bucket/lookups
 
+// A stored contact, and what the table knows of it.
 pub data Entry<n, Address: Owned + Copy + Equal> {
   contact: Contact<n, Address>,
   // Failures since it last answered, counted up to the failure limit.
   failures: Int = 0,
   // When the last of those failures counted, or 0 if it has none.
   failed_at: Time = 0,
-  // Whether it was stored by its answer, or has answered since it was stored.
+  // Whether it was stored by its answer, or has answered since it was stored. This starts again as
+  // false when a waiting contact gets a place, so use `is_hearsay` to ask if it never answered.
   has_answered: Bool = false,
-  // Whether its last answer came while it was on the waiting list. That doesn't make it good.
+  // Whether its last answer came while it was on the waiting list. This is what becomes of a
+  // Candidate's `has_answered`, and it doesn't make the contact good.
   answered_while_waiting: Bool = false,
   // When to check it. That's a time plus a limit, which may be too large for an Int.
   due: i128 = 0,
@@ -23,30 +26,32 @@ pub data Entry<n, Address: Owned + Copy + Equal> {
 // The entry of a contact that has just been stored, or has just answered.
 fn Entry.fresh(
   contact: Contact<n, Address>,
-  has_answered: Bool,
+  is_answer: Bool,
   now: Time,
   limits: Limits,
 ) -> Entry<n, Address> {
-  delay = if has_answered { limits.check_interval } else { 0 }
-  Entry { contact, has_answered, due: i128(now) + delay }
+  delay = if is_answer { limits.check_interval } else { 0 }
+  Entry { contact, has_answered: is_answer, due: i128(now) + delay }
 }
 
 // A contact is stored with no failures. It's due a check interval after an answer, or else at once.
 pub spec fn new_entry<n, Address: Owned + Copy + Equal>(
   contact: Contact<n, Address>,
-  has_answered: Bool,
+  is_answer: Bool,
   now: Time,
   limits: Limits,
 ) -> Entry<n, Address> {
-  if has_answered {
+  if is_answer {
     Entry { contact, has_answered: true, due: now + limits.check_interval }
   } else {
     Entry { contact, due: now }
   }
 }
 
+// Whether it has reached the failure limit since it last answered.
 pub fn Entry.is_stale(self, limits: Limits) -> Bool { @failures >= limits.failure_limit }
 
+// Whether it's known to answer, and so is fit to pass on to other peers.
 pub fn Entry.is_good(self, limits: Limits) -> Bool {
   claim result == (@has_answered and @failures < limits.failure_limit)
 
@@ -59,7 +64,7 @@ pub fn Entry.is_hearsay(self) -> Bool { not @has_answered and not @answered_whil
 // A contact that's waiting for a place.
 pub data Candidate<n, Address: Owned + Copy + Equal> {
   contact: Contact<n, Address>,
-  // Whether it began to wait by an answer, or has given one since.
+  // Whether it began to wait by an answer, or has given one since. If not, it's hearsay.
   has_answered: Bool,
 }
 
@@ -91,7 +96,7 @@ internal fn Bucket.position(self, id: Id<n>) -> Int? {
 }
 
 // Finds a contact that's stored or waiting here at this one's address, under another identifier.
-internal fn Bucket.address_rival(self, contact: Contact<n, Address>) -> Contact<n, Address>? {
+internal fn Bucket.find_holder(self, contact: Contact<n, Address>) -> Contact<n, Address>? {
   @stored.first_where(entry => is_holder(entry.contact, contact))?.contact
     else @waiting.first_where(other => is_holder(other.contact, contact))?.contact
 }
@@ -103,9 +108,9 @@ fn is_holder<n, Address: Owned + Copy + Equal>(
   held.address == reported.address and held.id != reported.id
 }
 
-// Whether a contact is stored here, has answered and isn't stale, so that no newcomer may displace
-// it.
-internal fn Bucket.protects(self, id: Id<n>, limits: Limits) -> Bool {
+// Whether a contact is stored here and is neither hearsay nor stale, so that no restart may take
+// its address.
+internal fn Bucket.may_be_alive(self, id: Id<n>, limits: Limits) -> Bool {
   @stored.any(
     entry => entry.contact.id == id and not (entry.is_hearsay() or entry.is_stale(limits))
   )

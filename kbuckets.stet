@@ -19,6 +19,7 @@ part proofs/contacts, proofs/nearest, proofs/restart
 pub type Id<n> = [u8; n]
 
 // An identifier and the way to reach it. The Address can be any type of yours that has `==`.
+// An identifier and the way to reach it. The Address can be any type of yours that has `==`.
 pub data Contact<n, Address: Owned + Copy + Equal> { id: [u8; n], address: Address }
 
 pub type Positive = Int where it >= 1
@@ -26,13 +27,13 @@ pub type Positive = Int where it >= 1
 // A time, in whole seconds since a start that the user chooses.
 pub type Time = Int where it >= 0
 
+// A table's settings, which don't change once it's made.
 pub data Limits {
   // The most contacts that a bucket stores. This is Kademlia's k.
   bucket_size: Positive = 20,
   // The most newcomers that wait for a place in a bucket.
   waiting_size: Positive = 5,
-  // How many failures, with no answer between them, make a contact stale. Only then can it be
-  // replaced.
+  // How many failures, with no answer between them, make a stored contact stale.
   failure_limit: Positive = 3,
   // The seconds until a contact is due for a check, once it has answered or gone stale.
   check_interval: Positive = 900,
@@ -69,7 +70,8 @@ pub type Setback<n, Address: Owned + Copy + Equal> =
   | retry
   // Its last counted failure was less than a pause ago, with no answer since, so nothing changed.
   | too_soon
-  // It's stale, but stays until a newcomer answers, or it fails again while somebody waits.
+  // It's stale, and nobody is waiting. It stays until a newcomer's answer takes its place or its
+  // address, or it fails again and is replaced or dropped.
   | stale
   // It's gone, and this waiting contact is now stored.
   | replaced_by(Contact<n, Address>)
@@ -152,6 +154,7 @@ pub fn Table.get(self, id: Id<n>) -> Contact<n, Address>? {
   home.stored[try home.position(id)].contact
 }
 
+// Whether a contact with this identifier is stored.
 pub fn Table.has(self, id: Id<n>) -> Bool {
   claim result == (@get(id) is not none)
 

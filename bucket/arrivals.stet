@@ -1,7 +1,7 @@
 // What a mention or an answer does to a bucket.
 part of bucket
 
-// What a report means for the contact that already has its identifier, if there is one.
+// What a report means for its namesake, which is the contact that already has its identifier.
 internal type IdMatch<n, Address: Owned + Copy + Equal> =
   // It's stored at the reported address.
   | known
@@ -11,15 +11,15 @@ internal type IdMatch<n, Address: Owned + Copy + Equal> =
   | moves(Int)
   // It waits at the reported address, and stays as it is.
   | keeps_its_turn
-  // There's none, or it's a waiting one that the report supersedes.
+  // There's no namesake, or it's a waiting one that the report supersedes.
   | newcomer
 
-// Decides whether a report may change a contact. A stored one only moves by an answer, once it's
+// Decides whether a report may change its namesake. A stored one only moves by an answer, once it's
 // stale. A waiting one that has answered is only changed by another answer.
 internal fn Bucket.match_id(
   self,
   contact: Contact<n, Address>,
-  has_answered: Bool,
+  is_answer: Bool,
   limits: Limits,
 ) -> IdMatch<n, Address> {
   claim if result is :moves(at) { 0 <= at < @stored.size }
@@ -27,14 +27,10 @@ internal fn Bucket.match_id(
   if @position(contact.id) is some(at) {
     entry = @stored[at]
     if entry.contact == contact { return :known }
-    return if has_answered and entry.is_stale(limits) {
-      :moves(at)
-    } else {
-      :conflict(entry.contact)
-    }
+    return if is_answer and entry.is_stale(limits) { :moves(at) } else { :conflict(entry.contact) }
   }
 
-  if not has_answered
+  if not is_answer
       and @waiting.first_where(other => other.has_answered and other.contact.id == contact.id)
         is some(candidate) {
     return if candidate.contact == contact { :keeps_its_turn } else { :conflict(candidate.contact) }
@@ -47,28 +43,19 @@ internal fn Bucket.match_id(
 internal fn Bucket.offer(
   edit self,
   contact: Contact<n, Address>,
-  has_answered: Bool,
+  is_answer: Bool,
   now: Time,
   limits: Limits,
 ) -> Placement<n, Address> {
   proved require @keeps_to(limits)
 
   claim @keeps_to(limits)
-  claim is_offer_settled(
-    old @stored,
-    old @waiting,
-    self,
-    contact,
-    has_answered,
-    now,
-    limits,
-    result,
-  )
+  claim is_offer_settled(old @stored, old @waiting, self, contact, is_answer, now, limits, result)
 
   // `is_offer_settled` implies the rest, but the table's proofs need them spelled out. This one
   // lets it foresee a conflict.
-  claim if (old self).match_id(contact, has_answered, limits) is :conflict(other) {
-    identical(result, :conflict(other))
+  claim if (old self).match_id(contact, is_answer, limits) is :conflict(namesake) {
+    identical(result, :conflict(namesake))
   } else {
     result is not :conflict(_)
   }
@@ -76,14 +63,14 @@ internal fn Bucket.offer(
   // These turn positions in lists into facts about contacts, which is too long a search to make for
   // a whole table.
   claim (result is :known) == (old @stored).any(entry => entry.contact == contact)
-  claim has_answered or spares_answered(old @waiting, @waiting, limits)
+  claim is_answer or spares_answered(old @waiting, @waiting, limits)
   claim every id: Id<n> {
     if @holds(id) { (old self).holds(id) or id == contact.id }
   }
 
   claim every other: Contact<n, Address> {
     if @has_heard_from(other) {
-      (old self).has_heard_from(other) or (has_answered and identical(other, contact))
+      (old self).has_heard_from(other) or (is_answer and identical(other, contact))
     } else {
       not ((old self).has_heard_from(other) and @holds_contact(other))
     }
@@ -97,57 +84,57 @@ internal fn Bucket.offer(
     }
   }
 
-  match @match_id(contact, has_answered, limits) {
+  match @match_id(contact, is_answer, limits) {
     :known => :known
-    :conflict(other) => :conflict(other)
-    :moves(at) => :replaced(@replace(at, Entry.fresh(contact, has_answered, now, limits)))
-    :keeps_its_turn => @place(contact, has_answered, keeps_its_turn: true, now, limits)
-    :newcomer => @place(contact, has_answered, keeps_its_turn: false, now, limits)
+    :conflict(namesake) => :conflict(namesake)
+    :moves(at) => :replaced(@replace(at, Entry.fresh(contact, is_answer, now, limits)))
+    :keeps_its_turn => @place(contact, is_answer, keeps_its_turn: true, now, limits)
+    :newcomer => @place(contact, is_answer, keeps_its_turn: false, now, limits)
   }
 }
 
-// All that a report does to a bucket that had these two lists, and what the caller is told.
+// All that `offer` does to a bucket that had these two lists, and what the caller is told.
 pub spec fn is_offer_settled<n, Address: Owned + Copy + Equal>(
   stored: [Entry<n, Address>],
   waiting: [Candidate<n, Address>],
   after: Bucket<n, Address>,
   contact: Contact<n, Address>,
-  has_answered: Bool,
+  is_answer: Bool,
   now: Time,
   limits: Limits,
   placement: Placement<n, Address>,
 ) -> Bool {
-  newcomer = new_entry(contact, has_answered, now, limits)
+  newcomer = new_entry(contact, is_answer, now, limits)
   if stored.find_where(entry => entry.contact.id == contact.id) is some(at) {
-    holder = stored[at].contact
+    namesake = stored[at].contact
     identical(after.waiting, waiting)
-      and if holder == contact {
+      and if namesake == contact {
         placement == :known and identical(after.stored, stored)
-      } else if not has_answered or stored[at].failures < limits.failure_limit {
-        identical(placement, :conflict(holder)) and identical(after.stored, stored)
+      } else if not is_answer or stored[at].failures < limits.failure_limit {
+        identical(placement, :conflict(namesake)) and identical(after.stored, stored)
       } else {
-        identical(placement, :replaced(holder))
+        identical(placement, :replaced(namesake))
           and identical(after.stored, stored.without(at) + [newcomer])
       }
   } else if stored.size < limits.bucket_size {
     placement == :added
       and identical(after.stored, stored + [newcomer])
       and identical(after.waiting, waiting)
-  } else if has_answered
+  } else if is_answer
       and stored.find_where(entry => entry.failures >= limits.failure_limit) is some(at) {
     identical(placement, :replaced(stored[at].contact))
       and identical(after.stored, stored.without(at) + [newcomer])
       and identical(after.waiting, waiting.filter(other => other.contact.id != contact.id))
-  } else if not has_answered
+  } else if not is_answer
       and waiting.find_where(other => other.has_answered and other.contact.id == contact.id)
         is some(at) {
-    holder = waiting[at].contact
+    namesake = waiting[at].contact
     identical(after.stored, stored)
       and identical(after.waiting, waiting)
-      and if holder == contact {
+      and if namesake == contact {
         placement is :waiting(check) and is_next_to_check(stored, check, limits)
       } else {
-        identical(placement, :conflict(holder))
+        identical(placement, :conflict(namesake))
       }
   } else {
     others = waiting.filter(other => other.contact.id != contact.id)
@@ -156,7 +143,7 @@ pub spec fn is_offer_settled<n, Address: Owned + Copy + Equal>(
     placement is :waiting(check)
       and is_next_to_check(stored, check, limits)
       and identical(after.stored, stored)
-      and identical(after.waiting, kept + [Candidate { contact, has_answered }])
+      and identical(after.waiting, kept + [Candidate { contact, has_answered: is_answer }])
   }
 }
 
@@ -164,7 +151,7 @@ pub spec fn is_offer_settled<n, Address: Owned + Copy + Equal>(
 fn Bucket.place(
   edit self,
   contact: Contact<n, Address>,
-  has_answered: Bool,
+  is_answer: Bool,
   keeps_its_turn: Bool,
   now: Time,
   limits: Limits,
@@ -172,17 +159,20 @@ fn Bucket.place(
   proved require @keeps_to(limits), every entry in @stored { entry.contact.id != contact.id }
 
   if @stored.size < limits.bucket_size {
-    @stored.push(Entry.fresh(contact, has_answered, now, limits))
+    @stored.push(Entry.fresh(contact, is_answer, now, limits))
     return :added
   }
 
   // Anyone can make up a mention, and a stale contact may be alive, as after our own outage.
   at = @position_to_check(limits)
-  if has_answered and @stored[at].is_stale(limits) {
+  if is_answer and @stored[at].is_stale(limits) {
     return :replaced(@give_place(at, contact, now, limits))
   }
 
-  if not keeps_its_turn { @keep_waiting(Candidate { contact, has_answered }, limits) }
+  if not keeps_its_turn {
+    @keep_waiting(Candidate { contact, has_answered: is_answer }, limits)
+  }
+
   :waiting(@stored[at].contact)
 }
 
@@ -230,7 +220,7 @@ internal fn Bucket.give_place(
   }
 
   @waiting.retain(other => other.contact.id != newcomer.id)
-  @replace(at, Entry.fresh(newcomer, has_answered: true, now, limits))
+  @replace(at, Entry.fresh(newcomer, is_answer: true, now, limits))
 }
 
 // Whether a newcomer's answer has replaced the contact at this position, and it no longer waits.
@@ -246,10 +236,12 @@ pub spec fn is_place_given<n, Address: Owned + Copy + Equal>(
 
   identical(
     after.stored,
-    before.stored.without(at) + [new_entry(newcomer, has_answered: true, now, limits)],
+    before.stored.without(at) + [new_entry(newcomer, is_answer: true, now, limits)],
   ) and identical(after.waiting, before.waiting.filter(other => other.contact.id != newcomer.id))
 }
 
+// Puts a newcomer last on the waiting list, in place of any namesake. A full list first forgets its
+// oldest that hasn't answered, or else its oldest.
 fn Bucket.keep_waiting(edit self, take newcomer: Candidate<n, Address>, limits: Limits) {
   proved require every entry in @stored { entry.contact.id != newcomer.contact.id }
 
@@ -279,6 +271,7 @@ pub spec fn spares_answered<n, Address: Owned + Copy + Equal>(
       })
 }
 
+// Clears a stored contact's failures, and moves it to the end of the bucket.
 internal fn Bucket.record_answer(
   edit self,
   contact: Contact<n, Address>,
@@ -289,7 +282,7 @@ internal fn Bucket.record_answer(
   claim is_answer_recorded(old self, self, contact, now, limits)
   claim every id: Id<n> { @holds(id) == (old self).holds(id) }
   claim if (old @stored).any(entry => entry.contact == contact) {
-    identical(@stored.last(), new_entry(contact, has_answered: true, now, limits))
+    identical(@stored.last(), new_entry(contact, is_answer: true, now, limits))
   }
 
   claim every entry: Entry<n, Address> {
@@ -299,7 +292,7 @@ internal fn Bucket.record_answer(
   }
 
   at = @stored.find_where(entry => entry.contact == contact) else return
-  _ = @replace(at, Entry.fresh(contact, has_answered: true, now, limits))
+  _ = @replace(at, Entry.fresh(contact, is_answer: true, now, limits))
 }
 
 // All that a stored contact's answer does to a bucket.
@@ -313,7 +306,7 @@ pub spec fn is_answer_recorded<n, Address: Owned + Copy + Equal>(
   if before.stored.find_where(entry => entry.contact == contact) is some(at) {
     identical(
       after.stored,
-      before.stored.without(at) + [new_entry(contact, has_answered: true, now, limits)],
+      before.stored.without(at) + [new_entry(contact, is_answer: true, now, limits)],
     ) and identical(after.waiting, before.waiting)
   } else {
     identical(after, before)
@@ -327,7 +320,7 @@ pub spec fn Bucket.is_queued(self, contact: Contact<n, Address>) -> Bool {
 }
 
 // Whether a contact is one that a mention can't move to another address.
-pub spec fn Bucket.defends(self, contact: Contact<n, Address>) -> Bool {
+pub spec fn Bucket.no_mention_moves(self, contact: Contact<n, Address>) -> Bool {
   @stored.any(entry => identical(entry.contact, contact))
     or is_among(Candidate { contact, has_answered: true }, @waiting)
 }

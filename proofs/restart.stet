@@ -62,14 +62,14 @@ proof fn removal_clears_the_way<n, Address: Owned + Copy + Equal>(
 ) {
   spec index = before.bucket_index(contact.id)
 
-  require before.id_conflict(contact, has_answered: true) is none, not before.recognizes(contact)
+  require before.id_conflict(contact, is_answer: true) is none, not before.recognizes(contact)
   require not before.can_take_place_of(contact, holder)
   require holder.id != contact.id,
     after.limits == before.limits,
     after.has_forgotten(before, holder)
 
   claim after.has(contact.id) == before.has(contact.id)
-  claim after.id_conflict(contact, has_answered: true) is none and not after.recognizes(contact)
+  claim after.id_conflict(contact, is_answer: true) is none and not after.recognizes(contact)
   claim if index == before.bucket_index(holder.id) and not after.has(contact.id) {
     after.buckets[index].waiting.size < after.limits.waiting_size
   }
@@ -84,11 +84,11 @@ proof fn removal_then_answer_is_restart<n, Address: Owned + Copy + Equal>(
   holder: Contact<n, Address>,
   placement: Placement<n, Address>,
 ) {
-  require before.id_conflict(contact, has_answered: true) is none
-  require not before.buckets[before.bucket_index(holder.id)].protects(holder.id, after.limits)
+  require before.id_conflict(contact, is_answer: true) is none
+  require not before.buckets[before.bucket_index(holder.id)].may_be_alive(holder.id, after.limits)
   require not before.can_take_place_of(contact, holder)
   require midway.has_forgotten(before, holder)
-  require after.has_taken_in(midway, contact, has_answered: true, placement)
+  require after.has_taken_in(midway, contact, is_answer: true, placement)
   require after.holds_contact(contact), not after.holds_contact(holder)
 
   claim after.has_settled_restart(before, contact, holder, placement)

@@ -1,8 +1,9 @@
-// One per address: finding an address's holder, and handling a restart there.
+// One per address. A report's holder is the stored or waiting contact that has its address, under
+// another identifier. An answer that takes the address from the holder is a restart.
 part of kbuckets
 
-// Finds the holder of a newcomer's address, in any bucket, if that has another identifier.
-fn Table.address_rival(self, contact: Contact<n, Address>) -> Contact<n, Address>? {
+// Searches every bucket for the holder of a newcomer's address.
+fn Table.find_holder(self, contact: Contact<n, Address>) -> Contact<n, Address>? {
   claim if result is some(holder) {
     @holds_contact(holder) and holder.address == contact.address and holder.id != contact.id
   }
@@ -18,36 +19,36 @@ fn Table.address_rival(self, contact: Contact<n, Address>) -> Contact<n, Address
   // Most answers come from stored contacts, which hold their own addresses and so need no search.
   if contact.id == @own_id or @get(contact.id) == contact { return none }
   for each in @buckets {
-    if each.address_rival(contact) is some(holder) { return holder }
+    if each.find_holder(contact) is some(holder) { return holder }
   }
 
   none
 }
 
-// The other identifier that holds a newcomer's address. Without one per address there's never one.
-pub spec fn Table.holder_in_the_way(self, contact: Contact<n, Address>) -> Contact<n, Address>? {
-  if @limits.one_per_address { @address_rival(contact) } else { none }
+// The holder that a report has to deal with. Without one per address there's never one.
+pub spec fn Table.holder_for(self, contact: Contact<n, Address>) -> Contact<n, Address>? {
+  if @limits.one_per_address { @find_holder(contact) } else { none }
 }
 
-// Takes an answer at another identifier's address as a restart, unless that one may be alive.
+// Takes an answer at a holder's address as a restart, unless the holder may be alive.
 fn Table.take_over(
   edit self,
   contact: Contact<n, Address>,
   holder: Contact<n, Address>,
 ) -> Placement<n, Address> {
-  proved require identical(@holder_in_the_way(contact), holder)
+  proved require identical(@holder_for(contact), holder)
 
-  claim @has_kept_report_rules(old self, contact, has_answered: true, holder, result)
+  claim @has_kept_report_rules(old self, contact, is_answer: true, holder, result)
   claim @has_settled_restart(old self, contact, holder, result)
   claim @has_spared_bystanders(old self, contact, holder, result)
   claim @has_kept_addresses_distinct(old self)
 
-  if @id_conflict(contact, has_answered: true) is some(other) { return :conflict(other) }
+  if @id_conflict(contact, is_answer: true) is some(other) { return :conflict(other) }
 
   // One address can answer for many identifiers, so only the holder's own failures show that it has
   // stopped answering.
   index = @bucket_index(holder.id)
-  if @buckets[index].protects(holder.id, @limits) { return :conflict(holder) }
+  if @buckets[index].may_be_alive(holder.id, @limits) { return :conflict(holder) }
 
   proof only_the_holder_is_at_its_address(self, contact, holder)
   if index == @bucket_index(contact.id)
@@ -62,7 +63,7 @@ fn Table.take_over(
   @remove(holder.id)
   spec midway = self
   proof removal_clears_the_way(old self, midway, contact, holder)
-  placement = @take_in(contact, has_answered: true)
+  placement = @take_in(contact, is_answer: true)
   proof removal_then_answer_is_restart(old self, midway, self, contact, holder, placement)
   placement
 }
@@ -83,7 +84,7 @@ pub spec fn Table.has_settled_restart(
       and entry.failures < @limits.failure_limit
   })
 
-  if before.id_conflict(contact, has_answered: true) is some(other) {
+  if before.id_conflict(contact, is_answer: true) is some(other) {
     return identical(placement, :conflict(other)) and identical(self, before)
   }
 
@@ -101,7 +102,7 @@ pub spec fn Table.has_settled_restart(
   } else {
     any midway: Table<n, Address> {
       midway.has_forgotten(before, holder)
-        and @has_taken_in(midway, contact, has_answered: true, placement)
+        and @has_taken_in(midway, contact, is_answer: true, placement)
     }
   }
 }

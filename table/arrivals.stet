@@ -5,7 +5,7 @@ part of kbuckets
 // answers, so it never takes a stored contact's place. Nothing changes if it's stored already, or
 // is waiting and has answered, or if with one per address another identifier holds its address.
 pub fn Table.seen(edit self, contact: Contact<n, Address>) -> ignorable Placement<n, Address> {
-  claim @has_kept_report_rules(old self, contact, has_answered: false, holder: none, result)
+  claim @has_kept_report_rules(old self, contact, is_answer: false, holder: none, result)
 
   // Nobody loses their place, not even a stale contact.
   claim every entry: Entry<n, Address> {
@@ -26,24 +26,25 @@ pub fn Table.seen(edit self, contact: Contact<n, Address>) -> ignorable Placemen
     i == @bucket_index(contact.id) or identical(@buckets[i], (old @buckets)[i])
   }
 
-  claim if (old self).holder_in_the_way(contact) is some(holder) {
+  // A mention is taken in, or is refused if its address has a holder.
+  claim if (old self).holder_for(contact) is some(holder) {
     identical(self, old self)
       and identical(
         result,
-        :conflict((old self).id_conflict(contact, has_answered: false) else holder),
+        :conflict((old self).id_conflict(contact, is_answer: false) else holder),
       )
   } else {
-    @has_taken_in(old self, contact, has_answered: false, result)
+    @has_taken_in(old self, contact, is_answer: false, result)
   }
 
   claim if (old self).recognizes(contact) { result == :known and identical(self, old self) }
   claim terminates
 
-  if @limits.one_per_address and @address_rival(contact) is some(holder) {
-    return :conflict(@id_conflict(contact, has_answered: false) else holder)
+  if @limits.one_per_address and @find_holder(contact) is some(holder) {
+    return :conflict(@id_conflict(contact, is_answer: false) else holder)
   }
 
-  @take_in(contact, has_answered: false)
+  @take_in(contact, is_answer: false)
 }
 
 // Whether each waiting list has only changed as mentions may change it. A split's new bucket starts
@@ -63,26 +64,28 @@ pub spec fn Table.has_spared_answered(self, before: Table<n, Address>) -> Bool {
 // With one per address, a newcomer also takes its address from a holder that's stale, waiting or
 // hearsay.
 pub fn Table.answered(edit self, contact: Contact<n, Address>) -> ignorable Placement<n, Address> {
-  spec renewed = bucket.new_entry(contact, has_answered: true, old @now, old @limits)
-  spec rival = (old self).holder_in_the_way(contact)
+  spec renewed = bucket.new_entry(contact, is_answer: true, old @now, old @limits)
+  spec holder = (old self).holder_for(contact)
 
-  claim @has_kept_report_rules(old self, contact, has_answered: true, rival, result)
+  claim @has_kept_report_rules(old self, contact, is_answer: true, holder, result)
+
+  // A stored contact is renewed, and nothing else changes.
   claim if (old self).recognizes(contact) { result == :known and @stores(renewed) }
-
   claim if (old self).recognizes(contact) {
     @buckets.size == old @buckets.size and every i, each in @buckets {
       bucket.is_answer_recorded((old @buckets)[i], each, contact, @now, @limits)
     }
   }
 
-  claim if rival is some(holder) {
-    @has_settled_restart(old self, contact, holder, result)
-      and @has_spared_bystanders(old self, contact, holder, result)
+  // Any other answer is taken in, or is a restart if its address has a holder.
+  claim if holder is some(found) {
+    @has_settled_restart(old self, contact, found, result)
+      and @has_spared_bystanders(old self, contact, found, result)
   } else if not (old self).recognizes(contact) {
-    @has_taken_in(old self, contact, has_answered: true, result)
+    @has_taken_in(old self, contact, is_answer: true, result)
   }
 
-  if @limits.one_per_address and @address_rival(contact) is some(holder) {
+  if @limits.one_per_address and @find_holder(contact) is some(holder) {
     return @take_over(contact, holder)
   }
 
@@ -92,7 +95,7 @@ pub fn Table.answered(edit self, contact: Contact<n, Address>) -> ignorable Plac
     @is_sole_holder(contact.id, contact.address)
   }
 
-  placement = @take_in(contact, has_answered: true)
+  placement = @take_in(contact, is_answer: true)
   if placement is :known {
     @buckets[@bucket_index(contact.id)].record_answer(contact, @now, @limits)
   }
@@ -104,11 +107,11 @@ pub fn Table.answered(edit self, contact: Contact<n, Address>) -> ignorable Plac
 fn Table.take_in(
   edit self,
   contact: Contact<n, Address>,
-  has_answered: Bool,
+  is_answer: Bool,
 ) -> Placement<n, Address> {
-  claim @has_kept_report_rules(old self, contact, has_answered, holder: none, result)
-  claim @has_taken_in(old self, contact, has_answered, result)
-  claim has_answered or @has_spared_answered(old self)
+  claim @has_kept_report_rules(old self, contact, is_answer, holder: none, result)
+  claim @has_taken_in(old self, contact, is_answer, result)
+  claim is_answer or @has_spared_answered(old self)
 
   // Nobody else is forgotten, unless the newcomer joins their waiting list when it's full.
   claim every other: Contact<n, Address> {
@@ -122,16 +125,16 @@ fn Table.take_in(
     }
   }
 
-  claim if (old self).id_conflict(contact, has_answered) is some(other) {
+  // A restart relies on these two, to know that the newcomer gets in once the holder has left.
+  claim if (old self).id_conflict(contact, is_answer) is some(other) {
     identical(result, :conflict(other))
   } else {
     result is not :conflict(_)
   }
 
-  claim if has_answered and result is :added | :replaced(_) | :waiting(_) {
-    @holds_contact(contact)
-  }
+  claim if is_answer and result is :added | :replaced(_) | :waiting(_) { @holds_contact(contact) }
 
+  // Renewing a stored contact is left to `answered`.
   claim (result is :known) == (old self).recognizes(contact)
   claim if result is :known { identical(self, old self) }
 
@@ -152,15 +155,15 @@ fn Table.take_in(
       or @buckets[@buckets.size - 1].stored.any(entry => entry.contact.id == contact.id)
   }
 
-  @buckets[@bucket_index(contact.id)].offer(contact, has_answered, @now, @limits)
+  @buckets[@bucket_index(contact.id)].offer(contact, is_answer, @now, @limits)
 }
 
-// All that a report does to the table. After any split, only the contact's own bucket changes.
+// All that `take_in` does to the table. After any split, only the contact's own bucket changes.
 pub spec fn Table.has_taken_in(
   self,
   before: Table<n, Address>,
   contact: Contact<n, Address>,
-  has_answered: Bool,
+  is_answer: Bool,
   placement: Placement<n, Address>,
 ) -> Bool {
   if contact.id == @own_id { return placement == :own_id and identical(self, before) }
@@ -168,9 +171,7 @@ pub spec fn Table.has_taken_in(
     stored = before.stored_once_split(@buckets.size, i)
     waiting = before.buckets[min(i, before.buckets.size - 1)].waiting
     if i == @bucket_index(contact.id) {
-      bucket.is_offer_settled(
-        stored, waiting, each, contact, has_answered, @now, @limits, placement,
-      )
+      bucket.is_offer_settled(stored, waiting, each, contact, is_answer, @now, @limits, placement)
     } else {
       identical(each.stored, stored) and identical(each.waiting, waiting)
     }
@@ -178,13 +179,9 @@ pub spec fn Table.has_taken_in(
 }
 
 // The contact that has this one's identifier at another address, if a report can't move it.
-fn Table.id_conflict(
-  self,
-  contact: Contact<n, Address>,
-  has_answered: Bool,
-) -> Contact<n, Address>? {
+fn Table.id_conflict(self, contact: Contact<n, Address>, is_answer: Bool) -> Contact<n, Address>? {
   home = @buckets[@bucket_index(contact.id)]
-  if home.match_id(contact, has_answered, @limits) is :conflict(other) { other } else { none }
+  if home.match_id(contact, is_answer, @limits) is :conflict(other) { other } else { none }
 }
 
 // The rules that every mention and every answer keeps. `holder` is the contact whose address an
@@ -193,7 +190,7 @@ pub spec fn Table.has_kept_report_rules(
   self,
   before: Table<n, Address>,
   contact: Contact<n, Address>,
-  has_answered: Bool,
+  is_answer: Bool,
   holder: Contact<n, Address>?,
   placement: Placement<n, Address>,
 ) -> Bool {
@@ -202,10 +199,10 @@ pub spec fn Table.has_kept_report_rules(
     and identical(holder, other)
     and @buckets.size == before.buckets.size
 
-  @is_placed(contact, has_answered, placement)
-    and @has_only_admitted(before, contact, has_answered, holder)
-    and @has_only_displaced(before, contact, has_answered, holder, placement)
-    and @has_kept_answers(before, answerer: if has_answered { contact } else { none })
+  @is_placed(contact, is_answer, placement)
+    and @has_only_admitted(before, contact, is_answer, holder)
+    and @has_only_displaced(before, contact, is_answer, holder, placement)
+    and @has_kept_answers(before, answerer: if is_answer { contact } else { none })
     and (@has_split_as_needed(before, contact.id, placement) or took_holders_place)
 }
 
@@ -213,20 +210,20 @@ pub spec fn Table.has_kept_report_rules(
 pub spec fn Table.is_placed(
   self,
   contact: Contact<n, Address>,
-  has_answered: Bool,
+  is_answer: Bool,
   placement: Placement<n, Address>,
 ) -> Bool {
   home = @buckets[@bucket_index(contact.id)]
   match placement {
-    :added | :replaced(_) => @stores(bucket.new_entry(contact, has_answered, @now, @limits))
+    :added | :replaced(_) => @stores(bucket.new_entry(contact, is_answer, @now, @limits))
     :known => @recognizes(contact) or @stores_contact(contact)
     :waiting(check) => home.stored.size == @limits.bucket_size
       and home.is_queued(contact)
       and bucket.is_next_to_check(home.stored, check, @limits)
-    :conflict(holder) => if holder.id == contact.id {
-      holder != contact and home.defends(holder)
+    :conflict(other) => if other.id == contact.id {
+      other != contact and home.no_mention_moves(other)
     } else {
-      @limits.one_per_address and holder.address == contact.address and @holds_contact(holder)
+      @limits.one_per_address and other.address == contact.address and @holds_contact(other)
     }
     :own_id => contact.id == @own_id
   }
@@ -238,7 +235,7 @@ pub spec fn Table.has_only_admitted(
   self,
   before: Table<n, Address>,
   contact: Contact<n, Address>,
-  has_answered: Bool,
+  is_answer: Bool,
   holder: Contact<n, Address>?,
 ) -> Bool {
   (every other: Contact<n, Address> {
@@ -247,7 +244,7 @@ pub spec fn Table.has_only_admitted(
     and every entry: Entry<n, Address> {
       if @stores(entry) {
         before.stores(entry)
-          or identical(entry, bucket.new_entry(contact, has_answered, @now, @limits))
+          or identical(entry, bucket.new_entry(contact, is_answer, @now, @limits))
           or (holder is some(leaver) and before.may_succeed(entry, leaver))
       }
     }
@@ -259,14 +256,14 @@ pub spec fn Table.has_only_displaced(
   self,
   before: Table<n, Address>,
   contact: Contact<n, Address>,
-  has_answered: Bool,
+  is_answer: Bool,
   holder: Contact<n, Address>?,
   placement: Placement<n, Address>,
 ) -> Bool {
   every entry: Entry<n, Address> {
     if before.stores(entry) and not @stores(entry) {
       was_stale = entry.failures >= @limits.failure_limit
-      has_answered
+      is_answer
         and ((placement is :known and entry.contact == contact)
           or (identical(placement, :replaced(entry.contact)) and was_stale)
           or (identical(holder, entry.contact) and (was_stale or entry.is_hearsay())))

@@ -3,8 +3,9 @@ part of kbuckets
 
 // Reports a contact that didn't answer a request. The address has to match too, so that a request
 // to a false address doesn't count against the identifier's real holder. Once the table has been
-// told a time, a stored contact's failures only count if they're a pause apart. One that has never
-// answered is dropped, and not kept as stale, if the table stores a good contact.
+// told a time, a stored contact's failures only count if they're a pause apart. At the failure
+// limit its place goes to the next in line. If nobody waits it stays, unless it's hearsay and the
+// table stores a good contact.
 pub fn Table.failed(edit self, contact: Contact<n, Address>) -> ignorable Setback<n, Address> {
   spec home = old @bucket_index(contact.id)
   spec before = (old @buckets)[home]

@@ -63,6 +63,7 @@ fn Table.split_last(edit self) {
   @buckets.push(nearer)
 }
 
+// Whether a newcomer with this identifier would find the bucket that covers own_id full.
 pub spec fn Table.overflows_own_bucket(self, id: Id<n>) -> Bool {
   @bucket_index(id) == @bucket_index(@own_id)
     and @buckets[@bucket_index(id)].stored.size == @limits.bucket_size

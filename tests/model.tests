@@ -110,18 +110,18 @@ fn Model.report(edit self, peer: Peer<n>, has_answered: Bool) -> Placement<n, Te
 
 fn Model.place(edit self, peer: Peer<n>, has_answered: Bool) -> Placement<n, Text> {
   if peer.id == @own { return :own_id }
-  if copy @stored.first_where(record => record.peer.id == peer.id) is some(holder) {
-    if holder.peer == peer {
+  if copy @stored.first_where(record => record.peer.id == peer.id) is some(namesake) {
+    if namesake.peer == peer {
       if has_answered { @store(peer, has_answered) }
       return :known
     }
 
-    if holder.failures.size < @limits.failure_limit or not has_answered {
-      return :conflict(holder.peer)
+    if namesake.failures.size < @limits.failure_limit or not has_answered {
+      return :conflict(namesake.peer)
     }
 
     @store(peer, has_answered)
-    return :replaced(holder.peer)
+    return :replaced(namesake.peer)
   }
 
   while @bucket_of(peer) == @splits and @stored_in(@splits).size == @limits.bucket_size {
@@ -129,24 +129,24 @@ fn Model.place(edit self, peer: Peer<n>, has_answered: Bool) -> Placement<n, Tex
     @splits += 1
   }
 
-  rivals = @stored_in(@bucket_of(peer))
-  if rivals.size < @limits.bucket_size {
+  neighbors = @stored_in(@bucket_of(peer))
+  if neighbors.size < @limits.bucket_size {
     @store(peer, has_answered)
     return :added
   }
 
-  stale = rivals.filter(record => record.failures.size >= @limits.failure_limit)
+  stale = neighbors.filter(record => record.failures.size >= @limits.failure_limit)
   if has_answered and stale.size > 0 {
     @forget(stale[0].peer)
     @store(peer, has_answered)
     return :replaced(stale[0].peer)
   }
 
-  to_check = (stale + rivals)[0].peer
-  if @waiting.first_where(record => record.peer.id == peer.id) is some(holder)
-      and holder.has_answered
+  to_check = (stale + neighbors)[0].peer
+  if @waiting.first_where(record => record.peer.id == peer.id) is some(namesake)
+      and namesake.has_answered
       and not has_answered {
-    return if holder.peer == peer { :waiting(to_check) } else { :conflict(holder.peer) }
+    return if namesake.peer == peer { :waiting(to_check) } else { :conflict(namesake.peer) }
   }
 
   @forget(peer)
