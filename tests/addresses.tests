@@ -1,7 +1,8 @@
 // With one per address, an address is held by at most one identifier.
-import kbuckets { Contact, Table }
+import kbuckets { Contact, Limits, Table }
 import ./helpers {
-  entry_of, fail_at, make_stale, peer, stored_ids, usual_table, waiting_contacts, waiting_ids,
+  entry_of, fail_at, make_stale, peer, stored_ids, usual_limits, usual_table, waiting_contacts,
+  waiting_ids,
 }
 
 test "a mention at a held address is a conflict, whichever bucket has the holder" {
@@ -13,7 +14,7 @@ test "a mention at a held address is a conflict, whichever bucket has the holder
 }
 
 test "without the option, identifiers share an address" {
-  var table = usual_table(one_per_address: false)
+  var table = usual_table(Limits { ..usual_limits, one_per_address: false })
   expect table.seen(peer(0x02, "A")) == :added
   expect table.seen(peer(0xf0, "C")) == :waiting(peer(0x80, "A"))
 }

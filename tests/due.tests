@@ -1,24 +1,23 @@
 import kbuckets { Contact, Limits, Table }
 import ./helpers {
-  ann, bob, cy, dee, entry_of, eve, fail_at, peer, stored_ids, table_of, timed_limits, timed_table,
-  usual_table,
+  ann, bob, cy, dee, entry_of, fail_at, ivy, peer, stored_ids, table_of, timed_limits, usual_table,
 }
 
 test "a contact that's stored by a mention is due at once, and later mentions change nothing" {
-  var table = timed_table()
+  var table = usual_table(timed_limits)
   table.set_time(5)
   table.answered(cy)
   table.set_time(20)
-  expect table.seen(eve) == :added
+  expect table.seen(ivy) == :added
   table.set_time(30)
-  for contact in [ann, eve] { table.seen(contact) }
-  expect [eve, ann, bob, cy].map(contact => entry_of(table, contact).due) == [20, 100, 100, 105]
+  for contact in [ann, ivy] { table.seen(contact) }
+  expect [ivy, ann, bob, cy].map(contact => entry_of(table, contact).due) == [20, 100, 100, 105]
   table.set_time(105)
-  expect table.next_checks(5) == [eve, ann, bob, cy]
+  expect table.next_checks(5) == [ivy, ann, bob, cy]
 }
 
 test "a contact that fails is due a pause later, and its successor at once" {
-  var table = timed_table()
+  var table = usual_table(timed_limits)
   table.set_time(50)
   expect table.answered(dee) == :waiting(ann)
   expect List.filled_by(3, _ => table.failed(ann)) == [:retry, :too_soon, :too_soon]
@@ -34,7 +33,7 @@ test "a contact that fails is due a pause later, and its successor at once" {
 }
 
 test "a stale contact is due a check interval after each failure that counts" {
-  var table = timed_table()
+  var table = usual_table(timed_limits)
   for now in [0, 10, 20] { fail_at(edit table, now, ann) }
   expect entry_of(table, ann).due == 120
   table.set_time(25)
@@ -56,14 +55,14 @@ test "after a restart, the contact that gets the holder's place is due at once" 
 }
 
 test "a due time counts from the table's time, and not from an earlier one that it was told" {
-  var table = timed_table()
+  var table = usual_table(timed_limits)
   for now in [52, 40] { table.set_time(now) }
   table.answered(bob)
   expect entry_of(table, bob).due == 152
 }
 
 test "a split changes no contact's due time, and leaves it good" {
-  var table = timed_table()
+  var table = usual_table(timed_limits)
   table.set_time(5)
   for id in [u8(0x40), 0x20] { table.answered(peer(id)) }
   expect table.buckets.size == 3
@@ -71,7 +70,7 @@ test "a split changes no contact's due time, and leaves it good" {
 }
 
 test "checks go by due time and then by nearness, and come round again until they're reported" {
-  var table = timed_table()
+  var table = usual_table(timed_limits)
   table.set_time(99)
   expect table.next_checks(5) == []
   table.set_time(100)
@@ -99,7 +98,7 @@ test "a table that hasn't been told a time hands out checks as at 0" {
 
 test "a due time past the largest time never comes" {
   largest = Int.max_value()
-  var table = timed_table(Limits { ..timed_limits, check_interval: largest, pause: largest })
+  var table = usual_table(Limits { ..timed_limits, check_interval: largest, pause: largest })
   table.set_time(5)
   table.answered(ann)
   table.failed(bob)

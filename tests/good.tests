@@ -1,23 +1,25 @@
 // Only a contact that's known to answer should be passed on to other peers.
-import kbuckets { Contact, Table }
-import ./helpers { ann, bob, cy, dee, entry_of, eve, fail_at, peer, timed_table, usual_table }
+import kbuckets { Table }
+import ./helpers {
+  Peer, ann, bob, cy, dee, entry_of, fail_at, ivy, peer, timed_limits, usual_table,
+}
 
-fn is_good(table: Table<1, Text>, contact: Contact<1, Text>) -> Bool {
+fn is_good(table: Table<1, Text>, contact: Peer) -> Bool {
   entry_of(table, contact).is_good(table.limits)
 }
 
 test "a contact that was stored by a mention isn't good until it answers at that address" {
-  var table = timed_table()
-  table.seen(eve)
+  var table = usual_table(timed_limits)
+  table.seen(ivy)
   table.seen(ann)
-  expect table.answered(peer(0x02, "false")) == :conflict(eve)
-  expect table.nearest(eve.id, 2) == [eve, cy] and table.nearest_good(eve.id, 2) == [cy, ann]
-  table.answered(eve)
-  expect table.nearest(eve.id, 2) == [eve, cy] and table.nearest_good(eve.id, 2) == [eve, cy]
+  expect table.answered(peer(0x02, "false")) == :conflict(ivy)
+  expect table.nearest(ivy.id, 2) == [ivy, cy] and table.nearest_good(ivy.id, 2) == [cy, ann]
+  table.answered(ivy)
+  expect table.nearest(ivy.id, 2) == [ivy, cy] and table.nearest_good(ivy.id, 2) == [ivy, cy]
 }
 
 test "a contact is good until it's stale, and again once it answers" {
-  var table = timed_table()
+  var table = usual_table(timed_limits)
   for now in [0, 10, 20] {
     expect is_good(table, ann)
     fail_at(edit table, now, ann)
@@ -29,7 +31,7 @@ test "a contact is good until it's stale, and again once it answers" {
 }
 
 test "a contact from the waiting list has to answer again" {
-  var table = timed_table()
+  var table = usual_table(timed_limits)
   table.answered(dee)
   if each(true, false) {
     table.remove(ann.id)
@@ -43,7 +45,7 @@ test "a contact from the waiting list has to answer again" {
 }
 
 test "a contact whose answer replaces a stale one is good" {
-  var table = timed_table()
+  var table = usual_table(timed_limits)
   for now in [0, 10, 20] { fail_at(edit table, now, ann) }
   table.seen(dee)
   newcomer = each(dee, peer(0x90), peer(0x80, "moved"))

@@ -1,7 +1,7 @@
 // A contact that has never answered may be made up, so it mustn't cost any upkeep for long.
 import kbuckets { Contact, Id, Limits, Table }
 import random
-import ./helpers { fail_at, make_stale, peer, stored_ids, usual_limits, usual_table }
+import ./helpers { Few, fail_at, make_stale, peer, stored_ids, usual_limits, usual_table }
 
 test "hearsay is dropped at the failure limit, which frees its address" {
   var table = usual_table()
@@ -103,7 +103,6 @@ test "21 made-up neighbors are forgotten, and the buckets that they leave empty 
   expect keep_fresh(edit table, hours: 24) == 48 + 4 * 24
 }
 
-type Few = Int where 1 <= it <= 3
 type Depth = Int where 0 <= it < 160
 
 // A peer whose identifier has about `depth` leading zeros, and how we hear of it.

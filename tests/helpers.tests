@@ -1,33 +1,28 @@
-// Tables with identifiers of one byte, whose bits are easy to read. The own identifier is 0, so a
-// contact shares as many bits with it as it has leading zeros.
-import kbuckets { Contact, Entry, Limits, Setback, Table, Time }
+// What the tests share. Most use identifiers of one byte, whose bits are easy to read. The own
+// identifier is 0, so a contact shares as many bits with it as it has leading zeros.
+import kbuckets { Contact, Entry, Id, Limits, Setback, Table, Time }
+import random
 
-pub fn peer(id: u8, address: Str = "home") -> Contact<1, Text> { Contact { id: [id], address } }
+pub type Peer = Contact<1, Text>
 
-pub fn table_of(ids: [u8], limits: Limits = Limits { bucket_size: 2 }) -> Table<1, Text> {
-  var table = Table<1, Text>.new([0], limits)
-  for id in ids { table.seen(peer(id)) }
-  table
-}
+// A generated limit that's small enough for a short run to reach.
+pub type Few = Int where 1 <= it <= 3
 
-pub fn stored_ids(table: Table<1, Text>) -> List<List<u8>> {
-  table.buckets.map(bucket => bucket.stored.map(entry => entry.contact.id[0]))
-}
+pub fn peer(id: u8, address: Str = "home") -> Peer { Contact { id: [id], address } }
 
-// Those who wait at the farthest bucket, which covers 0x80 to 0xff.
-pub fn waiting_ids(table: Table<1, Text>) -> List<u8> {
-  table.buckets[0].waiting.map(candidate => candidate.contact.id[0])
-}
+// Each one's address is its initial. Cy and Ivy are near, and the rest belong to the far bucket,
+// which covers 0x80 to 0xff.
+pub const ann = peer(0x80, "A")
+pub const bob = peer(0xc0, "B")
+pub const cy = peer(0x01, "C")
+pub const dee = peer(0xf0, "D")
+pub const eve = peer(0xe0, "E")
+pub const fay = peer(0xd0, "F")
+pub const gus = peer(0xb0, "G")
+pub const hal = peer(0xa0, "H")
+pub const ivy = peer(0x02, "I")
 
-pub fn waiting_contacts(table: Table<1, Text>) -> List<Contact<1, Text>> {
-  table.buckets[0].waiting.map(candidate => candidate.contact)
-}
-
-pub const ann = peer(0x80, "ann")
-pub const bob = peer(0xc0, "bob")
-pub const cy = peer(0x01, "cy")
-pub const dee = peer(0xf0, "dee")
-pub const eve = peer(0x02, "eve")
+pub const usual_limits = Limits { bucket_size: 2, waiting_size: 3, one_per_address: true }
 
 pub const timed_limits = Limits {
   bucket_size: 2,
@@ -38,39 +33,52 @@ pub const timed_limits = Limits {
   refresh_interval: 1000,
 }
 
-// The time is 0. The far bucket stores Ann and Bob, the near one stores Cy, and all have answered.
-pub fn timed_table(limits: Limits = timed_limits) -> Table<1, Text> {
+// The far bucket stores Ann and then Bob, the near one stores Cy, and all have answered.
+pub fn usual_table(limits: Limits = usual_limits) -> Table<1, Text> {
   var table = Table<1, Text>.new([0], limits)
-  table.set_time(0)
   for contact in [ann, bob, cy] { table.answered(contact) }
   table
 }
 
-pub fn entry_of(table: Table<1, Text>, contact: Contact<1, Text>) -> Entry<1, Text> {
+// A table to which these identifiers have only been mentioned, all at one address.
+pub fn table_of(ids: [u8], limits: Limits = Limits { bucket_size: 2 }) -> Table<1, Text> {
+  var table = Table<1, Text>.new([0], limits)
+  for id in ids { table.seen(peer(id)) }
+  table
+}
+
+pub fn stored_ids(table: Table<1, Text>) -> List<List<u8>> {
+  table.buckets.map(bucket => bucket.stored.map(entry => entry.contact.id[0]))
+}
+
+// These three only read the far bucket.
+pub fn far_contacts(table: Table<1, Text>) -> List<Peer> {
+  table.buckets[0].stored.map(entry => entry.contact)
+}
+
+pub fn waiting_contacts(table: Table<1, Text>) -> List<Peer> {
+  table.buckets[0].waiting.map(candidate => candidate.contact)
+}
+
+pub fn waiting_ids(table: Table<1, Text>) -> List<u8> {
+  waiting_contacts(table).map(contact => contact.id[0])
+}
+
+pub fn entry_of(table: Table<1, Text>, contact: Peer) -> Entry<1, Text> {
   stored = table.buckets[table.bucket_index(contact.id)].stored
   stored.first_where(entry => entry.contact == contact) else panic("it isn't stored")
 }
 
-pub fn fail_at(
-  edit table: Table<1, Text>,
-  now: Time,
-  contact: Contact<1, Text>,
-) -> ignorable Setback<1, Text> {
+pub fn fail_at(edit table: Table<1, Text>, now: Time, contact: Peer) -> ignorable Setback<1, Text> {
   table.set_time(now)
   table.failed(contact)
 }
 
-pub const usual_limits = Limits { bucket_size: 2, waiting_size: 3, one_per_address: true }
-
-// The far bucket stores 80 at A and c0 at B, the near one stores 01 at C, and all have answered.
-pub fn usual_table(one_per_address: Bool = true) -> Table<1, Text> {
-  var table = Table<1, Text>.new([0], Limits { ..usual_limits, one_per_address })
-  for contact in [peer(0x80, "A"), peer(0xc0, "B"), peer(0x01, "C")] { table.answered(contact) }
-  table
+pub fn make_stale(edit table: Table<1, Text>, contact: Peer) {
+  for _ in 1..table.limits.failure_limit { expect table.failed(contact) == :retry }
+  expect table.failed(contact) == :stale
 }
 
-pub fn make_stale(edit table: Table<1, Text>, contact: Contact<1, Text>) {
-  expect table.failed(contact) == :retry
-  expect table.failed(contact) == :retry
-  expect table.failed(contact) == :stale
+pub fn random_id(edit rng: random.Rng) -> Id<20> {
+  kbuckets.id_from_bytes<20>(rng.bytes(20)) else panic("20 bytes make an identifier")
 }

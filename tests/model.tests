@@ -2,6 +2,7 @@
 // binary digits. It uses the package's types, but none of its functions.
 import kbuckets { Candidate, Contact, Id, Limits, Placement, Setback, Table, Time }
 import random
+import ./helpers { Few }
 
 type Peer<n> = Contact<n, Text>
 
@@ -287,7 +288,6 @@ fn peer_at<n>(own: Id<n>, pattern: Int, shift: Int, has_moved: Bool) -> Peer<n> 
   Peer<n> { id, address: if has_moved { "away" } else { "home" } }
 }
 
-type Few = Int where 1 <= it <= 3
 type Shift = Int where 0 <= it <= 13
 type Pattern = Int where 0 <= it <= 7
 

@@ -1,6 +1,6 @@
 // Checks that are lost together must count as one failure.
 import kbuckets { Limits }
-import ./helpers { ann, bob, cy, dee, entry_of, fail_at, peer, table_of, timed_limits, timed_table }
+import ./helpers { ann, bob, cy, dee, entry_of, fail_at, peer, table_of, timed_limits, usual_table }
 
 test "the time starts at 0, and never goes back" {
   var table = table_of([])
@@ -11,7 +11,7 @@ test "the time starts at 0, and never goes back" {
 }
 
 test "a failure within a pause of the last that counted changes nothing" {
-  var table = timed_table()
+  var table = usual_table(timed_limits)
   table.set_time(50)
   expect table.answered(dee) == :waiting(ann)
   expect table.failed(ann) == :retry
@@ -23,7 +23,7 @@ test "a failure within a pause of the last that counted changes nothing" {
 }
 
 test "a stale contact isn't replaced by a failure that's too soon" {
-  var table = timed_table()
+  var table = usual_table(timed_limits)
   expect [0, 10, 20].map(now => fail_at(edit table, now, ann)) == [:retry, :retry, :stale]
   table.set_time(25)
   expect table.seen(dee) == :waiting(ann)
@@ -32,12 +32,12 @@ test "a stale contact isn't replaced by a failure that's too soon" {
 }
 
 test "a stale contact's failure starts a new pause" {
-  var table = timed_table(Limits { ..timed_limits, failure_limit: 1 })
+  var table = usual_table(Limits { ..timed_limits, failure_limit: 1 })
   expect [0, 10, 19].map(now => fail_at(edit table, now, ann)) == [:stale, :stale, :too_soon]
 }
 
 test "an answer ends the pause, and neither a mention nor an earlier time does" {
-  var table = timed_table()
+  var table = usual_table(timed_limits)
   fail_at(edit table, 50, ann)
   table.set_time(51)
   table.answered(ann)
@@ -48,7 +48,8 @@ test "an answer ends the pause, and neither a mention nor an earlier time does" 
 }
 
 test "the pause is for one stored contact, at its own address" {
-  var table = timed_table()
+  var table = usual_table(timed_limits)
+  table.set_time(0)
   table.seen(dee)
   expect table.failed(ann) == :retry
   expect table.failed(bob) == :retry

@@ -1,7 +1,6 @@
 import kbuckets { Limits, Table }
 import ./helpers {
-  ann, bob, fail_at, peer, stored_ids, table_of, timed_limits, timed_table, usual_limits,
-  usual_table,
+  ann, bob, fail_at, peer, stored_ids, table_of, timed_limits, usual_limits, usual_table,
 }
 
 // Asks until there's none.
@@ -12,7 +11,7 @@ fn refreshes(edit table: Table<1, Text>, random_id: u8) -> List<u8> {
 }
 
 test "a far bucket needs a refresh once it's short of good contacts" {
-  var table = timed_table()
+  var table = usual_table(timed_limits)
   expect refreshes(edit table, 0xff) == [0x00]
   for now in [0, 10, 20] { fail_at(edit table, now, ann) }
   expect refreshes(edit table, 0x35) == [0xb5]
@@ -23,7 +22,7 @@ test "a far bucket needs a refresh once it's short of good contacts" {
 }
 
 test "neither half of a split has had a refresh" {
-  var table = timed_table()
+  var table = usual_table(timed_limits)
   expect refreshes(edit table, 0xff) == [0x00]
   table.set_time(5)
   for id in [u8(0x40), 0x20] { table.answered(peer(id)) }
@@ -32,7 +31,7 @@ test "neither half of a split has had a refresh" {
 }
 
 test "the bucket that has gone longest comes before a nearer one" {
-  var table = timed_table()
+  var table = usual_table(timed_limits)
   table.remove(ann.id)
   expect table.next_refresh([0xff]) == [0x00]
   table.set_time(1000)
@@ -72,7 +71,7 @@ test "checks and refreshes go by distance from the own identifier, when that isn
 
 test "the largest limits never run out" {
   largest = Int.max_value()
-  var table = timed_table(Limits {
+  var table = usual_table(Limits {
     ..timed_limits,
     check_interval: largest,
     pause: largest,

@@ -1,7 +1,9 @@
 // With one per address, an answer can take an address from a holder with another identifier.
-import kbuckets { Contact, Limits, Table }
+import kbuckets { Limits, Table }
 import random
-import ./helpers { entry_of, make_stale, peer, stored_ids, usual_limits, usual_table, waiting_ids }
+import ./helpers {
+  Few, Peer, entry_of, make_stale, peer, stored_ids, usual_limits, usual_table, waiting_ids,
+}
 
 test "a waiting holder leaves a full list before the newcomer joins it" {
   var table = usual_table()
@@ -74,9 +76,6 @@ test "a stored holder that only answered while it waited keeps its address until
   expect table.has([0xf0])
   expect table.answered(peer(0x02, "D")) == :added
 }
-
-type Peer = Contact<1, Text>
-type Few = Int where 1 <= it <= 3
 
 // So few identifiers and addresses that they often meet. Most belong to the far bucket.
 const ids: List<u8> = [0x80, 0x90, 0xa0, 0xb0, 0xc0, 0xd0, 0xe0, 0x40, 0x50, 0x02, 0x01]

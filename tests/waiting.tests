@@ -21,7 +21,7 @@ test "a waiting contact that's seen again moves to the end, and pushes nobody ou
 test "a waiting contact has the address that was last reported" {
   var table = table_of([0x80, 0x81, 0x90], limits)
   expect table.seen(peer(0x90, "elsewhere")) == :waiting(peer(0x80))
-  expect table.buckets[0].waiting.map(candidate => candidate.contact) == [peer(0x90, "elsewhere")]
+  expect waiting_contacts(table) == [peer(0x90, "elsewhere")]
 }
 
 test "a waiting list shows who began to wait by an answer, or has given one since" {
