@@ -12,13 +12,32 @@ fn id_at<n>(depth: Int, edit rng: random.Rng) -> Id<n> {
 
 fn distance<n>(a: Id<n>, b: Id<n>) -> List<u8> { List.filled_by(n, at => a[at] ^ b[at]) }
 
-fn fill_every_bucket<n>() {
-  var rng = random.new(1), table = Table<n, Int>.new([0; n])
-  for depth in 0..8 * n {
-    for address in 0..100 {
-      table.seen(Contact { id: id_at<n>(depth, edit rng), address })
-    }
+type Report = mention | answer
+
+fn report<n>(edit table: Table<n, Int>, kind: Report, contact: Contact<n, Int>) {
+  match kind {
+    :mention => table.seen(contact)
+    :answer => table.answered(contact)
   }
+}
+
+// Reports `per_depth` contacts at each depth, farthest first. The ith of all is at `address_of(i)`.
+fn fill<n>(
+  edit table: Table<n, Int>,
+  edit rng: random.Rng,
+  kind: Report,
+  per_depth: Int,
+  address_of: fn(Int) -> Int,
+) {
+  for i in 0..8 * n * per_depth {
+    id = id_at<n>(i / per_depth, edit rng)
+    report(edit table, kind, Contact { id, address: address_of(i) })
+  }
+}
+
+fn fill_search_and_remove<n>() {
+  var rng = random.new(1), table = Table<n, Int>.new([0; n])
+  fill(edit table, edit rng, :mention, per_depth: 100, i => i % 100)
 
   // The last four bits have only 15 identifiers between them, and the bit before them has 16.
   expect table.buckets.map(bucket => bucket.stored.size) == List.filled(8 * n - 5, 20) + [16, 15]
@@ -38,14 +57,13 @@ fn fill_every_bucket<n>() {
   expect table.size() == 5 * (8 * n - 5) and table.buckets.size == 8 * n - 3
 }
 
+test "the largest table of 20-byte identifiers" { fill_search_and_remove<20>() }
+test "the largest table of 32-byte identifiers" { fill_search_and_remove<32>() }
+
 // Every bucket is full, and so is every waiting list, of contacts that have answered.
 test "a flood of mentions costs the largest table one waiting contact a bucket" {
   var rng = random.new(2), table = Table<32, Int>.new([0; 32])
-  for depth in 0..256 {
-    for _ in 0..100 {
-      table.answered(Contact { id: id_at<32>(depth, edit rng), address: 0 })
-    }
-  }
+  fill(edit table, edit rng, :answer, per_depth: 100, _ => 0)
 
   // The flood has new identifiers, and all the real ones at false addresses.
   before = table
@@ -68,11 +86,7 @@ test "a flood of mentions costs the largest table one waiting contact a bucket" 
 
 test "the largest table hands out every check and every refresh, in order" {
   var rng = random.new(3), table = Table<32, Int>.new([0; 32])
-  for depth in 0..256 {
-    for address in 0..100 {
-      table.seen(Contact { id: id_at<32>(depth, edit rng), address })
-    }
-  }
+  fill(edit table, edit rng, :mention, per_depth: 100, i => i % 100)
 
   expect table.next_refresh([0xff; 32]) == table.own_id
   expect table.next_refresh([0xff; 32]) is none
@@ -105,9 +119,7 @@ test "the largest table hands out every check and every refresh, in order" {
 
 test "the largest table keeps all its hearsay while nobody is good, and then forgets it" {
   var rng = random.new(7), table = Table<32, Int>.new([0; 32], Limits { failure_limit: 1 })
-  for address in 0..256 * 100 {
-    table.seen(Contact { id: id_at<32>(address / 100, edit rng), address })
-  }
+  fill(edit table, edit rng, :mention, per_depth: 100, i => i)
 
   // The first round gives each waiting contact a place.
   for contact in table.contacts() { table.failed(contact) }
@@ -128,18 +140,18 @@ test "one address with made-up identifiers gets one place" {
   }
 
   real = table.contacts()
-  has_answered = each(false, true)
+  kind = each(Report.all)
   starts_near = each(false, true)
   for step in 0..256 {
     depth = if starts_near { 255 - step } else { step }
     for _ in 0..20 {
       made_up = Contact { id: id_at<32>(depth, edit rng), address: 0 }
-      if has_answered { table.answered(made_up) } else { table.seen(made_up) }
+      report(edit table, kind, made_up)
     }
   }
 
   // The far buckets are full, and a mention that waits at one holds the address against the rest.
-  waiting = Int(not has_answered and not starts_near)
+  waiting = Int(kind is :mention and not starts_near)
   expect table.size() == 101 - waiting and table.contacts()[..100] == real
   expect table.buckets.sum(bucket => bucket.waiting.size) == waiting
 }
@@ -147,9 +159,7 @@ test "one address with made-up identifiers gets one place" {
 test "the largest table finds the holder of each address, and lets each peer restart" {
   limits = Limits { failure_limit: 1, one_per_address: true }
   var rng = random.new(5), table = Table<32, Int>.new([0; 32], limits)
-  for address in 0..256 * 30 {
-    table.answered(Contact { id: id_at<32>(address / 30, edit rng), address })
-  }
+  fill(edit table, edit rng, :answer, per_depth: 30, i => i)
 
   // These buckets have so many identifiers that a random one is new.
   before = table
@@ -174,9 +184,7 @@ test "the largest table finds the holder of each address, and lets each peer res
 
 test "real peers take their addresses back from the largest table of hearsay" {
   var rng = random.new(6), table = Table<32, Int>.new([0; 32], Limits { one_per_address: true })
-  for address in 0..256 * 30 {
-    table.seen(Contact { id: id_at<32>(address / 30, edit rng), address })
-  }
+  fill(edit table, edit rng, :mention, per_depth: 30, i => i)
 
   // These buckets have so many identifiers that a random one is new.
   before = table
@@ -191,6 +199,3 @@ test "real peers take their addresses back from the largest table of hearsay" {
 
   expect table.nearest_good(table.own_id, 5051).size == 4000
 }
-
-test "the largest table of 20-byte identifiers" { fill_every_bucket<20>() }
-test "the largest table of 32-byte identifiers" { fill_every_bucket<32>() }
