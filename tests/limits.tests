@@ -1,3 +1,4 @@
+// The default limits, and ones far above them.
 import kbuckets { Contact, Limits, Positive, Table, Time }
 
 // These are the numbers in README.md.

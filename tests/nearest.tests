@@ -1,3 +1,4 @@
+// The order and the number of the contacts that `nearest` returns.
 import kbuckets { Contact, Limits, Table }
 import ./helpers { peer, table_of }
 

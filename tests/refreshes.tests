@@ -1,3 +1,4 @@
+// Which bucket `next_refresh` chooses, and the target that it gives.
 import kbuckets { Limits, Table }
 import ./helpers {
   ann, bob, fail_at, peer, stored_ids, table_of, timed_limits, usual_limits, usual_table,

@@ -1,3 +1,4 @@
+// What `remove` forgets, and who gets the place.
 import ./helpers { peer, stored_ids, table_of, waiting_ids }
 
 test "removing a contact frees its place" {

@@ -2,7 +2,58 @@
 import kbuckets { Limits, Table }
 import random
 import ./helpers {
-  Few, Peer, entry_of, make_stale, peer, stored_ids, usual_limits, usual_table, waiting_ids,
+  Few, Peer, entry_of, fail_at, make_stale, peer, stored_ids, usual_limits, usual_table,
+  waiting_ids,
+}
+
+test "a peer that restarts gets in once its old identifier has failed its checks" {
+  var table = usual_table()
+  former = peer(0x02, "D")
+  table.answered(former)
+  for now in [0, 10, 20] {
+    expect table.answered(peer(0x40, "D")) == :conflict(former)
+    fail_at(edit table, now, former)
+  }
+
+  expect table.answered(peer(0x40, "D")) == :replaced(former)
+  expect stored_ids(table) == [[0x80, 0xc0], [0x01, 0x40]]
+  expect entry_of(table, peer(0x40, "D")).is_good(table.limits)
+}
+
+test "only an answer replaces a stale holder" {
+  var table = usual_table()
+  make_stale(edit table, peer(0x80, "A"))
+  expect table.seen(peer(0x90, "A")) == :conflict(peer(0x80, "A"))
+  expect table.answered(peer(0x90, "A")) == :replaced(peer(0x80, "A"))
+  expect stored_ids(table) == [[0xc0, 0x90], [0x01]]
+}
+
+test "only an answer takes a waiting holder's address" {
+  var table = usual_table()
+  expect table.seen(peer(0xf0, "D")) == :waiting(peer(0x80, "A"))
+  if each(false, true) { table.answered(peer(0xf0, "D")) }
+  expect table.seen(peer(0xe0, "D")) == :conflict(peer(0xf0, "D"))
+  expect table.answered(peer(0xe0, "D")) == :waiting(peer(0x80, "A"))
+  expect waiting_ids(table) == [0xe0]
+  expect table.failed(peer(0xf0, "D")) == :unknown
+}
+
+test "a restart forgets a stale holder in another bucket, whose place goes to the next in line" {
+  var table = usual_table()
+  make_stale(edit table, peer(0x80, "A"))
+  expect table.seen(peer(0xf0, "D")) == :waiting(peer(0x80, "A"))
+  expect table.answered(peer(0x02, "A")) == :added
+  expect stored_ids(table) == [[0xc0, 0xf0], [0x01, 0x02]] and waiting_ids(table) == []
+  expect table.nearest([0x80], 5).map(contact => contact.id[0]) == [0xc0, 0xf0, 0x01, 0x02]
+}
+
+test "a stale contact that moves to a stale holder's address frees its own" {
+  var table = usual_table()
+  make_stale(edit table, peer(0x80, "A"))
+  make_stale(edit table, peer(0x01, "C"))
+  expect table.answered(peer(0x01, "A")) == :replaced(peer(0x01, "C"))
+  expect table.contacts() == [peer(0xc0, "B"), peer(0x01, "A")]
+  expect table.seen(peer(0x02, "C")) == :added
 }
 
 test "a waiting holder leaves a full list before the newcomer joins it" {

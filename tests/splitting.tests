@@ -1,3 +1,4 @@
+// Where a new contact is stored, and when a bucket splits for it.
 import kbuckets { Contact, Limits, Table }
 import ./helpers { peer, stored_ids, table_of }
 

@@ -1,3 +1,4 @@
+// Who waits at a full bucket, and whom the table names for a check meanwhile.
 import kbuckets { Candidate, Limits }
 import ./helpers { peer, stored_ids, table_of, usual_table, waiting_contacts, waiting_ids }
 
@@ -8,6 +9,20 @@ test "a newcomer to a full bucket waits, and the oldest contact is named for a c
   expect table.seen(peer(0x90)) == :waiting(peer(0x80))
   expect stored_ids(table) == [[0x80, 0x81], []] and waiting_ids(table) == [0x90]
   expect not table.has([0x90]) and table.size() == 2
+}
+
+test "a contact that answers its check stays, and the next one is named" {
+  var table = table_of([0x80, 0x81, 0x90], limits)
+  expect table.answered(peer(0x80)) == :known
+  expect stored_ids(table) == [[0x81, 0x80], []] and waiting_ids(table) == [0x90]
+  expect table.seen(peer(0x91)) == :waiting(peer(0x81))
+}
+
+test "a newcomer that answers is placed like one that's seen" {
+  var table = table_of([0x80], limits)
+  expect table.answered(peer(0x81)) == :added
+  expect table.answered(peer(0x90)) == :waiting(peer(0x80))
+  expect table.answered(peer(0)) == :own_id
 }
 
 test "a full waiting list forgets whoever was reported longest ago" {
