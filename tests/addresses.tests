@@ -93,7 +93,7 @@ test "no answer at its address displaces a contact that keeps answering" {
   expect table.buckets == before.buckets
 }
 
-test "nor can a stale contact move to its address" {
+test "a stale contact can't move to the address of one that keeps answering" {
   var table = usual_table()
   make_stale(edit table, peer(0x01, "C"))
   before = table

@@ -17,7 +17,7 @@ test "a contact that's stored by a mention is due at once, and later mentions ch
   expect table.next_checks(5) == [ivy, ann, bob, cy]
 }
 
-test "a contact that fails is due a pause later, and its successor at once" {
+test "a contact that fails under the limit is due a pause later, and its successor at once" {
   var table = usual_table(timed_limits)
   table.set_time(50)
   expect table.answered(dee) == :waiting(ann)

@@ -4,7 +4,7 @@ import ./helpers { peer, stored_ids, table_of, waiting_ids }
 
 const limits = Limits { bucket_size: 2, waiting_size: 3, failure_limit: 2 }
 
-test "at the failure limit, the newest waiting contact takes over" {
+test "at the failure limit, the next in line gets the place" {
   var table = table_of([0x80, 0x81, 0x90, 0x91], limits)
   expect table.failed(peer(0x80)) == :retry
   expect table.failed(peer(0x80)) == :replaced_by(peer(0x91))

@@ -18,7 +18,7 @@ test "a contact that was stored by a mention isn't good until it answers at that
   expect table.nearest(ivy.id, 2) == [ivy, cy] and table.nearest_good(ivy.id, 2) == [ivy, cy]
 }
 
-test "a contact is good until it's stale, and again once it answers" {
+test "a good contact stays good until it's stale, and is good again once it answers" {
   var table = usual_table(timed_limits)
   for now in [0, 10, 20] {
     expect is_good(table, ann)

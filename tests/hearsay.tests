@@ -3,7 +3,7 @@ import kbuckets { Contact, Id, Limits, Table }
 import random
 import ./helpers { Few, fail_at, make_stale, peer, stored_ids, usual_limits, usual_table }
 
-test "hearsay is dropped at the failure limit, which frees its address" {
+test "while somebody is good, hearsay is dropped at the failure limit, which frees its address" {
   var table = usual_table()
   expect table.seen(peer(0x02, "D")) == :added
   expect [0, 10, 19, 20].map(now => fail_at(edit table, now, peer(0x02, "D")))

@@ -19,7 +19,7 @@ test "a lookup returns as many as it can, up to the count" {
   expect nearest_ids(table_of([2, 3]), 1, 1 << 56) == [3, 2]
 }
 
-test "a stale contact is returned, and a waiting one isn't" {
+test "`nearest` returns a stale contact, but not a waiting one" {
   var table = table_of([0x80, 0x81, 0x90, 0x01])
   for _ in 0..2 { table.failed(peer(0x01)) }
   expect table.failed(peer(0x01)) == :stale
@@ -37,7 +37,12 @@ test "every target of a crowded table gets the order that a full sort gives" {
   }
 }
 
-test "so do identifiers of several bytes" (own_id: u32, distances: [u32], target: u32, count: u8) {
+test "identifiers of several bytes get the order that a full sort gives" (
+  own_id: u32,
+  distances: [u32],
+  target: u32,
+  count: u8,
+) {
   var table = Table<4, u32>.new(own_id.be_bytes(), Limits { bucket_size: 2 })
   for distance in distances {
     id = own_id ^ distance

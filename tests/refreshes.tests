@@ -11,7 +11,7 @@ fn refreshes(edit table: Table<1, Text>, random_id: u8) -> List<u8> {
   targets
 }
 
-test "a far bucket needs a refresh once it's short of good contacts" {
+test "while a nearer contact is good, a far bucket needs a refresh once it's short of good ones" {
   var table = usual_table(timed_limits)
   expect refreshes(edit table, 0xff) == [0x00]
   for now in [0, 10, 20] { fail_at(edit table, now, ann) }
@@ -43,7 +43,7 @@ test "the bucket that has gone longest comes before a nearer one" {
   expect refreshes(edit table, 0xff) == [0xff, 0x00]
 }
 
-test "a table that hasn't been told a time refreshes each bucket once" {
+test "a table that hasn't been told a time refreshes each bucket that needs it just once" {
   var table = table_of([0x04, 0x08, 0x05])
   table.answered(peer(0x04))
   expect refreshes(edit table, 0xaa) == [0x00, 0x0a, 0x1a, 0x2a, 0x6a, 0xaa]

@@ -9,7 +9,7 @@ test "removing a contact frees its place" {
   expect table.seen(peer(0x90)) == :added
 }
 
-test "the newest waiting contact gets that place" {
+test "if no waiting contact has answered, the newest gets a removed contact's place" {
   var table = table_of([0x80, 0x81, 0x90, 0x91])
   expect table.remove([0x80]) == peer(0x80)
   expect stored_ids(table) == [[0x81, 0x91], []] and waiting_ids(table) == [0x90]

@@ -23,7 +23,7 @@ test "the table's own identifier is never stored" {
   expect stored_ids(table) == [[0x80, 0x01]]
 }
 
-test "claiming a stored identifier doesn't take its place" {
+test "a mention of a stored identifier at another address doesn't take its place" {
   var table = table_of([0x80])
   expect table.seen(peer(0x80, "elsewhere")) == :conflict(peer(0x80))
   expect table.contacts() == [peer(0x80)]

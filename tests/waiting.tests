@@ -4,7 +4,7 @@ import ./helpers { peer, stored_ids, table_of, usual_table, waiting_contacts, wa
 
 const limits = Limits { bucket_size: 2, waiting_size: 3 }
 
-test "a newcomer to a full bucket waits, and the oldest contact is named for a check" {
+test "a newcomer to a full bucket waits, and with nobody stale the oldest contact is named" {
   var table = table_of([0x80, 0x81], limits)
   expect table.seen(peer(0x90)) == :waiting(peer(0x80))
   expect stored_ids(table) == [[0x80, 0x81], []] and waiting_ids(table) == [0x90]
@@ -18,22 +18,22 @@ test "a contact that answers its check stays, and the next one is named" {
   expect table.seen(peer(0x91)) == :waiting(peer(0x81))
 }
 
-test "a newcomer that answers is placed like one that's seen" {
+test "with nobody stale, a newcomer that answers is placed like one that's mentioned" {
   var table = table_of([0x80], limits)
   expect table.answered(peer(0x81)) == :added
   expect table.answered(peer(0x90)) == :waiting(peer(0x80))
   expect table.answered(peer(0)) == :own_id
 }
 
-test "a full waiting list forgets whoever was reported longest ago" {
+test "a waiting list that's full of hearsay forgets whoever was mentioned longest ago" {
   expect waiting_ids(table_of([0x80, 0x81, 0x90, 0x91, 0x92, 0x93], limits)) == [0x91, 0x92, 0x93]
 }
 
-test "a waiting contact that's seen again moves to the end, and pushes nobody out" {
+test "waiting hearsay that's mentioned again moves to the end, and pushes nobody out" {
   expect waiting_ids(table_of([0x80, 0x81, 0x90, 0x91, 0x92, 0x91], limits)) == [0x90, 0x92, 0x91]
 }
 
-test "a waiting contact has the address that was last reported" {
+test "waiting hearsay has the address that was last mentioned" {
   var table = table_of([0x80, 0x81, 0x90], limits)
   expect table.seen(peer(0x90, "elsewhere")) == :waiting(peer(0x80))
   expect waiting_contacts(table) == [peer(0x90, "elsewhere")]
