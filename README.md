@@ -235,7 +235,7 @@ These rules are proved for any limits, for identifiers of 20 and 32 bytes with T
 
 **No call panics,** apart from the caller's mistakes in the next section. Your own release proves this again for your width and address type.
 
-To have another rule proved for your own types, put it as a claim on a function of yours that calls the table, as test/relying.sh does. Once your program has any claim, even an unrelated one, its release proves some of the package's again for your types, which takes about 20 seconds the first time. Those claims assume nothing about your address, so it can hold a float or a Set, or have its own `==`. Your own claims have two limits:
+To have another rule proved for your own types, put it as a claim on a function of yours that calls the table, as test/prove_own_claims.sh does. Once your program has any claim, even an unrelated one, its release proves some of the package's again for your types, which takes about 20 seconds the first time. Those claims assume nothing about your address, so it can hold a float or a Set, or have its own `==`. Your own claims have two limits:
 - To say that a contact or a bucket is unchanged, write `identical(a, b)`, since `a == b` is false if they hold a NaN. `stores_contact` and `holds_contact` compare in that way, and `recognizes` goes by your `==`.
 - One per address only keeps addresses distinct if your `==` is symmetric and transitive. If the prover can't see that it is, as with a Map or a recursive type that holds a float, make `kbuckets.has_consistent_equality<Address>()` a condition of your claim.
 

@@ -2,27 +2,18 @@
 # Follows README.md as a new user would: adds the package to an empty program, releases each example
 # and runs it.
 set -eu
+. test/support/new_app.sh
 
-package=$PWD
-app=$(mktemp -d)
-trap 'rm -rf "$app"' EXIT
-cd "$app"
-
-stet new . tool empty
-stet add "$package" p2p/kbuckets
-
-run_example() {
+copy_example() {
   awk -v wanted="$1" '/^```/ { inside = /stet/ && ++count == wanted; next } inside' \
     "$package/README.md" > src/main.stet
-  stet release
-  out/main > printed
 }
 
-run_example 1
-printf 'dee\nbob\n' | diff - printed
+copy_example 1
+expect_release_to_print dee bob
 
-run_example 2
-printf 'bob\n' | diff - printed
+copy_example 2
+expect_release_to_print bob
 
 cat > src/main.tests <<'END'
 test "a lookup starts from good contacts, or from any if none is good" {

@@ -2,14 +2,8 @@
 # A program can prove claims of its own from those of each of the table's calls. Its prover then
 # proves those again, for its own types, and takes less for granted than it does here.
 set -eu
+. test/support/new_app.sh
 
-package=$PWD
-app=$(mktemp -d)
-trap 'rm -rf "$app"' EXIT
-cd "$app"
-
-stet new . tool empty
-stet add "$package" p2p/kbuckets
 cat > src/main.stet <<'END'
 import p2p/kbuckets { Contact, Id, Table }
 

@@ -3,14 +3,8 @@
 # `must not panic`. Its release checks the package's guards again for those types, and if one of them
 # needs a long claim, it has to prove that too, though it has no claim of its own.
 set -eu
+. test/support/new_app.sh
 
-package=$PWD
-app=$(mktemp -d)
-trap 'rm -rf "$app"' EXIT
-cd "$app"
-
-stet new . tool empty
-stet add "$package" p2p/kbuckets
 cat > src/main.stet <<'END'
 must not panic
 

@@ -2,20 +2,7 @@
 # A program with a claim of its own is released whatever its address holds, and however it's
 # compared. Any such claim has the release prove some of the package's again, for that address type.
 set -eu
-
-package=$PWD
-app=$(mktemp -d)
-trap 'rm -rf "$app"' EXIT
-cd "$app"
-
-stet new . tool empty
-stet add "$package" p2p/kbuckets
-
-expect_release_to_print() {
-  stet release
-  out/main > printed
-  echo "$1" | diff - printed
-}
+. test/support/new_app.sh
 
 # Takes the declaration of Address, and a value for its second field.
 try_unrelated_claim() {
