@@ -8,7 +8,7 @@ README.md defines the terms that are used here.
    - It's hearsay, and fails at or past the failure limit while the table stores a good contact.
    - It's hearsay, and with one per address another identifier answers at its address.
 2. No run of mentions, however long, pushes out more than one of a bucket's waiting contacts that have answered, or changes the address of any that stays.
-3. No bucket, and no waiting list, ever exceeds its size.
+3. No bucket, and no waiting list, ever exceeds its size. Nobody waits at a bucket that has a free place, and nobody who has answered waits at one that has a stale contact.
 4. Each identifier belongs to exactly one bucket, chosen by how many leading bits it shares with ours, and is never held twice.
 5. Only the bucket that covers our own identifier splits, and a split loses nobody.
 6. A newcomer to a full bucket is kept waiting, and the table names a contact of that bucket to check. The exceptions are a conflict, a split that makes room, and an answer that replaces a stale contact or, in a restart, its address's holder.
@@ -26,7 +26,8 @@ README.md defines the terms that are used here.
 - A waiting contact that has answered is forgotten if it's pushed out of a full list, so a later mention of its identifier waits at whatever address it gives.
 - A waiting contact that gets a place starts with no failures, and goes last in its bucket, so a report names it last, though it's due at once.
 - Hearsay that went stale while nobody was good is only dropped by its next failure that counts, and not as soon as somebody is good.
-- Buckets never merge, even when they're empty.
+- A bucket splits just until the newcomer has room or belongs to a farther bucket, and its contacts keep their order. Buckets never merge, even when they're empty.
 - Whatever happens before the table is told a time happens at 0. Checks and refreshes are handed out as at 0, and a failure from then makes another too soon until the time is a pause.
-- A contact whose due time is past the largest time that the table can be told never comes due.
-- A stale contact's failure that isn't too soon counts, though its failures stay at the limit. So it starts a new pause, and sets its due time.
+- Being named by a `:waiting` or a `:conflict` doesn't change when a contact is due.
+- A due time is exact, even past the largest time that the table can be told. Such a contact never comes due.
+- A stale contact's failure can be too soon, like any other. If it isn't, it counts, though its failures stay at the limit. So it starts a new pause, and sets its due time.

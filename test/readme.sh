@@ -10,6 +10,8 @@ copy_example() {
 }
 
 copy_example 1
+stet run > printed
+printf 'dee\nbob\n' | diff - printed
 expect_release_to_print dee bob
 
 copy_example 2
