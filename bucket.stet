@@ -97,6 +97,15 @@ internal fn Bucket.position(self, id: Id<n>) -> Int? {
 
 // Finds a contact that's stored or waiting here at this one's address, under another identifier.
 internal fn Bucket.find_holder(self, contact: Contact<n, Address>) -> Contact<n, Address>? {
+  // This shortens the proof of `Table.find_holder`, which an importer may have to repeat.
+  claim if result is some(holder) {
+    @holds_contact(holder) and holder.address == contact.address and holder.id != contact.id
+  } else {
+    every other: Contact<n, Address> {
+      if @holds_contact(other) and other.address == contact.address { other.id == contact.id }
+    }
+  }
+
   @stored.first_where(entry => is_holder(entry.contact, contact))?.contact
     else @waiting.first_where(other => is_holder(other.contact, contact))?.contact
 }

@@ -52,35 +52,41 @@ internal fn Bucket.offer(
   claim @keeps_to(limits)
   claim is_offer_settled(old @stored, old @waiting, self, contact, is_answer, now, limits, result)
 
-  // `is_offer_settled` implies the rest, but the table's proofs need them spelled out. This one
-  // lets it foresee a conflict.
+  // `is_offer_settled` implies the rest, but working that out for a whole table is too long a
+  // search, above all in an importer's release. These two are for `Table.take_in`'s claims on its
+  // result.
+  claim (result is :known) == (old @stored).any(entry => entry.contact == contact)
   claim if (old self).match_id(contact, is_answer, limits) is :conflict(namesake) {
     identical(result, :conflict(namesake))
   } else {
     result is not :conflict(_)
   }
 
-  // These turn positions in lists into facts about contacts, which is too long a search to make for
-  // a whole table.
-  claim (result is :known) == (old @stored).any(entry => entry.contact == contact)
-  claim is_answer or spares_answered(old @waiting, @waiting, limits)
-  claim every id: Id<n> {
-    if @holds(id) { (old self).holds(id) or id == contact.id }
+  // Nobody else comes in, for `Table.has_only_admitted`.
+  claim every other in @waiting {
+    identical(other.contact, contact) or is_among(other, old @waiting)
   }
 
-  claim every other: Contact<n, Address> {
-    if @has_heard_from(other) {
-      (old self).has_heard_from(other) or (is_answer and identical(other, contact))
-    } else {
-      not ((old self).has_heard_from(other) and @holds_contact(other))
-    }
+  claim every entry in @stored {
+    is_among(entry, old @stored) or identical(entry, new_entry(contact, is_answer, now, limits))
   }
 
+  // Nobody else leaves but from a full waiting list, for `Table.has_spared_bystanders`.
   claim every other: Contact<n, Address> {
     if (old self).holds_contact(other) and not @holds_contact(other) {
       other.id == contact.id
         or identical(result, :replaced(other))
         or (result is :waiting(_) and old @waiting.size == limits.waiting_size)
+    }
+  }
+
+  // Answers still count, for `Table.has_spared_answered` and `Table.has_kept_answers`.
+  claim is_answer or spares_answered(old @waiting, @waiting, limits)
+  claim every other: Contact<n, Address> {
+    if @has_heard_from(other) {
+      (old self).has_heard_from(other) or (is_answer and identical(other, contact))
+    } else {
+      not ((old self).has_heard_from(other) and @holds_contact(other))
     }
   }
 
@@ -147,7 +153,8 @@ pub spec fn is_offer_settled<n, Address: Owned + Copy + Equal>(
   }
 }
 
-// Gives a newcomer a free place, or a stale contact's if it has answered, or else has it wait.
+// Gives a newcomer a free place, or a stale contact's if it has answered, or else has it wait. One
+// that keeps its turn is on the list already.
 fn Bucket.place(
   edit self,
   contact: Contact<n, Address>,

@@ -34,7 +34,7 @@ pub spec fn is_failure_counted<n, Address: Owned + Copy + Equal>(
 internal fn Bucket.drop_stored(edit self, at: Int) {
   require 0 <= at < @stored.size
 
-  claim @has_gained_nothing(old self)
+  claim identical(@stored, (old @stored).without(at)) and @has_gained_nothing(old self)
 
   @stored.remove(at)
 }
@@ -42,7 +42,7 @@ internal fn Bucket.drop_stored(edit self, at: Int) {
 internal fn Bucket.drop_waiting(edit self, at: Int) {
   require 0 <= at < @waiting.size
 
-  claim @has_gained_nothing(old self)
+  claim identical(@waiting, (old @waiting).without(at)) and @has_gained_nothing(old self)
 
   @waiting.remove(at)
 }

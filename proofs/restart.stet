@@ -35,14 +35,13 @@ proof fn giving_a_place_swaps_two_contacts<n, Address: Owned + Copy + Equal>(
   require before.holds_contact(holder), before.buckets[index].position(holder.id) == at
   require before.can_take_place_of(contact, holder)
   require after.own_id == before.own_id, after.has_only_changed(before, index)
-  require bucket.is_place_given(
-    before.buckets[index],
-    after.buckets[index],
-    at,
-    contact,
-    after.now,
-    after.limits,
-  )
+  require every other: Contact<n, Address> {
+    after.buckets[index].holds_contact(other)
+      == (identical(other, contact)
+        or (before.buckets[index].holds_contact(other)
+          and other.id != contact.id
+          and other.id != holder.id))
+  }
 
   claim identical(before.buckets[index].stored[at].contact, holder)
   claim every other: Contact<n, Address> {

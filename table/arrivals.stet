@@ -12,6 +12,11 @@ pub fn Table.seen(edit self, contact: Contact<n, Address>) -> ignorable Placemen
     if (old self).stores(entry) { @stores(entry) }
   }
 
+  // That implies this, but it saves an importer's proof a long search.
+  claim every other: Contact<n, Address> {
+    if (old self).stores_contact(other) { @stores_contact(other) }
+  }
+
   claim @has_spared_answered(old self)
 
   // A mention of a waiting contact that has answered changes nothing, whatever address it gives.

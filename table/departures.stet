@@ -54,7 +54,7 @@ pub fn Table.failed(edit self, contact: Contact<n, Address>) -> ignorable Setbac
 
   claim @has_kept_answers(old self, answerer: none)
   claim @has_only_changed(old self, home)
-  claim @has_settled_failure(old self, contact, result)
+  claim (old self).is_failure_settled(contact, after: @buckets[home], result)
 
   index = @bucket_index(contact.id)
   if @buckets[index].waiting.find_where(other => other.contact == contact) is some(at) {
@@ -85,14 +85,13 @@ pub fn Table.failed(edit self, contact: Contact<n, Address>) -> ignorable Setbac
 }
 
 // All that a failure does to the contact's bucket, and what the caller is told.
-pub spec fn Table.has_settled_failure(
+pub spec fn Table.is_failure_settled(
   self,
-  earlier: Table<n, Address>,
   contact: Contact<n, Address>,
+  after: Bucket<n, Address>,
   setback: Setback<n, Address>,
 ) -> Bool {
-  before = earlier.buckets[earlier.bucket_index(contact.id)]
-  after = @buckets[@bucket_index(contact.id)]
+  before = @buckets[@bucket_index(contact.id)]
   if before.stored.find_where(entry => entry.contact == contact) is some(at) {
     entry = before.stored[at]
     is_stale = entry.failures + 1 >= @limits.failure_limit
@@ -101,7 +100,7 @@ pub spec fn Table.has_settled_failure(
     } else if is_stale and bucket.next_in_line(before.waiting) is some(successor) {
       identical(setback, :replaced_by(successor.contact))
         and bucket.is_promoted(before, after, at, successor, @now)
-    } else if is_stale and entry.is_hearsay() and earlier.stores_good_from(0) {
+    } else if is_stale and entry.is_hearsay() and @stores_good_from(0) {
       setback == :dropped
         and identical(after.stored, before.stored.without(at))
         and identical(after.waiting, before.waiting)
