@@ -160,7 +160,14 @@ fn Table.take_in(
       or @buckets[@buckets.size - 1].stored.any(entry => entry.contact.id == contact.id)
   }
 
-  @buckets[@bucket_index(contact.id)].offer(contact, is_answer, @now, @limits)
+  placement = @buckets[@bucket_index(contact.id)].offer(contact, is_answer, @now, @limits)
+
+  // The rules of a report are quicker to prove one at a time.
+  prove @is_placed(contact, is_answer, placement)
+  prove @has_only_admitted(old self, contact, is_answer, holder: none)
+  prove @has_only_displaced(old self, contact, is_answer, holder: none, placement)
+  prove @has_split_as_needed(old self, contact.id, placement)
+  placement
 }
 
 // All that `take_in` does to the table. After any split, only the contact's own bucket changes.

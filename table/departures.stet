@@ -84,7 +84,7 @@ pub fn Table.failed(edit self, contact: Contact<n, Address>) -> ignorable Setbac
   if reaches_limit { :stale } else { :retry }
 }
 
-// All that a failure does to the contact's bucket, and what the caller is told.
+// All that a failure in this table does to the contact's bucket, and what the caller is told.
 pub spec fn Table.is_failure_settled(
   self,
   contact: Contact<n, Address>,
